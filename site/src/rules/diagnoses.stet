@@ -1,0 +1,43 @@
+// How a case is judged once a part has been named.
+import json { Json }
+import ./cases { Case }
+import ./checks { reading_of }
+import ./evidence { Finding }
+import ./faults { Fault, can_cause }
+
+pub data Diagnosis { case: Case, named: Fault }
+
+pub Diagnosis is Json
+
+pub table Verdict | label: Str {
+  proved          | "Proved"
+  lucky           | "Lucky guess"
+  hasty           | "Wrong guess"
+  misread         | "Misread"
+}
+
+pub fn Diagnosis.verdict(self) -> Verdict {
+  spec is_only_fit = every other: Fault {
+    other == @case.fault
+      or not can_cause(@case.symptom, other)
+      or any check in @case.checks { reading_of(check, other) != reading_of(check, @case.fault) }
+  }
+
+  claim (result == :proved) == (@named == @case.fault and is_only_fit)
+  claim (result == :lucky) == (@named == @case.fault and not is_only_fit)
+  claim (result == :misread) == not @case.suspects().has(@named)
+
+  if @named == @case.fault {
+    if @is_premature() { :lucky } else { :proved }
+  } else {
+    if @case.suspects().has(@named) { :hasty } else { :misread }
+  }
+}
+
+// Whether the part was named while more than one fault still fit.
+pub fn Diagnosis.is_premature(self) -> Bool { @case.suspects().any(other => other != @case.fault) }
+
+// The first reading that the named part couldn't have given.
+pub fn Diagnosis.overlooked(self) -> Finding? {
+  @case.findings().first_where(finding => not finding.allows(@named))
+}
