@@ -17,3 +17,23 @@ pub fn fitting(symptom: Symptom, findings: [Finding]) -> List<Fault> {
 
   Fault.all.filter(fault => can_cause(symptom, fault) and findings.all(it => it.allows(fault)))
 }
+
+// One way that a check could turn out, and the suspects that would then be left.
+pub data Outcome { key reading: Reading, suspects: List<Fault> }
+
+pub fn outcomes(check: Check, suspects: [Fault]) -> List<Outcome> {
+  var groups = Map<Reading, List<Fault>>()
+  for fault in suspects {
+    groups.get_or_insert(reading_of(check, fault), []).push(fault)
+  }
+
+  groups.map((reading, group) => Outcome { reading, suspects: group })
+}
+
+test "a check sorts the suspects by what each would read" {
+  expect outcomes(:pump_sound, Symptom.no_drain.suspects()) == [
+    Outcome { reading: :hums, suspects: [:air_tube, :drain_hose] },
+    Outcome { reading: :rattles, suspects: [:filter, :pump] },
+    Outcome { reading: :silent, suspects: [:board] },
+  ]
+}

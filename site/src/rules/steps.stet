@@ -1,0 +1,60 @@
+// Replays a case one check at a time, to say what each achieved.
+import ./cases { Case }
+import ./checks { Check, Reading, reading_of }
+import ./evidence { fitting }
+import ./faults { Fault }
+import ./scoring { Rating, best_check, points_for, rating_of }
+
+// `before` has the faults that still fit when the check was chosen.
+pub type Step {
+  pub readonly key check: Check,
+  pub readonly reading: Reading,
+  pub readonly before: List<Fault>,
+}
+  claim any fault in @before { reading_of(@check, fault) == @reading }
+
+pub fn Step.ruled_out(self) -> List<Fault> {
+  @before.filter(fault => reading_of(@check, fault) != @reading)
+}
+
+pub fn Step.points(self) -> Int { points_for(@check, @before) }
+
+pub fn Step.rating(self) -> Rating {
+  claim (result == :wasted) == @ruled_out().is_empty()
+
+  // Nobody is flagged for bad luck, since a wasted check had only one reading to give.
+  claim if result == :wasted {
+    every fault in @before { reading_of(@check, fault) == @reading }
+  }
+
+  rating_of(@points())
+}
+
+pub fn steps_of(case: Case) -> List<Step> {
+  claim result.size == case.checks.size
+  claim every at, step in result {
+    step.check == case.checks[at] and step.reading == reading_of(step.check, case.fault)
+  }
+
+  findings = case.findings()
+  List.filled_by(findings.size, at => Step {
+    check: findings[at].check,
+    reading: findings[at].reading,
+    before: fitting(case.symptom, findings[..at]),
+  })
+}
+
+pub fn count_wasted(steps: [Step]) -> Int { steps.count(step => step.rating() == :wasted) }
+
+// The mean of the steps' points, rounded down.
+pub fn average_points(steps: [Step]) -> Int? {
+  if steps.is_empty() { return none }
+  steps.sum(step => step.points()) / steps.size
+}
+
+// The same case, as it goes for someone who always chooses the best check.
+pub fn worked_example(case: Case) -> Case {
+  var example = Case(case.symptom, case.fault)
+  while example.suspects().size > 1 { example.make(best_check(example.suspects())) }
+  example
+}
