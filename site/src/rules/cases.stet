@@ -9,6 +9,7 @@ pub type Case {
   pub readonly symptom: Symptom,
   pub readonly fault: Fault,
   pub readonly checks: List<Check> = [],
+  pub readonly was_coached: Bool = false,
 }
   claim can_cause(@symptom, @fault)
   // allow(slow-guard): There are few checks, so a long list soon repeats one.
@@ -16,6 +17,9 @@ pub type Case {
     every earlier in 0..later { @checks[earlier] != @checks[later] }
   }
   claim every method { @fault == old @fault and @symptom == old @symptom }
+  claim every method {
+    if old @was_coached { @was_coached }
+  }
 
 pub Case is Json
 
@@ -31,6 +35,9 @@ pub fn Case.make(edit self, check: Check) {
 
   if not @checks.has(check) { @checks.push(check) }
 }
+
+// Help that has been seen can't be unseen, so this lasts for the rest of the case.
+pub fn Case.mark_coached(edit self) { @was_coached = true }
 
 pub fn Case.findings(self) -> List<Finding> {
   claim result.map(finding => finding.check) == @checks

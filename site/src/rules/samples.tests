@@ -3,6 +3,7 @@ import ./cases { Case }
 import ./checks { Check }
 import ./diagnoses { Diagnosis }
 import ./faults { Fault, Symptom }
+import ./steps { worked_example }
 
 pub fn checked(symptom: Symptom, fault: Fault, made: [Check]) -> Case {
   var case = Case(symptom, fault)
@@ -11,3 +12,13 @@ pub fn checked(symptom: Symptom, fault: Fault, made: [Check]) -> Case {
 }
 
 pub fn naming(named: Fault, take case: Case) -> Diagnosis { Diagnosis { case, named } }
+
+// An unaided proof of the fault, with no check wasted.
+pub fn solved(fault: Fault) -> Diagnosis {
+  naming(fault, worked_example(Case(fault.symptoms()[0], fault)))
+}
+
+// A part that's named before any check is made.
+pub fn guessed(named: Fault, fault: Fault) -> Diagnosis {
+  naming(named, Case(fault.symptoms()[0], fault))
+}

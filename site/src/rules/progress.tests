@@ -1,0 +1,43 @@
+import ./samples { checked, guessed, naming, solved }
+
+test "a right guess isn't mastery, and takes away the mastery that came before" {
+  expect standing_of(:pump, []) == :unseen
+  expect standing_of(:pump, [solved(:pump)]) == :mastered
+  expect standing_of(:pump, [guessed(:pump, :pump)]) == :misjudged
+  expect standing_of(:pump, [solved(:pump), guessed(:pump, :pump)]) == :misjudged
+  expect standing_of(:pump, [guessed(:pump, :pump), solved(:pump)]) == :mastered
+}
+
+test "a proof that had the coach, or wasted a check, falls short of mastery" {
+  var coached = solved(:pump)
+  coached.case.mark_coached()
+  expect standing_after(coached) == :proved
+  wasteful = naming(:filter, checked(:no_drain, :filter, [:drain_test, :open_filter]))
+  expect standing_after(wasteful) == :proved
+}
+
+test "misjudged faults wait in the order of their latest cases, until they're proved" {
+  history = [guessed(:pump, :board), guessed(:pump, :filter), guessed(:belt, :belt)]
+  expect misjudged(history) == [:board, :filter, :belt]
+  expect misjudged(history + [guessed(:pump, :board), solved(:belt)]) == [:filter, :board]
+}
+
+test "one guess makes a favorite, and one proof doesn't" {
+  expect favorite([]) is none
+  expect favorite([solved(:pump)]) is none
+  expect favorite([solved(:pump), solved(:pump)]) == :pump
+  expect favorite([guessed(:pump, :filter), solved(:belt)]) == :pump
+}
+
+test "the favorite is the part named most, and then the one named last" {
+  history = [guessed(:pump, :filter), guessed(:board, :air_tube)]
+  expect favorite(history) == :board
+  expect favorite(history.reversed()) == :pump
+  expect favorite([solved(:pump)] + history) == :pump
+}
+
+test "an old habit is forgotten" {
+  others = Fault.all[7..].map(solved)
+  expect favorite([guessed(:pump, :filter)] + others[..11]) == :pump
+  expect favorite([guessed(:pump, :filter)] + others[..12]) is none
+}
