@@ -1,0 +1,39 @@
+// The drill as it's saved in this browser. Other files change it only by the functions here.
+import storage
+import ./rules/checks { Check }
+import ./rules/drill { Drill }
+import ./rules/faults { Fault }
+
+var first_drill = Drill(new_seed())
+
+// Whether this visit found a saved drill that it couldn't read.
+pub var was_unreadable = false
+
+live saved = storage.slot("drill", @first_drill)
+
+pub live open_case = @saved.value.open
+pub live history = @saved.value.history
+pub live case_number = @saved.value.case_number()
+
+fn new_seed() -> Int { Random.below(1_000_000_000) }
+
+// Without this, a reload before the first check would deal a different fault.
+task save_first_case {
+  @was_unreadable = @saved.is_unreadable
+  if @saved.found is none { @saved.set(@first_drill) }
+}
+
+// Another tab may have moved on, and a press that was meant for one case mustn't reach the next.
+fn change_shown_case(change: pure fn(edit Drill)) {
+  shown = @case_number
+  @saved.change(latest => if latest.case_number() == shown { change(edit latest) })
+}
+
+pub fn make_check(check: Check) { change_shown_case(it => it.make(check)) }
+
+pub fn name_part(part: Fault) { change_shown_case(it => it.name_part(part)) }
+
+pub fn take_next_call() {
+  seed = new_seed()
+  change_shown_case(it => it.take_next_call(seed))
+}

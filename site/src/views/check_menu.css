@@ -1,0 +1,38 @@
+.methods { display: grid; grid-template-columns: repeat(3, minmax(0, 1fr)); gap: 0.75rem }
+.method { display: grid; gap: 0.3rem; align-content: start }
+.method h3 { display: flex; grid-column: 1 / -1; align-items: center; gap: 0.4rem }
+
+.check {
+  display: flex;
+  flex-wrap: wrap;
+  align-items: center;
+  justify-content: space-between;
+  gap: 0 0.4rem;
+  min-height: 2.25rem;
+  padding: 0.25rem 0.6rem;
+  border: 1px solid var(--border);
+  border-radius: 8px;
+  background: var(--card);
+  box-shadow: 0 1px 0 var(--border);
+  font-size: 0.875rem;
+  text-align: start;
+}
+
+.check:hover { border-color: var(--ring); background: var(--selected) }
+
+.check.made {
+  border-color: transparent;
+  background: var(--secondary);
+  box-shadow: none;
+  color: var(--muted-foreground);
+  cursor: default;
+}
+
+.reading { color: var(--success); font-size: 0.8rem }
+.reading.abnormal { color: var(--destructive) }
+
+@media (max-width: 40rem) {
+  .methods { grid-template-columns: minmax(0, 1fr) }
+  .method { grid-template-columns: repeat(2, minmax(0, 1fr)) }
+  .check { min-height: 2.9rem; line-height: 1.25 }
+}

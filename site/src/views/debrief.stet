@@ -1,0 +1,39 @@
+// What the trainee is told once she has named a part.
+import icons { Icon }
+import ../rules/diagnoses { Diagnosis }
+import ../session
+import ./desk { Caller, Desk }
+import ./wording { explanation, headline }
+
+pub view Debrief(diagnosis: Diagnosis) {
+  <Desk>
+    view bench() {
+      <Caller symptom={diagnosis.case.symptom} number={session.case_number}/>
+    }
+    <Judgment diagnosis={diagnosis}>
+      <button class="primary" on.click={session.take_next_call()}>
+        <Icon name={icons.phone_incoming}/>"Take the next call"
+      </button>
+    </Judgment>
+  </Desk>
+}
+
+// The focus goes to the verdict and not its button, so that a second Enter doesn't skip it.
+view Judgment(diagnosis: Diagnosis, children: view()) {
+  verdict = diagnosis.verdict()
+
+  <section
+    class="panel judgment verdict-{verdict.name}"
+    aria-label="Verdict"
+    tabindex="-1"
+    autofocus
+  >
+    <p class="eyebrow">
+      {verdict.label}
+      if diagnosis.is_premature() { " · Premature" }
+    </p>
+    <h2>{headline(diagnosis)}</h2>
+    <p id="explanation">{explanation(diagnosis)}</p>
+    children()
+  </section>
+}

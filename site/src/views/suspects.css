@@ -1,0 +1,34 @@
+.suspects {
+  display: grid;
+  grid-template-columns: repeat(auto-fill, minmax(min(11rem, 45%), 1fr));
+  gap: 0.5rem;
+}
+
+.suspect {
+  display: grid;
+  grid-template-columns: auto 1fr;
+  align-items: center;
+  gap: 0 0.5rem;
+  width: 100%;
+  height: 100%;
+  padding: 0.5rem;
+  border: 1px solid light-dark(#ecc979, #6b5320);
+  border-radius: var(--radius);
+  background: light-dark(#fff8e6, #2a2312);
+  font-size: 0.875rem;
+  line-height: 1.3;
+  text-align: start;
+  transition: background 0.4s, border-color 0.4s;
+}
+
+.suspect:hover { border-color: var(--foreground) }
+.suspect[aria-pressed="true"] { border-color: var(--ring); box-shadow: 0 0 0 2px var(--ring) }
+.suspect .part-number { grid-row: span 2 }
+.suspect small { justify-self: start; color: var(--muted-foreground); font-size: 0.78rem }
+
+.out .suspect { border: 1px dashed var(--border); background: none; color: var(--muted-foreground) }
+.out b { font-weight: 400; text-decoration: line-through }
+.out .part-number { background: var(--secondary); color: inherit }
+
+.dispatch { display: flex; flex-wrap: wrap; align-items: center; gap: 0.5rem 1rem }
+.dispatch p { flex: 1 1 16rem; font-size: 0.875rem; line-height: 1.25 }
