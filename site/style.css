@@ -6,9 +6,11 @@
   --radius: 10px;
   --font-quote: "Iowan Old Style", Georgia, "Liberation Serif", serif;
   --paper: light-dark(#f4f2ec, #0d1419);
+  background: var(--paper);
 }
 
-body { background: var(--paper) }
+body { background: none }
+main :is(h2, h3, p), h1 { margin: 0 }
 
 /* A panel is one sheet on the desk, with a heading and a note beside it. */
 .panel {

@@ -1,4 +1,5 @@
 import icons { Icon }
+import widgets/tooltips
 import ./session
 import ./views/call { Call }
 import ./views/debrief { Debrief }
@@ -16,6 +17,7 @@ view Page() {
       }
       <CurrentCase key={session.case_number}/>
     </main>
+    <tooltips.Tooltips/>
   </div>
 }
 

@@ -1,14 +1,18 @@
 // What the trainee is told once she has named a part.
 import icons { Icon }
+import ../rules/cases { Case }
 import ../rules/diagnoses { Diagnosis }
+import ../rules/faults { Fault }
 import ../session
 import ./desk { Caller, Desk }
+import ./machine { Machine, Tone, suspect_tones }
 import ./wording { explanation, headline }
 
 pub view Debrief(diagnosis: Diagnosis) {
   <Desk>
     view bench() {
       <Caller symptom={diagnosis.case.symptom} number={session.case_number}/>
+      <Machine tones={revealed(diagnosis.case)} symptom={diagnosis.case.symptom}/>
     }
     <Judgment diagnosis={diagnosis}>
       <button class="primary" on.click={session.take_next_call()}>
@@ -16,6 +20,12 @@ pub view Debrief(diagnosis: Diagnosis) {
       </button>
     </Judgment>
   </Desk>
+}
+
+fn revealed(case: Case) -> Map<Fault, Tone> {
+  var tones = suspect_tones(case.symptom, case.suspects())
+  tones[case.fault] = :broken
+  tones
 }
 
 // The focus goes to the verdict and not its button, so that a second Enter doesn't skip it.

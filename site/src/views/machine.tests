@@ -1,0 +1,18 @@
+import test_tabs { css }
+import ../page_helpers { open_case }
+import ../rules/cases { Case }
+
+with test_tabs
+
+test "the drawing follows the suspects, and shows the fault only at the end" {
+  tab = open_case(Case(:no_drain, :pump))
+  expect tab.texts(css(".pin.tone-suspect")) == ["5", "6", "7", "8", "19"]
+  tab.click("Pump sound")
+  expect tab.texts(css(".pin.tone-suspect")) == ["6", "7"]
+  expect tab.texts(css(".pin.tone-cleared")) == ["5", "8", "19"]
+  expect tab.count(css(".tone-broken")) == 0
+  tab.click(css(".pin", text: "6"))
+  tab.click("Send the pump filter")
+  expect tab.texts(css(".pin.tone-broken")) == ["7"]
+  expect tab.attribute(css(".part.tone-broken"), "d") == outline(:pump)
+}
