@@ -6,6 +6,8 @@
   --radius: 10px;
   --font-quote: "Iowan Old Style", Georgia, "Liberation Serif", serif;
   --paper: light-dark(#f4f2ec, #0d1419);
+  --suspect-fill: light-dark(#fff8e6, #2a2312);
+  --suspect-edge: light-dark(#ecc979, #6b5320);
   background: var(--paper);
 }
 

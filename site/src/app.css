@@ -12,3 +12,8 @@ h1 { display: flex; align-items: center; gap: 0.5rem; font-size: 1.2rem }
 h1 :global(svg) { width: 1.6rem; height: 1.6rem; color: var(--primary-text) }
 
 .alert { margin-bottom: 1rem }
+
+/* This leaves room for the readout, which is fixed to the bottom of a narrow screen. */
+@media (max-width: 60rem) {
+  .page { padding-bottom: 7rem }
+}

@@ -1,14 +1,18 @@
 // The screen for a case that's open.
 import ../rules/cases { Case }
 import ../rules/faults { Fault }
+import ../rules/steps { steps_of }
 import ./check_menu { CheckMenu }
 import ./desk { Caller, Desk }
 import ./machine { Machine, suspect_tones }
+import ./notebook { Notebook }
+import ./readout { Readout }
 import ./suspects { Suspects }
 
 pub view Call(case: Case, number: Int) {
   var chosen: Fault? = none
-  live latest = case.findings().last()
+  live steps = steps_of(case)
+  live latest = @steps.last()
 
   <Desk>
     view bench() {
@@ -21,8 +25,10 @@ pub view Call(case: Case, number: Int) {
         reading={@latest?.reading}
         on.choose={@chosen = value}
       />
+      <Readout latest={@latest}/>
     }
     <Suspects symptom={case.symptom} findings={case.findings()} chosen={edit @chosen}/>
     <CheckMenu findings={case.findings()}/>
+    <Notebook steps={@steps}/>
   </Desk>
 }

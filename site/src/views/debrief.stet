@@ -3,9 +3,11 @@ import icons { Icon }
 import ../rules/cases { Case }
 import ../rules/diagnoses { Diagnosis }
 import ../rules/faults { Fault }
+import ../rules/steps { steps_of }
 import ../session
 import ./desk { Caller, Desk }
 import ./machine { Machine, Tone, suspect_tones }
+import ./notebook { Notebook }
 import ./wording { explanation, headline }
 
 pub view Debrief(diagnosis: Diagnosis) {
@@ -19,6 +21,7 @@ pub view Debrief(diagnosis: Diagnosis) {
         <Icon name={icons.phone_incoming}/>"Take the next call"
       </button>
     </Judgment>
+    <Notebook steps={steps_of(diagnosis.case)}/>
   </Desk>
 }
 

@@ -12,9 +12,9 @@
   width: 100%;
   height: 100%;
   padding: 0.5rem;
-  border: 1px solid light-dark(#ecc979, #6b5320);
+  border: 1px solid var(--suspect-edge);
   border-radius: var(--radius);
-  background: light-dark(#fff8e6, #2a2312);
+  background: var(--suspect-fill);
   font-size: 0.875rem;
   line-height: 1.3;
   text-align: start;
