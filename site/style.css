@@ -59,3 +59,8 @@ main :is(h2, h3, p), h1 { margin: 0 }
   font-size: 0.75rem;
   font-weight: 700;
 }
+
+/* A note gets a line of its own, so that nothing moves under a finger when its words change. */
+@media (max-width: 40rem) {
+  .panel > header p { flex-basis: 100%; order: 1; font-size: 0.8rem }
+}

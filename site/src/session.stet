@@ -31,6 +31,8 @@ fn change_shown_case(change: pure fn(edit Drill)) {
 
 pub fn make_check(check: Check) { change_shown_case(it => it.make(check)) }
 
+pub fn take_hint() { change_shown_case(it => it.take_hint()) }
+
 pub fn name_part(part: Fault) { change_shown_case(it => it.name_part(part)) }
 
 pub fn take_next_call() {

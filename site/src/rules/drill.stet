@@ -53,6 +53,10 @@ pub fn Drill.set_coach(edit self, is_wanted: Bool) {
   }
 }
 
+pub fn Drill.take_hint(edit self) {
+  if edit @open is some(case) { case.mark_coached() }
+}
+
 pub fn Drill.name_part(edit self, named: Fault) {
   case = @open.take() else return
   @history.push(Diagnosis { case, named })

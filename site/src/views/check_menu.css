@@ -18,7 +18,7 @@
   text-align: start;
 }
 
-.check:hover { border-color: var(--ring); background: var(--selected) }
+.check.considered { border-color: var(--ring); background: var(--selected) }
 
 .check.made {
   border-color: transparent;
@@ -30,6 +30,14 @@
 
 .reading { color: var(--success); font-size: 0.8rem }
 .reading.abnormal { color: var(--destructive) }
+
+.sign {
+  padding: 0.05rem 0.4rem;
+  border-radius: 1rem;
+  background: var(--suspect-fill);
+  box-shadow: 0 0 0 1px var(--suspect-edge);
+  font-size: 0.78rem;
+}
 
 @media (max-width: 40rem) {
   .methods { grid-template-columns: minmax(0, 1fr) }

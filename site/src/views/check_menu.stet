@@ -1,14 +1,23 @@
 // Every check on offer. One that has been made shows its reading.
 import icons { Icon }
-import ../rules/checks { Check, Method, Reading }
+import ../rules/checks { Check, Method, Reading, reading_of }
 import ../rules/evidence { Finding }
-import ../session
+import ../rules/faults { Fault }
 
-pub view CheckMenu(findings: List<Finding>) {
+// The checks that the `supposed` fault would upset say how. `children` go in the heading's row.
+pub view CheckMenu(
+  findings: List<Finding>,
+  supposed: Fault?,
+  considered: Check?,
+  on.point: Check?,
+  on.make: Check,
+  children: view(),
+) {
   <section class="panel" aria-label="Checks">
     <header>
       <h2>"Checks"</h2>
-      <p>"The best one splits the suspects most evenly."</p>
+      <p id="how">{considered?.how else "The best one splits the suspects most evenly."}</p>
+      children()
     </header>
     <div class="methods">
       for method in Method.all {
@@ -18,6 +27,13 @@ pub view CheckMenu(findings: List<Finding>) {
             <CheckButton
               check={check}
               reading={findings.first_where(it => it.check == check)?.reading}
+              expected={supposed.map(fault => reading_of(check, fault))}
+              class.considered={considered == check}
+              on.click={on.make(check)}
+              on.pointerenter={on.point(check)}
+              on.pointerleave={on.point(none)}
+              on.focus={on.point(check)}
+              on.blur={on.point(none)}
             />
           }
         </div>
@@ -35,19 +51,21 @@ view MethodIcon(method: Method) {
 }
 
 // A check that has been made isn't `disabled`, since the keyboard would then lose its place.
-view CheckButton(check: Check, reading: Reading?) {
+view CheckButton(check: Check, reading: Reading?, expected: Reading?, ...button) {
   <button
     class="plain check"
     class.made={reading is not none}
     id="check-{check.name}"
     aria-label={check.label}
-    aria-describedby="reading-{check.name}"
-    on.click={session.make_check(check)}
+    aria-describedby="reading-{check.name} how"
+    ...
   >
     {check.label}
     <span id="reading-{check.name}">
       if reading is some(found) {
         <b class="reading" class.abnormal={not found.is_normal}>{found.label}</b>
+      } else if expected is some(sign) and not sign.is_normal {
+        <i class="sign">"{sign.label}?"</i>
       }
     </span>
   </button>

@@ -32,3 +32,6 @@
 
 .dispatch { display: flex; flex-wrap: wrap; align-items: center; gap: 0.5rem 1rem }
 .dispatch p { flex: 1 1 16rem; font-size: 0.875rem; line-height: 1.25 }
+
+.forecast { color: var(--success); font-weight: 700 }
+.forecast.abnormal { color: var(--destructive) }

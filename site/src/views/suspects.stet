@@ -1,21 +1,20 @@
 // The parts that could explain the complaint, and the button that sends one of them.
 import icons { Icon }
-import ../rules/evidence { Finding, fitting }
+import ../rules/checks { Check, reading_of }
 import ../rules/faults { Fault, Symptom }
 import ../session
 
-pub view Suspects(symptom: Symptom, findings: List<Finding>, edit chosen: Fault?) {
+pub view Suspects(symptom: Symptom, left: List<Fault>, considered: Check?, edit chosen: Fault?) {
   live suspects = symptom.suspects()
-  live left = fitting(symptom, findings)
 
   <section class="panel" aria-label="Suspects">
     <header>
       <h2>"Suspects"</h2>
-      <p id="tally">{tally(@left.size, @suspects.size)}</p>
+      <p id="tally">{tally(left.size, @suspects.size)}</p>
     </header>
     <ul class="bare-list suspects">
       for fault in @suspects {
-        <li class.out={not @left.has(fault)}>
+        <li class.out={not left.has(fault)}>
           <button
             class="plain suspect"
             aria-label={fault.part}
@@ -26,7 +25,7 @@ pub view Suspects(symptom: Symptom, findings: List<Finding>, edit chosen: Fault?
             <span class="part-number">{fault.number()}</span>
             <b>{fault.part}</b>
             <small id="note-{fault.name}">
-              if @left.has(fault) { "Still fits" } else { "Ruled out" }
+              <Outlook fault={fault} fits={left.has(fault)} considered={considered}/>
             </small>
           </button>
         </li>
@@ -36,10 +35,19 @@ pub view Suspects(symptom: Symptom, findings: List<Finding>, edit chosen: Fault?
   </section>
 }
 
-fn tally(left: Int, total: Int) -> Text {
-  if left == total {
-    return "One of these {total} has failed. Rule out the rest, and then send it."
+view Outlook(fault: Fault, fits: Bool, considered: Check?) {
+  if not fits {
+    "Ruled out"
+  } else if considered is some(check) {
+    reading = reading_of(check, fault)
+    <span class="forecast" class.abnormal={not reading.is_normal}>"If so: {reading.label}"</span>
+  } else {
+    "Still fits"
   }
+}
+
+fn tally(left: Int, total: Int) -> Text {
+  if left == total { return "All {total} fit so far. Rule out all but one." }
 
   if left == 1 { "Only 1 of {total} still fits. Send it." } else { "{left} of {total} still fit." }
 }

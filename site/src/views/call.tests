@@ -1,0 +1,52 @@
+import test_tabs { css }
+import ../page_helpers { open_case }
+
+with test_tabs
+
+test "pointing at a check shows what each suspect that's left would read" {
+  tab = open_case(Case(:no_drain, :pump))
+  tab.click("Door click")
+  expect tab.count(css(".forecast")) == 0
+  tab.hover("Water marks")
+  expect tab.texts(css(".suspect small"))
+    == ["If so: In front", "If so: In front", "If so: None", "If so: Behind", "Ruled out"]
+  expect tab.is_visible("Look for marks on the floor, front and back.")
+}
+
+test "choosing a suspect marks the checks that it would upset" {
+  tab = open_case(Case(:no_drain, :pump))
+  tab.click("Drain hose")
+  expect tab.texts(css(".sign")) == ["Behind?", "Stays?"]
+}
+
+test "following the hints proves a case with full marks" {
+  tab = open_case(Case(:no_drain, :filter))
+  tab.click("Where next?")
+  expect tab.is_focused("Water marks")
+  tab.press("enter")
+  tab.click("Where next?")
+  expect tab.is_focused("Open the filter")
+  tab.press("enter")
+  expect tab.is_disabled("Where next?")
+  expect tab.is_visible("2 checks, averaging 100 out of 100.")
+}
+
+test "a hint that's passed over is withdrawn" {
+  tab = open_case(Case(:no_drain, :filter))
+  tab.click("Where next?")
+  expect tab.texts(css(".considered")) == ["Water marks"]
+  tab.click("Pump sound")
+  expect tab.count(css(".considered")) == 0
+}
+
+test "two faults that have read alike look alike" {
+  screens = [Fault.filter, Fault.pump].map(fault => {
+    tab = open_case(Case(:no_drain, fault))
+    for control in ["Pump sound", "Drain pump", "Where next?"] { tab.click(control) }
+    seen = (tab.texts(css("main")), tab.attribute(css(".machine"), "class"))
+    tab.close()
+    seen
+  })
+
+  expect screens[0] == screens[1]
+}
