@@ -13,6 +13,7 @@ live saved = storage.slot("drill", @first_drill)
 
 pub live open_case = @saved.value.open
 pub live history = @saved.value.history
+pub live has_coach = @saved.value.has_coach
 pub live case_number = @saved.value.case_number()
 
 fn new_seed() -> Int { Random.below(1_000_000_000) }
@@ -32,6 +33,12 @@ fn change_shown_case(change: pure fn(edit Drill)) {
 pub fn make_check(check: Check) { change_shown_case(it => it.make(check)) }
 
 pub fn take_hint() { change_shown_case(it => it.take_hint()) }
+
+pub fn set_coach(is_wanted: Bool) { @saved.change(it => it.set_coach(is_wanted)) }
+
+pub fn toggle_crossed_off(suspect: Fault) {
+  change_shown_case(it => it.toggle_crossed_off(suspect))
+}
 
 pub fn name_part(part: Fault) { change_shown_case(it => it.name_part(part)) }
 

@@ -10,6 +10,8 @@ pub type Case {
   pub readonly fault: Fault,
   pub readonly checks: List<Check> = [],
   pub readonly was_coached: Bool = false,
+  // These are the trainee's own pencil marks, which may be wrong and aren't judged.
+  pub readonly crossed_off: List<Fault> = [],
 }
   claim can_cause(@symptom, @fault)
   // allow(slow-guard): There are few checks, so a long list soon repeats one.
@@ -38,6 +40,14 @@ pub fn Case.make(edit self, check: Check) {
 
 // Help that has been seen can't be unseen, so this lasts for the rest of the case.
 pub fn Case.mark_coached(edit self) { @was_coached = true }
+
+pub fn Case.toggle_crossed_off(edit self, suspect: Fault) {
+  if @crossed_off.has(suspect) {
+    @crossed_off.retain(other => other != suspect)
+  } else {
+    @crossed_off.push(suspect)
+  }
+}
 
 pub fn Case.findings(self) -> List<Finding> {
   claim result.map(finding => finding.check) == @checks

@@ -57,6 +57,10 @@ pub fn Drill.take_hint(edit self) {
   if edit @open is some(case) { case.mark_coached() }
 }
 
+pub fn Drill.toggle_crossed_off(edit self, suspect: Fault) {
+  if edit @open is some(case) { case.toggle_crossed_off(suspect) }
+}
+
 pub fn Drill.name_part(edit self, named: Fault) {
   case = @open.take() else return
   @history.push(Diagnosis { case, named })

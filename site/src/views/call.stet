@@ -7,6 +7,7 @@ import ../rules/scoring { best_check }
 import ../rules/steps { steps_of }
 import ../session
 import ./check_menu { CheckMenu }
+import ./coach_switch { CoachSwitch }
 import ./desk { Caller, Desk }
 import ./machine { Machine, suspect_tones }
 import ./notebook { Notebook }
@@ -21,9 +22,15 @@ pub view Call(case: Case, number: Int) {
   live steps = steps_of(case)
   live latest = @steps.last()
 
+  // Without the coach, the page shows only what the trainee has crossed off herself.
+  live left = if session.has_coach {
+    case.suspects()
+  } else {
+    case.symptom.suspects().filter(fault => not case.crossed_off.has(fault))
+  }
+
   // The check that the trainee is thinking about, and hasn't made yet.
-  live considered =
-    [@pointed_at, @hint].filter_map(it => it).first_where(it => not case.checks.has(it))
+  live considered = unmade(@pointed_at, case) else unmade(@hint, case)
 
   fn give_hint() {
     best = best_check(case.suspects())
@@ -41,32 +48,34 @@ pub view Call(case: Case, number: Int) {
     view bench() {
       <Caller symptom={case.symptom} number={number}/>
       <Machine
-        tones={suspect_tones(case.symptom, case.suspects())}
+        tones={suspect_tones(case.symptom, @left)}
         chosen={@chosen}
         probe={@considered else @latest?.check}
         symptom={case.symptom}
         reading={@latest?.reading}
         on.choose={@chosen = value}
       />
-      <Readout latest={@latest}/>
+      <Readout latest={@latest} shows_count={session.has_coach}/>
     }
-    <Suspects
-      symptom={case.symptom}
-      left={case.suspects()}
-      considered={@considered}
-      chosen={edit @chosen}
-    />
+    <CoachSwitch was_coached={case.was_coached}/>
+    <Suspects symptom={case.symptom} left={@left} considered={@considered} chosen={edit @chosen}/>
     <CheckMenu
       findings={case.findings()}
-      supposed={@chosen}
+      supposed={if session.has_coach { @chosen } else { none }}
       considered={@considered}
       on.point={@pointed_at = value}
       on.make={make(value)}
     >
-      <button class="small end" disabled={case.suspects().size == 1} on.click={give_hint()}>
-        <Icon name={icons.lightbulb}/>"Where next?"
-      </button>
+      if session.has_coach {
+        <button class="small end" disabled={case.suspects().size == 1} on.click={give_hint()}>
+          <Icon name={icons.lightbulb}/>"Where next?"
+        </button>
+      }
     </CheckMenu>
-    <Notebook steps={@steps}/>
+    if session.has_coach { <Notebook steps={@steps}/> }
   </Desk>
+}
+
+fn unmade(check: Check?, case: Case) -> Check? {
+  if case.checks.has(try check) { none } else { check }
 }

@@ -40,13 +40,49 @@ test "a hint that's passed over is withdrawn" {
 }
 
 test "two faults that have read alike look alike" {
+  last_control = each("Where next?", "Coach")
   screens = [Fault.filter, Fault.pump].map(fault => {
     tab = open_case(Case(:no_drain, fault))
-    for control in ["Pump sound", "Drain pump", "Where next?"] { tab.click(control) }
+    for control in ["Pump sound", "Drain pump", last_control] { tab.click(control) }
     seen = (tab.texts(css("main")), tab.attribute(css(".machine"), "class"))
     tab.close()
     seen
   })
 
   expect screens[0] == screens[1]
+}
+
+test "without the coach, checks are scored but nothing says what they rule out" {
+  tab = open_case(Case(:no_drain, :pump))
+  for control in ["Coach", "Pump sound", "Drain hose"] { tab.click(control) }
+  tab.hover("Water marks")
+  helps = [css(".out"), css(".tone-cleared"), css(".forecast"), css(".sign"), css(".steps")]
+  expect helps.all(help => tab.count(help) == 0) and not tab.is_visible("Where next?")
+  expect tab.texts(css(".result > *")) == ["Sharp · 100"]
+  expect tab.has_text(css("#coach-note"), "You're on your own.")
+
+  tab.click("Coach")
+  tab.hover("Water marks")
+  expect helps.all(help => tab.count(help) > 0) and tab.is_visible("Where next?")
+  tab.click("Coach")
+  expect tab.has_text(css("#coach-note"), "The coach has helped")
+}
+
+test "a hint counts as help, even before the first check" {
+  tab = open_case(Case(:no_drain, :pump))
+  tab.click("Where next?")
+  tab.click("Coach")
+  expect tab.has_text(css("#coach-note"), "The coach has helped")
+}
+
+test "pencil marks can be undone, outlast a reload, and prove nothing" {
+  tab = open_case(Case(:no_drain, :pump))
+  tab.click("Coach")
+  for fault in Case(:no_drain, :pump).suspects() { tab.click("Cross off {fault.noun()}") }
+  tab.click("Cross off the drain pump")
+  tab.reload()
+  expect tab.texts(css(".suspects > :not(.out) b")) == ["Drain pump"]
+  expect tab.texts(css(".pin.tone-suspect")) == ["7"]
+  page_helpers.send(tab, :pump)
+  expect tab.is_visible("Lucky guess · Premature")
 }

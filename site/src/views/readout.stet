@@ -2,7 +2,7 @@
 import ../rules/steps { Step }
 import ./notebook { Score }
 
-pub view Readout(latest: Step?) {
+pub view Readout(latest: Step?, shows_count: Bool) {
   <div class="readout" class.idle={latest is none} role="status">
     if latest is some(step) {
       <div class="display" class.abnormal={not step.reading.is_normal} key={step.check}>
@@ -13,7 +13,9 @@ pub view Readout(latest: Step?) {
         <p>{step.reading.report}</p>
         <p class="result">
           <Score step={step}/>
-          <span>"Ruled out {step.ruled_out().size} of {step.before.size}"</span>
+          if shows_count {
+            <span>"Ruled out {step.ruled_out().size} of {step.before.size}"</span>
+          }
         </p>
       </div>
     } else {

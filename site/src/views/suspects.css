@@ -35,3 +35,18 @@
 
 .forecast { color: var(--success); font-weight: 700 }
 .forecast.abnormal { color: var(--destructive) }
+
+.suspects > li { position: relative }
+
+.cross-off {
+  position: absolute;
+  inset: 0 0 0 auto;
+  display: grid;
+  place-items: end center;
+  width: 1.9rem;
+  padding: 0 0 0.5rem;
+  border-radius: 0 var(--radius) var(--radius) 0;
+  color: var(--muted-foreground);
+}
+
+.cross-off:hover { background: #8882; color: var(--foreground) }

@@ -10,24 +10,23 @@ pub view Suspects(symptom: Symptom, left: List<Fault>, considered: Check?, edit 
   <section class="panel" aria-label="Suspects">
     <header>
       <h2>"Suspects"</h2>
-      <p id="tally">{tally(left.size, @suspects.size)}</p>
+      <p id="tally">
+        if session.has_coach {
+          {tally(left.size, @suspects.size)}
+        } else {
+          "Cross them off yourself as you rule them out."
+        }
+      </p>
     </header>
     <ul class="bare-list suspects">
       for fault in @suspects {
         <li class.out={not left.has(fault)}>
-          <button
-            class="plain suspect"
-            aria-label={fault.part}
-            aria-describedby="note-{fault.name}"
-            aria-pressed={@chosen == fault}
-            on.click={@chosen = fault}
-          >
-            <span class="part-number">{fault.number()}</span>
-            <b>{fault.part}</b>
-            <small id="note-{fault.name}">
-              <Outlook fault={fault} fits={left.has(fault)} considered={considered}/>
-            </small>
-          </button>
+          <Tile fault={fault} aria-pressed={@chosen == fault} on.click={@chosen = fault}>
+            <Outlook fault={fault} is_left={left.has(fault)} considered={considered}/>
+          </Tile>
+          if not session.has_coach {
+            <CrossOff fault={fault} is_crossed={not left.has(fault)}/>
+          }
         </li>
       }
     </ul>
@@ -35,8 +34,18 @@ pub view Suspects(symptom: Symptom, left: List<Fault>, considered: Check?, edit 
   </section>
 }
 
-view Outlook(fault: Fault, fits: Bool, considered: Check?) {
-  if not fits {
+view Tile(fault: Fault, children: view(), ...button) {
+  <button class="plain suspect" aria-label={fault.part} aria-describedby="note-{fault.name}" ...>
+    <span class="part-number">{fault.number()}</span>
+    <b>{fault.part}</b>
+    <small id="note-{fault.name}">children()</small>
+  </button>
+}
+
+view Outlook(fault: Fault, is_left: Bool, considered: Check?) {
+  if not session.has_coach {
+    if is_left { "On your list" } else { "Crossed off" }
+  } else if not is_left {
     "Ruled out"
   } else if considered is some(check) {
     reading = reading_of(check, fault)
@@ -44,6 +53,17 @@ view Outlook(fault: Fault, fits: Bool, considered: Check?) {
   } else {
     "Still fits"
   }
+}
+
+view CrossOff(fault: Fault, is_crossed: Bool) {
+  <button
+    class="plain cross-off"
+    aria-label="Cross off {fault.noun()}"
+    aria-pressed={is_crossed}
+    on.click={session.toggle_crossed_off(fault)}
+  >
+    if is_crossed { <Icon name={icons.undo_2}/> } else { <Icon name={icons.x}/> }
+  </button>
 }
 
 fn tally(left: Int, total: Int) -> Text {
