@@ -29,7 +29,8 @@ test "the right part, sent too soon, is flagged as a guess" {
   tab.click("Pump sound")
   send(tab, :pump)
   expect tab.is_visible("Lucky guess · Premature")
-  expect tab.is_visible("You hadn't ruled out the pump filter.")
+  expect tab.texts(css("#explanation"))
+    == ["The evidence also fit the pump filter. A good next check was “Water marks”."]
 }
 
 test "a wrong part that still fit is flagged as a guess" {

@@ -46,7 +46,11 @@ pub view Call(case: Case, number: Int) {
 
   <Desk>
     view bench() {
-      <Caller symptom={case.symptom} number={number}/>
+      <Caller
+        symptom={case.symptom}
+        number={number}
+        autofocus={number > 1 and case.checks.is_empty()}
+      />
       <Machine
         tones={suspect_tones(case.symptom, @left)}
         chosen={@chosen}

@@ -12,3 +12,4 @@
 .verdict-lucky { --tone: var(--warning) }
 .judgment .eyebrow { color: var(--tone) }
 .judgment h2 { font: 700 1.75rem / 1.15 var(--font-quote) }
+.next { justify-self: start; margin-top: 0.5rem }

@@ -3,26 +3,38 @@ import icons { Icon }
 import ../rules/cases { Case }
 import ../rules/diagnoses { Diagnosis }
 import ../rules/faults { Fault }
+import ../rules/schedule { Purpose, purpose_after }
 import ../rules/steps { steps_of }
 import ../session
 import ./desk { Caller, Desk }
 import ./machine { Machine, Tone, suspect_tones }
 import ./notebook { Notebook }
-import ./wording { explanation, headline }
+import ./part_card { PartCard }
+import ./routes { Routes }
+import ./wording { consequence, explanation, headline, why_dealt }
 
 pub view Debrief(diagnosis: Diagnosis) {
   <Desk>
     view bench() {
       <Caller symptom={diagnosis.case.symptom} number={session.case_number}/>
       <Machine tones={revealed(diagnosis.case)} symptom={diagnosis.case.symptom}/>
+      <PartCard fault={diagnosis.case.fault}/>
     }
-    <Judgment diagnosis={diagnosis}>
-      <button class="primary" on.click={session.take_next_call()}>
+    <Report diagnosis={diagnosis} number={session.case_number}>
+      <button class="primary next" on.click={session.take_next_call()}>
         <Icon name={icons.phone_incoming}/>"Take the next call"
       </button>
-    </Judgment>
-    <Notebook steps={steps_of(diagnosis.case)}/>
+    </Report>
   </Desk>
+}
+
+// `number` is the case's place in the history, from 1. `children` go below the verdict.
+pub view Report(diagnosis: Diagnosis, number: Int, children: view()) {
+  <Judgment diagnosis={diagnosis} purpose={purpose_after(session.history[..number - 1])}>
+    children()
+  </Judgment>
+  <Routes case={diagnosis.case}/>
+  <Notebook steps={steps_of(diagnosis.case)}/>
 }
 
 fn revealed(case: Case) -> Map<Fault, Tone> {
@@ -32,7 +44,7 @@ fn revealed(case: Case) -> Map<Fault, Tone> {
 }
 
 // The focus goes to the verdict and not its button, so that a second Enter doesn't skip it.
-view Judgment(diagnosis: Diagnosis, children: view()) {
+view Judgment(diagnosis: Diagnosis, purpose: Purpose, children: view()) {
   verdict = diagnosis.verdict()
 
   <section
@@ -47,6 +59,8 @@ view Judgment(diagnosis: Diagnosis, children: view()) {
     </p>
     <h2>{headline(diagnosis)}</h2>
     <p id="explanation">{explanation(diagnosis)}</p>
+    <p id="consequence">{consequence(diagnosis)}</p>
+    if why_dealt(purpose) is some(reason) { <p id="purpose"><b>"Why this case? "</b>{reason}</p> }
     children()
   </section>
 }

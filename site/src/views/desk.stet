@@ -14,10 +14,10 @@ pub view Desk(bench: view(), children: view()) {
   </div>
 }
 
-pub view Caller(symptom: Symptom, number: Int) {
+pub view Caller(symptom: Symptom, number: Int, ...section) {
   name = callers[(number - 1) % callers.size]
 
-  <section class="caller" id="caller" tabindex="-1" aria-label="The complaint">
+  <section class="caller" tabindex="-1" aria-label="The complaint" ...>
     <Avatar name={name}/>
     <p class="eyebrow">"Case {number} · {name}"</p>
     <q>{symptom.complaint}</q>

@@ -46,7 +46,10 @@ pub view Machine(
     for part in Fault.all {
       tone = tones.get(part) else continue
       (x, y) = pin_spot(part)
+
+      // A pin is only a shortcut for the pointer, since each part has a button elsewhere.
       <g
+        role="presentation"
         class="pin tone-{tone.name}"
         class.chosen={chosen == part}
         data-tip={part.part}

@@ -2,6 +2,9 @@
 import ../rules/checks { reading_of }
 import ../rules/diagnoses { Diagnosis }
 import ../rules/faults { Fault }
+import ../rules/progress { standing_after }
+import ../rules/schedule { Purpose }
+import ../rules/scoring { best_check }
 
 pub fn list_parts(parts: [Fault]) -> Text {
   nouns = parts.map(part => part.noun())
@@ -31,5 +34,26 @@ pub fn explanation(diagnosis: Diagnosis) -> Text {
 
   rivals = diagnosis.case.suspects().filter(fault => fault != named)
   if rivals.is_empty() { return "No other fault fits these readings." }
-  "You hadn't ruled out {list_parts(rivals)}."
+  next = best_check(diagnosis.case.suspects())
+  "The evidence also fit {list_parts(rivals)}. A good next check was “{next.label}”."
+}
+
+// What the diagnosis means for the trainee's progress.
+pub fn consequence(diagnosis: Diagnosis) -> Text {
+  match standing_after(diagnosis) {
+    :mastered => "That's mastery: no coach, and no check wasted."
+    :proved if diagnosis.case.was_coached => "To master this fault, prove it without the coach."
+    :proved => "To master this fault, prove it without wasting a check."
+    _ if diagnosis.verdict() == :lucky => "A right guess isn't mastery, so this fault will be back."
+    else => "The caller gets the wrong spare, and this fault will be back."
+  }
+}
+
+// This is only said afterward, since it would narrow the suspects.
+pub fn why_dealt(purpose: Purpose) -> Text? {
+  match purpose {
+    :review(fault) => "You had misjudged {fault.noun()}, so it came back."
+    :lookalike(part) => "You had been favoring {part.noun()}, so this case only looked like it."
+    :practice => none
+  }
 }

@@ -1,0 +1,67 @@
+import test_tabs { css }
+import ../page_helpers { open_case, send }
+import ../rules/samples { checked, guessed, solved }
+
+with test_tabs
+
+test "only an unaided proof with no waste is called mastery" {
+  (controls, expected) = each(
+    ("Coach,Open the filter", "That's mastery: no coach, and no check wasted."),
+    ("Open the filter,Coach", "To master this fault, prove it without the coach."),
+    ("Coach,Drain test,Open the filter", "To master this fault, prove it without wasting a check."),
+    ("Coach,Pump sound", "A right guess isn't mastery, so this fault will be back."),
+  )
+
+  tab = open_case(Case(:no_drain, :filter))
+  for control in controls.split(',') { tab.click(control) }
+  send(tab, :filter)
+  expect tab.texts(css("#consequence")) == [expected]
+}
+
+test "sending the favorite again is wrong, and the debrief says why the case was dealt" {
+  tab = open_case(Case(:no_drain, :pump))
+  send(tab, :pump)
+  expect tab.count(css("#purpose")) == 0
+  tab.click("Take the next call")
+  send(tab, :pump)
+  expect tab.is_visible("The caller gets the wrong spare, and this fault will be back.")
+  expect tab.has_text(css("#purpose"), "You had been favoring the drain pump")
+}
+
+test "a misjudged fault comes back" {
+  tab = open_case(Case(:no_turn, :motor), history: [guessed(:pump, :filter), solved(:belt)])
+  send(tab, :motor)
+  tab.click("Take the next call")
+  send(tab, :filter)
+  expect tab.texts(css(".part-card h3")) == ["6. Pump filter"]
+  expect tab.has_text(css("#purpose"), "You had misjudged the pump filter")
+}
+
+test "each suspect's line ends under the check that ruled it out" {
+  tab = open_case(checked(:no_drain, :pump, [:lock_click, :pump_sound]))
+  send(tab, :pump)
+  expect tab.texts(css(".track b")) == ["✕", "Still fit", "The fault", "✕", "✕"]
+  columns = tab.bounding_boxes(css(".stop, .finish"))
+  markers = tab.bounding_boxes(css(".track b"))
+  ends = markers.map(marker => columns.count(column => column.x <= marker.x))
+  expect ends == [2, 3, 3, 2, 1]
+}
+
+test "the coach's route can be set beside the trainee's" {
+  tab = open_case(checked(:no_drain, :filter, [:lock_click]))
+  send(tab, :pump)
+  expect tab.texts(css(".stop b")) == ["Clicks"]
+  tab.click("The coach's route")
+  expect tab.texts(css(".stop b")) == ["In front", "Clogged"]
+  expect tab.texts(css(".track b")) == ["✕", "The fault", "✕", "✕", "✕"]
+}
+
+test "the focus goes to the verdict, which a second Enter doesn't skip, and then to the caller" {
+  tab = open_case(Case(:no_drain, :pump))
+  tab.click("Drain pump")
+  tab.press_in("Send the drain pump", "enter")
+  tab.press("enter")
+  expect tab.is_focused(css(".judgment"))
+  tab.press_in("Take the next call", "enter")
+  expect tab.is_focused(css(".caller"))
+}

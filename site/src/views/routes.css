@@ -1,0 +1,50 @@
+.scroller { margin: 0; padding: 0; overflow-x: auto }
+
+.route {
+  display: grid;
+  grid-template-columns: max-content repeat(var(--columns), minmax(3.6rem, 1fr));
+  row-gap: 0.25rem;
+  font-size: 0.85rem;
+}
+
+.stops, .lane { display: grid; grid-column: 1 / -1; grid-template-columns: subgrid }
+
+.stops {
+  align-items: end;
+  color: var(--muted-foreground);
+  font-size: 0.78rem;
+  line-height: 1.25;
+  text-align: center;
+}
+
+.stop b { display: block; color: var(--foreground) }
+
+.lane { --line: #ffc247; --ink: #2a1d00 }
+.lane.cause { --line: #c8372a; --ink: white; font-weight: 700 }
+.lane.stopped { --line: var(--accent); --ink: var(--muted-foreground); color: var(--ink) }
+
+.name { display: flex; align-items: center; gap: 0.4rem; padding-right: 0.5rem }
+.name .part-number { background: var(--line); color: var(--ink) }
+
+/* The line stops in the middle of its last column, under the marker. */
+.track {
+  display: grid;
+  grid-column: span var(--length);
+  grid-template-columns: subgrid;
+  place-items: center;
+  background: linear-gradient(var(--line) 0 0) left / calc(100% - 50% / var(--length)) 5px no-repeat;
+}
+
+.track b {
+  grid-column: -2;
+  padding: 0.1rem 0.35rem;
+  border-radius: 1rem;
+  background: var(--line);
+  color: var(--ink);
+  font-size: 0.7rem;
+  white-space: nowrap;
+}
+
+@media (max-width: 40rem) {
+  .name { max-width: 5.8rem; font-size: 0.72rem; line-height: 1.1 }
+}
