@@ -6,6 +6,10 @@
   --radius: 10px;
   --font-quote: "Iowan Old Style", Georgia, "Liberation Serif", serif;
   --paper: light-dark(#f4f2ec, #0d1419);
+  --broken: #ff7566;
+  --proved: #7cc8ff;
+  --mastered: #5fe09a;
+  --suspect: #ffc247;
   --suspect-fill: light-dark(#fff8e6, #2a2312);
   --suspect-edge: light-dark(#ecc979, #6b5320);
   background: var(--paper);
@@ -54,7 +58,7 @@ main :is(h2, h3, p), h1 { margin: 0 }
   width: 1.5rem;
   height: 1.5rem;
   border-radius: 50%;
-  background: #ffc247;
+  background: var(--suspect);
   color: #2a1d00;
   font-size: 0.75rem;
   font-weight: 700;

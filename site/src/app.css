@@ -4,12 +4,18 @@
   display: flex;
   flex-wrap: wrap;
   align-items: center;
-  gap: 0.25rem 2rem;
+  gap: 0.25rem clamp(0.5rem, 3vw, 2rem);
   padding: 0.75rem 0;
 }
 
 h1 { display: flex; align-items: center; gap: 0.5rem; font-size: 1.2rem }
 h1 :global(svg) { width: 1.6rem; height: 1.6rem; color: var(--primary-text) }
+
+.screens { margin: 0; border: none; box-shadow: none }
+.screen { margin: 0; padding: 0 }
+
+.mastery { display: flex; align-items: center; gap: 0.6rem; margin: 0 0 0 auto; font-size: 0.85rem }
+.mastery progress { width: clamp(2rem, 9vw, 8rem) }
 
 .alert { margin-bottom: 1rem }
 

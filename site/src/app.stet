@@ -1,13 +1,35 @@
 import icons { Icon }
+import widgets/tabs
 import widgets/tooltips
+import ./rules/faults { Fault }
+import ./rules/progress { count_standing }
 import ./session
 import ./views/call { Call }
 import ./views/debrief { Debrief }
+import ./views/report_card { ReportCard }
+
+table Screen | label: Str {
+  drill      | "Drill"
+  progress   | "Progress"
+}
 
 view Page() {
+  var screen = Screen.drill
+
   <div class="page">
     <header class="masthead">
       <h1><Icon name={icons.washing_machine}/>"Where to Measure Next"</h1>
+      <tabs.Tabs
+        id="screens"
+        class="screens"
+        aria-label="Screens"
+        items={Screen.all}
+        selected={@screen}
+        on.select={@screen = value}
+      >
+        view label(item) { {item.label} }
+      </tabs.Tabs>
+      <Mastery/>
     </header>
     <main>
       if session.was_unreadable {
@@ -15,7 +37,12 @@ view Page() {
           "Your saved progress couldn't be read, so the drill has started over."
         </p>
       }
-      <CurrentCase key={session.case_number}/>
+      <tabs.Panel id="screens" class="screen">
+        match @screen {
+          :drill => <CurrentCase key={session.case_number}/>
+          :progress => <ReportCard/>
+        }
+      </tabs.Panel>
     </main>
     <tooltips.Tooltips/>
   </div>
@@ -27,4 +54,13 @@ view CurrentCase() {
   } else if session.history.last() is some(diagnosis) {
     <Debrief diagnosis={diagnosis}/>
   }
+}
+
+view Mastery() {
+  live mastered = count_standing(:mastered, session.history)
+
+  <label class="mastery">
+    <progress value={@mastered} max={Fault.all.size}></progress>
+    <span>"{@mastered} of {Fault.all.size} mastered"</span>
+  </label>
 }

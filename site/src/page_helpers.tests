@@ -4,6 +4,7 @@ import test_tabs { BrowserTab, open_blank_tab }
 import ./rules/cases { Case }
 import ./rules/diagnoses { Diagnosis }
 import ./rules/faults { Fault }
+import ./rules/samples { checked, naming }
 
 pub fn saved_drill(case: Case, history: List<Diagnosis> = []) -> Text {
   "\{\"history\":{json.encode(history)},\"open\":{json.encode(case)}}"
@@ -23,4 +24,15 @@ pub fn open_case(case: Case, history: List<Diagnosis> = []) -> BrowserTab {
 pub fn send(tab: BrowserTab, part: Fault) {
   tab.click(part.part)
   tab.click("Send {part.noun()}")
+}
+
+// A mastery, a wasteful proof, a lucky guess and a wrong one. Their checks score 50; 0, 50 and 0;
+// 100; and nothing.
+pub fn four_cases() -> List<Diagnosis> {
+  [
+    naming(:filter, checked(:no_drain, :filter, [:open_filter])),
+    naming(:board, checked(:no_drain, :board, [:drain_test, :lock_click, :bucket])),
+    naming(:pump, checked(:no_drain, :pump, [:pump_sound])),
+    naming(:pump, checked(:stalls, :heater, [])),
+  ]
 }

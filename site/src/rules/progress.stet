@@ -4,7 +4,7 @@ import ./faults { Fault }
 import ./steps { count_wasted, steps_of }
 
 // A habit is judged on this many of the latest cases, so that one she has dropped is forgotten.
-pub const habit_span = 12
+const habit_span = 12
 
 // One guess makes a favorite, and so do two proofs, but one proof doesn't.
 const least_pull = 2

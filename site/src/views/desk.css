@@ -20,6 +20,8 @@
   color: #eef7fb;
 }
 
+.bench :global(h2) { color: inherit; font: italic 1.45rem / 1.2 var(--font-quote) }
+
 .paperwork { display: grid; grid-template-columns: minmax(0, 1fr); gap: 0.75rem }
 
 .caller {

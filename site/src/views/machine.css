@@ -2,8 +2,10 @@
 
 .tone-plain { --tone: #5b839c }
 .tone-cleared { --tone: #5b839c }
-.tone-suspect { --tone: #ffc247 }
-.tone-broken { --tone: #ff7566 }
+.tone-suspect { --tone: var(--suspect) }
+.tone-broken { --tone: var(--broken) }
+.tone-proved { --tone: var(--proved) }
+.tone-mastered { --tone: var(--mastered) }
 
 .cabinet, .part { stroke-linecap: round; stroke-linejoin: round }
 .cabinet { fill: none; stroke: #5b839c; stroke-width: 1.5 }

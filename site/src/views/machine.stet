@@ -3,7 +3,7 @@ import ../rules/checks { Check, Reading }
 import ../rules/faults { Fault, Symptom }
 import ./shapes { is_line, outline, pin_spot, probe_spot }
 
-pub type Tone = plain | suspect | cleared | broken
+pub type Tone = plain | suspect | cleared | broken | proved | mastered
 
 // Lights up those of a complaint's suspects that are left.
 pub fn suspect_tones(symptom: Symptom, left: [Fault]) -> Map<Fault, Tone> {

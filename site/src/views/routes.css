@@ -19,7 +19,7 @@
 
 .stop b { display: block; color: var(--foreground) }
 
-.lane { --line: #ffc247; --ink: #2a1d00 }
+.lane { --line: var(--suspect); --ink: #2a1d00 }
 .lane.cause { --line: #c8372a; --ink: white; font-weight: 700 }
 .lane.stopped { --line: var(--accent); --ink: var(--muted-foreground); color: var(--ink) }
 

@@ -1,0 +1,38 @@
+import test_tabs { css, open_tab }
+import ../page_helpers { four_cases, open_case }
+import ../rules/cases { Case }
+
+with test_tabs
+
+test "the figures and lists add up the cases that have been judged" {
+  tab = open_case(Case(:leak, :bearings), history: four_cases())
+  tab.click("Progress")
+  expect tab.texts(css(".figures dd")) == ["4", "1", "2", "2 of 5", "40"]
+  expect tab.texts(css("#favorite b")) == ["the drain pump"]
+  expect tab.texts(css("#coming-back b")) == ["the drain pump and the heater"]
+  expect tab.texts(css(".standing h3"))
+    == ["Mastered: 1", "Proved: 1", "Misjudged: 2", "Not met yet: 15"]
+  expect tab.texts(css(".standing-mastered b, .standing-proved b"))
+    == ["Pump filter", "Control board"]
+  expect tab.texts(css(".pin.tone-mastered")) == ["6"]
+  expect tab.texts(css(".pin.tone-proved")) == ["19"]
+  expect tab.texts(css(".pin.tone-broken")) == ["7", "15"]
+}
+
+test "the count in the heading is of mastered faults alone" {
+  tab = open_case(Case(:no_drain, :filter), history: four_cases()[1..])
+  expect tab.is_visible("0 of 19 mastered")
+  for control in ["Coach", "Open the filter"] { tab.click(control) }
+  page_helpers.send(tab, :filter)
+  expect tab.is_visible("1 of 19 mastered")
+}
+
+test "a newcomer's report is empty, and visiting it leaves her case as it was" {
+  tab = open_tab("/")
+  tab.click("Spin test")
+  tab.click("Progress")
+  expect tab.texts(css(".figures dd")) == ["0", "0", "0", "0 of 0", "–"]
+  expect tab.count(css("#favorite b, #coming-back b")) == 0
+  tab.click("Drill")
+  expect tab.count(css(".made")) == 1
+}
