@@ -1,4 +1,5 @@
 import icons { Icon }
+import widgets/dialog
 import widgets/tabs
 import widgets/tooltips
 import ./rules/faults { Fault }
@@ -7,6 +8,8 @@ import ./session
 import ./views/call { Call }
 import ./views/debrief { Debrief }
 import ./views/report_card { ReportCard }
+
+claim before session.start_over() { dialog.confirm returned true }
 
 table Screen | label: Str {
   drill      | "Drill"
@@ -44,6 +47,7 @@ view Page() {
         }
       </tabs.Panel>
     </main>
+    <dialog.ConfirmDialog/>
     <tooltips.Tooltips/>
   </div>
 }

@@ -46,3 +46,5 @@ pub fn take_next_call() {
   seed = new_seed()
   change_shown_case(it => it.take_next_call(seed))
 }
+
+pub fn start_over() { @saved.set(Drill(new_seed())) }

@@ -3,6 +3,7 @@ import ../rules/faults { Fault }
 import ../rules/progress { Standing, favorite, misjudged, standing_of }
 import ../rules/steps { average_points, count_wasted, steps_of }
 import ../session
+import ./case_log { CaseLog }
 import ./desk { Desk }
 import ./machine { Machine, Tone }
 import ./wording { list_parts }
@@ -25,6 +26,7 @@ pub view ReportCard() {
     <Figures/>
     <div class="habits"><Favorite/><ComingBack/></div>
     <Standings/>
+    <CaseLog key={session.history.is_empty()}/>
   </Desk>
 }
 

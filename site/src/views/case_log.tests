@@ -1,0 +1,46 @@
+import test_tabs { css, open_tab, role }
+import ../page_helpers { four_cases, open_case }
+import ../rules/cases { Case }
+
+with test_tabs
+
+test "past cases are listed from the latest, without the one that's open" {
+  tab = open_case(Case(:leak, :bearings), history: four_cases())
+  tab.click("Progress")
+  cells = tab.texts(css("tbody td"))
+  expect cells.chunks(6).map(row => row.join("|")) == [
+    "Case 4|Never finishes|Heater|Drain pump|Wrong guess|",
+    "Case 3|Won't drain|Drain pump|Drain pump|Lucky guess|100",
+    "Case 2|Won't drain|Control board|Control board|Proved|16",
+    "Case 1|Won't drain|Pump filter|Pump filter|Proved|50",
+  ]
+}
+
+test "a past case can be reopened" {
+  tab = open_case(Case(:leak, :bearings), history: four_cases())
+  tab.click("Progress")
+  tab.click("Case 2")
+  expect tab.is_visible("It was the control board, and you proved it.")
+  tab.click("Close")
+  expect tab.count(role(:dialog)) == 0
+}
+
+test "starting over asks first" {
+  tab = open_case(Case(:leak, :bearings), history: four_cases())
+  for control in ["Progress", "Start over", "Cancel"] { tab.click(control) }
+  expect tab.is_visible("1 of 19 mastered")
+  for control in ["Start over", "Erase"] { tab.click(control) }
+  tab.reload()
+  expect tab.is_visible("0 of 19 mastered") and tab.is_visible("Case 1 · Ada Okafor")
+}
+
+test "a reopened case closes for good when another tab starts over" {
+  first = open_case(Case(:leak, :bearings), history: four_cases())
+  for control in ["Progress", "Case 1"] { first.click(control) }
+  expect first.count(role(:dialog)) == 1
+  second = open_tab("/")
+  for control in ["Progress", "Start over", "Erase", "Drill"] { second.click(control) }
+  second.click(css("li:first-child > .suspect"))
+  second.click(css(".dispatch button"))
+  expect first.count(role(:dialog)) == 0
+}
