@@ -7,6 +7,7 @@ import ./rules/progress { count_standing }
 import ./session
 import ./views/call { Call }
 import ./views/debrief { Debrief }
+import ./views/manual { Manual }
 import ./views/report_card { ReportCard }
 
 claim before session.start_over() { dialog.confirm returned true }
@@ -14,6 +15,7 @@ claim before session.start_over() { dialog.confirm returned true }
 table Screen | label: Str {
   drill      | "Drill"
   progress   | "Progress"
+  manual     | "Manual"
 }
 
 view Page() {
@@ -44,6 +46,7 @@ view Page() {
         match @screen {
           :drill => <CurrentCase key={session.case_number}/>
           :progress => <ReportCard/>
+          :manual => <Manual/>
         }
       </tabs.Panel>
     </main>

@@ -1,0 +1,104 @@
+// The screen that explains the drill, and lists what each fault does to the readings.
+import fields { Fields }
+import extra/data_table { column }
+import ../rules/checks { reading_of, signs_of }
+import ../rules/faults { Fault }
+import ../session
+import ./desk { Desk }
+import ./machine { Machine, Tone }
+import ./part_card { PartCard }
+
+pub data Entry { fault: Fault, part: Text, complaints: Text, signs: Text }
+
+pub Entry is Fields
+
+fn entry_for(fault: Fault) -> Entry {
+  signs = signs_of(fault).map(check => "{check.label}: {reading_of(check, fault).label}")
+  complaints = fault.symptoms().map(symptom => "{symptom.label}")
+  Entry { fault, part: fault.part, complaints: complaints.join(", "), signs: signs.join(" · ") }
+}
+
+pub view Manual() {
+  var chosen = Fault.inlet_hose
+
+  live tones = Map.of(Fault.all, it => (it, if it == @chosen { Tone.suspect } else { Tone.plain }))
+
+  <Desk>
+    view bench() {
+      <h2>"Inside the Eddy W7"</h2>
+      <Machine tones={@tones} chosen={@chosen} on.choose={@chosen = value}/>
+      <PartCard fault={@chosen} id="chosen-part" role="status"/>
+    }
+    <Instructions/>
+    <FaultTable
+      on.choose={
+        @chosen = value
+        Window.scroll_into_view("chosen-part")
+      }
+    />
+  </Desk>
+}
+
+view Instructions() {
+  <section class="panel">
+    <header>
+      <h2>"How the drill works"</h2>
+      <p>"The machine is invented, so don't repair a real one by it."</p>
+    </header>
+    <div class="instructions">
+      <p>
+        <b>"Narrow it down"</b>
+        "Each call hides one fault. Make checks until no other fits, and then send the part. "
+        "A right guess doesn't count."
+      </p>
+      <p>
+        <b>"Split the suspects"</b>
+        "A check is scored by how many suspects it rules out on average, where the best on offer "
+        "gets 100. One that can't rule out any is wasted."
+      </p>
+      <p>
+        <b>"Master each fault"</b>
+        "Prove it with the coach off and no check wasted. You may use this manual at any time."
+      </p>
+    </div>
+  </section>
+}
+
+view FaultTable(on.choose: Fault) {
+  var is_narrowed = false
+
+  live listed: List<Fault> = match session.open_case {
+    some(case) if @is_narrowed => case.symptom.suspects()
+    else => Fault.all
+  }
+
+  live columns = [
+    column("part", "Part"),
+    column("signs", "Readings that aren't normal", sortable: false, cell_class: "wrap"),
+    column("complaints", "Complaints", sortable: false, cell_class: "wrap"),
+  ]
+  live table = data_table.table(@listed.map(entry_for), entry => entry.part, @columns)
+
+  <section class="panel">
+    <header>
+      <h2>"What each fault reads"</h2>
+      if session.open_case is not none {
+        <label class="end">
+          <input type="checkbox" checked={edit @is_narrowed}/>"Only this call's suspects"
+        </label>
+      }
+    </header>
+    <data_table.Search table={@table} label="Search the faults"/>
+    <data_table.Table table={@table} label="Faults">
+      view cell(entry, field) {
+        if field == "part" {
+          <button class="plain part" aria-label={entry.part} on.click={on.choose(entry.fault)}>
+            <span class="part-number">{entry.fault.number()}</span>{entry.part}
+          </button>
+        } else {
+          "{@table.cell_text(entry, field)}"
+        }
+      }
+    </data_table.Table>
+  </section>
+}

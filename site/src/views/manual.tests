@@ -1,0 +1,27 @@
+import test_tabs { css, wait }
+import ../page_helpers { open_case }
+import ../rules/samples { checked }
+
+with test_tabs
+
+test "the manual can be searched for a reading" {
+  tab = open_case(checked(:no_drain, :pump, []))
+  tab.click("Manual")
+  expect tab.count(css("tbody .part")) == 19
+  tab.type("Search the faults", "grinds")
+  wait(1s)
+  expect tab.texts(css("tbody td"))[1..] == [
+    "Turn the drum: Grinds · Push the drum: Clunks · Water marks: Behind · Spin test: Gives up",
+    "Noisy, Leaks",
+  ]
+  tab.click("Bearings")
+  expect tab.texts(css(".part-card h3")) == ["13. Bearings"]
+  expect tab.texts(css(".pin.chosen")) == ["13"]
+}
+
+test "the manual narrows to the call's suspects, but doesn't say which are ruled out" {
+  tab = open_case(checked(:no_drain, :pump, [:pump_sound]))
+  tab.click("Manual")
+  tab.click("Only this call's suspects")
+  expect tab.texts(css("tbody .part-number")) == ["5", "6", "7", "8", "19"]
+}
