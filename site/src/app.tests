@@ -1,6 +1,8 @@
 import test_tabs { css, open_tab, role }
-import ./page_helpers { open_case, open_saved, send }
+import ./page_helpers { four_cases, open_case, open_saved, send }
 import ./rules/cases { Case }
+import ./rules/checks { Check }
+import ./rules/samples { checked }
 
 with test_tabs
 
@@ -77,4 +79,47 @@ test "two tabs work on the same case, and a choice doesn't carry over to the nex
 test "a saved drill that breaks the rules is set aside, with a notice" {
   tab = open_saved(each("not JSON", `{}`, `{"open":{"symptom":"leak","fault":"belt"}}`))
   expect tab.has_text(role(:alert), "couldn't be read") and tab.is_visible("Case 1 · Ada Okafor")
+}
+
+test "the arrow keys can pass over the drill's tab without losing the focus" {
+  tab = open_case(Case(:no_drain, :pump))
+  send(tab, :pump)
+  if each(false, true) { tab.click("Take the next call") }
+  tab.click("Progress")
+  tab.press("left")
+  expect tab.is_focused("Drill")
+}
+
+test "the second half of a double click does nothing on the screen that the first brought" {
+  tab = open_case(Case(:wet_load, :pump))
+  tab.resize(each(390, 700, 1366), 800)
+  tab.click("Drain pump")
+  tab.double_click("Send the drain pump")
+  expect tab.is_visible("Lucky guess · Premature")
+  tab.double_click("Take the next call")
+  expect tab.is_visible("Case 2 · Tom Reyes") and tab.count(css(".made")) == 0
+  expect tab.is_checked("Coach") and tab.is_disabled("Send a part")
+}
+
+test "the drill goes on when nothing can be saved" {
+  tab = open_case(Case(:no_drain, :pump))
+  tab.set_storage_full(true)
+  tab.click("Pump sound")
+  tab.click("Open the filter")
+  send(tab, :pump)
+  expect tab.is_visible("It was the drain pump, and you proved it.")
+}
+
+test "every screen fits a small phone, even after every check" {
+  tab = open_case(checked(:wet_load, :pump, Check.all))
+  tab.resize(340, 700)
+  for control in ["Drain pump", "Send the drain pump", "Progress", "Manual"] {
+    tab.click(control)
+    expect not tab.overflows_horizontally(css("html"))
+  }
+}
+
+test "random presses never break the page" {
+  set_time_limit(120s)
+  open_case(Case(:leak, :filter), history: four_cases()).run_random_steps(150)
 }
