@@ -4,6 +4,7 @@ import extra/data_table { column }
 import ../rules/checks { reading_of, signs_of }
 import ../rules/faults { Fault }
 import ../session
+import ./check_table { CheckTable }
 import ./desk { Desk }
 import ./machine { Machine, Tone }
 import ./part_card { PartCard }
@@ -36,6 +37,7 @@ pub view Manual() {
         Window.scroll_into_view("chosen-part")
       }
     />
+    <CheckTable/>
   </Desk>
 }
 
@@ -95,10 +97,20 @@ view FaultTable(on.choose: Fault) {
           <button class="plain part" aria-label={entry.part} on.click={on.choose(entry.fault)}>
             <span class="part-number">{entry.fault.number()}</span>{entry.part}
           </button>
+        } else if field == "signs" {
+          <Signs fault={entry.fault}/>
         } else {
           "{@table.cell_text(entry, field)}"
         }
       }
     </data_table.Table>
   </section>
+}
+
+view Signs(fault: Fault) {
+  <ul class="bare-list signs">
+    for check in signs_of(fault) {
+      <li>"{check.label}: "<b>{reading_of(check, fault).label}</b></li>
+    }
+  </ul>
 }
