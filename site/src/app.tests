@@ -123,3 +123,13 @@ test "random presses never break the page" {
   set_time_limit(120s)
   open_case(Case(:leak, :filter), history: four_cases()).run_random_steps(150)
 }
+
+test "a thousand cases are kept and added up" {
+  history = List.filled_by(1000, at => four_cases()[at % 4])
+  tab = open_case(Case(:no_drain, :filter), history: history)
+  tab.click("Open the filter")
+  send(tab, :filter)
+  tab.click("Take the next call")
+  tab.click("Progress")
+  expect tab.texts(css(".figures dd")) == ["1001", "250", "500", "500 of 1251", "40"]
+}

@@ -3,6 +3,7 @@ import icons { Icon }
 import ../rules/cases { Case }
 import ../rules/diagnoses { Diagnosis }
 import ../rules/faults { Fault }
+import ../rules/progress { count_standing }
 import ../rules/schedule { Purpose, purpose_after }
 import ../rules/steps { steps_of }
 import ../session
@@ -21,6 +22,11 @@ pub view Debrief(diagnosis: Diagnosis) {
       <PartCard fault={diagnosis.case.fault}/>
     }
     <Report diagnosis={diagnosis} number={session.case_number}>
+      if count_standing(:mastered, session.history) == Fault.all.size {
+        <p class="alert success" id="finished">
+          <Icon name={icons.award}/>"You've mastered every fault. More calls will keep you sharp."
+        </p>
+      }
       <button class="primary next" on.click={session.take_next_call()}>
         <Icon name={icons.phone_incoming}/>"Take the next call"
       </button>

@@ -65,3 +65,13 @@ test "the focus goes to the verdict, which a second Enter doesn't skip, and then
   tab.press_in("Take the next call", "enter")
   expect tab.is_focused(css(".caller"))
 }
+
+test "mastering the last fault is celebrated, and guessing it isn't" {
+  is_checked = each(true, false)
+  others = Fault.all.filter(fault => fault != :filter).map(solved)
+  tab = open_case(Case(:no_drain, :filter), history: others)
+  tab.click("Coach")
+  if is_checked { tab.click("Open the filter") }
+  send(tab, :filter)
+  expect tab.is_visible(css("#finished")) == is_checked
+}
