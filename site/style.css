@@ -13,6 +13,12 @@
   --suspect-fill: light-dark(#fff8e6, #2a2312);
   --suspect-edge: light-dark(#ecc979, #6b5320);
   background: var(--paper);
+  scrollbar-gutter: stable;
+}
+
+/* Whatever has the focus stays clear of the readout, on a screen where that's fixed. */
+@media (max-width: 60rem) {
+  :root { scroll-padding-bottom: 7rem }
 }
 
 body { background: none }

@@ -14,7 +14,7 @@ pub table Check | method: Method | label: Str         | how: Str {
   push_drum     | :ask           | "Push the drum"    | "Press the drum down and let it go."
   water_marks   | :ask           | "Water marks"      | "Look for marks on the floor, front and back."
   open_filter   | :ask           | "Open the filter"  | "Unscrew the pump filter and look inside."
-  soap_drawer   | :ask           | "Soap drawer"      | "See whether the last wash took its soap."
+  soap_drawer   | :ask           | "Soap drawer"      | "Add soap, start a wash and see if it goes."
   bucket        | :ask           | "Hose in a bucket" | "Unhook the inlet hose and open the tap."
   fill_test     | :run           | "Fill test"        | "Have the machine fill to the halfway mark."
   drain_test    | :run           | "Drain test"       | "Pour in a bucket of water and have it drain."

@@ -36,7 +36,7 @@ pub table Symptom | label: Str        | complaint: Str {
   no_fill         | "Won't fill"      | "I press start and wait, and it just never fills up."
   no_drain        | "Won't drain"     | "There's gray water sitting in the drum, and it won't go."
   no_turn         | "Drum won't turn" | "The lights are on, but the drum isn't going around."
-  wet_load        | "Soaking laundry" | "Everything comes out so wet that I have to wring it."
+  wet_load        | "Soaking laundry" | "Today's load came out so wet that I had to wring it."
   poor_wash       | "Poor wash"       | "The clothes come out as dirty as they went in."
   noise           | "Noisy"           | "It's making a noise that it never used to make."
   leak            | "Leaks"           | "There's a puddle on my floor after every wash."

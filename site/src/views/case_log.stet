@@ -41,7 +41,7 @@ pub view CaseLog() {
     column("fault", "Fault"),
     column("sent", "You sent"),
     column("verdict", "Verdict"),
-    column("score", "Score"),
+    column("score", "Check score"),
   ]
   live table =
     data_table.table(@entries, entry => "{entry.number}", @columns, default_sort: "-number")

@@ -17,7 +17,7 @@ pub view CoachSwitch(was_coached: Bool) {
 }
 
 table note(has_coach: Bool, was_coached: Bool) -> Str {
-  true  | _     => "It crosses off suspects and forecasts readings. To master a fault, work without it."
+  true  | _     => "Point at a check or choose a suspect for a forecast. To master a fault, switch this off first."
   false | false => "You're on your own. Prove the fault, with no check wasted, to master it."
   false | true  => "The coach has helped on this case, so it can be proved but not mastered."
 }

@@ -33,7 +33,7 @@
   scroll-margin-top: 10rem;
 }
 
-.caller q { grid-column: 1 / -1; font: italic 1.45rem / 1.2 var(--font-quote) }
+.caller q { grid-column: 1 / -1; font: italic 1.45rem / 1.2 var(--font-quote); text-wrap: balance }
 
 @media (max-width: 60rem) {
   .desk { grid-template-columns: minmax(0, 1fr) }

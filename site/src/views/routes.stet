@@ -51,12 +51,7 @@ view Route(case: Case) {
 view Lane(fault: Fault, steps: List<Step>, is_cause: Bool) {
   stopped_at = steps.find_where(step => step.ruled_out().has(fault))
 
-  <div
-    class="lane"
-    id="lane-{fault.name}"
-    class.cause={is_cause}
-    class.stopped={stopped_at is not none}
-  >
+  <div class="lane" class.cause={is_cause} class.stopped={stopped_at is not none}>
     <span class="name"><span class="part-number">{fault.number()}</span>{fault.part}</span>
     <span class="track" style.--length={(stopped_at else steps.size) + 1}>
       if stopped_at is some(at) {
