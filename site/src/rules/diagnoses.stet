@@ -16,15 +16,17 @@ pub table Verdict | label: Str {
   misread         | "Misread"
 }
 
-pub fn Diagnosis.verdict(self) -> Verdict {
-  spec is_only_fit = every other: Fault {
-    other == @case.fault
-      or not can_cause(@case.symptom, other)
-      or any check in @case.checks { reading_of(check, other) != reading_of(check, @case.fault) }
+spec fn is_settled(case: Case) -> Bool {
+  every other: Fault {
+    other == case.fault
+      or not can_cause(case.symptom, other)
+      or any check in case.checks { reading_of(check, other) != reading_of(check, case.fault) }
   }
+}
 
-  claim (result == :proved) == (@named == @case.fault and is_only_fit)
-  claim (result == :lucky) == (@named == @case.fault and not is_only_fit)
+pub fn Diagnosis.verdict(self) -> Verdict {
+  claim (result == :proved) == (@named == @case.fault and is_settled(@case))
+  claim (result == :lucky) == (@named == @case.fault and not is_settled(@case))
   claim (result == :misread) == not @case.suspects().has(@named)
 
   if @named == @case.fault {
@@ -35,7 +37,11 @@ pub fn Diagnosis.verdict(self) -> Verdict {
 }
 
 // Whether the part was named while more than one fault still fit.
-pub fn Diagnosis.is_premature(self) -> Bool { @case.suspects().any(other => other != @case.fault) }
+pub fn Diagnosis.is_premature(self) -> Bool {
+  claim result == not is_settled(@case)
+
+  @case.suspects().any(other => other != @case.fault)
+}
 
 // The first reading that the named part couldn't have given.
 pub fn Diagnosis.overlooked(self) -> Finding? {

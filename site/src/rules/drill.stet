@@ -67,5 +67,7 @@ pub fn Drill.name_part(edit self, named: Fault) {
 }
 
 pub fn Drill.take_next_call(edit self, seed: Int) {
+  claim if old @open is none { @open == deal(@history, seed) }
+
   if @open is none { @open = deal(@history, seed) }
 }

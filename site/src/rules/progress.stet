@@ -31,6 +31,10 @@ pub fn standing_after(diagnosis: Diagnosis) -> Standing {
 
 // Only a fault's latest case counts.
 pub fn standing_of(fault: Fault, history: [Diagnosis]) -> Standing {
+  claim if history.last_where(past => past.case.fault == fault) is some(past) {
+    result == standing_after(past)
+  }
+
   // No guess earns credit, however right it was.
   claim if result is :mastered | :proved {
     any past in history {

@@ -36,6 +36,9 @@ pub fn steps_of(case: Case) -> List<Step> {
     step.check == case.checks[at] and step.reading == reading_of(step.check, case.fault)
   }
 
+  // A check is judged on what was known when it was chosen.
+  claim every at, step in result { step.before == fitting(case.symptom, case.findings()[..at]) }
+
   findings = case.findings()
   List.filled_by(findings.size, at => Step {
     check: findings[at].check,
