@@ -57,7 +57,7 @@ view Page() {
 
 view CurrentCase() {
   if session.open_case is some(case) {
-    <Call case={case} number={session.case_number}/>
+    <Call key={case.symptom} case={case} number={session.case_number}/>
   } else if session.history.last() is some(diagnosis) {
     <Debrief diagnosis={diagnosis}/>
   }

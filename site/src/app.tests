@@ -1,7 +1,8 @@
 import test_tabs { css, open_tab, role }
-import ./page_helpers { four_cases, open_case, open_saved, send }
+import ./page_helpers { four_cases, open_case, open_saved, saved_drill, send }
 import ./rules/cases { Case }
 import ./rules/checks { Check }
+import ./rules/diagnoses { Diagnosis }
 import ./rules/samples { checked }
 
 with test_tabs
@@ -132,4 +133,22 @@ test "a thousand cases are kept and added up" {
   tab.click("Take the next call")
   tab.click("Progress")
   expect tab.texts(css(".figures dd")) == ["1001", "250", "500", "500 of 1251", "40"]
+}
+
+test "a part isn't sent for a case that another tab has dealt unseen" {
+  tab = open_case(Case(:no_drain, :pump))
+  tab.click("Drain pump")
+  history: List<Diagnosis> = four_cases()[..each(0, 4)]
+  tab.store(:local, "drill", saved_drill(Case(:leak, :filter), history: history), is_heard: false)
+  tab.click("Send the drain pump")
+  expect tab.texts(css("q")) == ["There's a puddle on my floor after every wash."]
+  expect tab.is_disabled("Send a part")
+}
+
+test "misreading a settled case is wrong, but isn't premature" {
+  tab = open_case(checked(:no_drain, :filter, [:open_filter]))
+  send(tab, :pump)
+  expect tab.texts(css(".judgment > .eyebrow")) == ["Misread"]
+  tab.click("Progress")
+  expect tab.texts(css(".figures dd")) == ["1", "1", "0", "0 of 1", "50"]
 }

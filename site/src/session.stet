@@ -24,10 +24,10 @@ task save_first_case {
   if @saved.found is none { @saved.set(@first_drill) }
 }
 
-// Another tab may have moved on, and a press that was meant for one case mustn't reach the next.
+// Another tab may have moved on or started over, and a press mustn't reach a case it wasn't for.
 fn change_shown_case(change: pure fn(edit Drill)) {
-  shown = @case_number
-  @saved.change(latest => if latest.case_number() == shown { change(edit latest) })
+  shown = @saved.value
+  @saved.change(latest => if latest == shown { change(edit latest) })
 }
 
 pub fn make_check(check: Check) { change_shown_case(it => it.make(check)) }

@@ -10,6 +10,7 @@ test "pointing at a check shows what each suspect that's left would read" {
   tab.hover("Water marks")
   expect tab.texts(css(".suspect small"))
     == ["If so: In front", "If so: In front", "If so: None", "If so: Behind", "Ruled out"]
+  expect tab.texts(css(".forecast:not(.abnormal)")) == ["If so: None"]
   expect tab.is_visible("Look for marks on the floor, front and back.")
 }
 
@@ -17,6 +18,7 @@ test "choosing a suspect marks the checks that it would upset" {
   tab = open_case(Case(:no_drain, :pump))
   tab.click("Drain hose")
   expect tab.texts(css(".sign")) == ["Behind?", "Stays?"]
+  expect tab.has_text(css(".dispatch"), "It's kinked shut")
 }
 
 test "following the hints proves a case with full marks" {

@@ -16,3 +16,12 @@ test "the drawing follows the suspects, and shows the fault only at the end" {
   expect tab.texts(css(".pin.tone-broken")) == ["7"]
   expect tab.attribute(css(".part.tone-broken"), "d") == outline(:pump)
 }
+
+test "the machine acts out the latest reading, and the probe goes to the check pointed at" {
+  tab = open_case(Case(:no_drain, :air_tube))
+  tab.click("Door click")
+  tab.click("Fill test")
+  expect tab.count(css(".machine.reading-overfills")) == 1
+  tab.hover("Pump sound")
+  expect (tab.attribute(css(".probe"), "style") else "").contains("116px 345px")
+}

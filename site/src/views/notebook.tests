@@ -33,6 +33,7 @@ test "the readout has the latest reading" {
   tab = open_case(Case(:no_drain, :pump))
   tab.click("Open the filter")
   tab.click("Pump sound")
+  expect tab.texts(css(".reading.abnormal")) == ["Rattles"]
   expect tab.texts(css(".display.abnormal > *")) == ["Pump sound", "Rattles"]
   expect tab.texts(css(".result > *")) == ["Sharp · 100", "Ruled out 3 of 4"]
 }
