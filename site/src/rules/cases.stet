@@ -27,6 +27,8 @@ pub Case is Json
 
 pub fn Case.new(symptom: Symptom, fault: Fault) -> Case {
   require can_cause(symptom, fault)
+  claim result.symptom == symptom and result.fault == fault
+  claim result.checks.is_empty() and result.crossed_off.is_empty() and not result.was_coached
 
   Case { symptom, fault }
 }
@@ -42,6 +44,10 @@ pub fn Case.make(edit self, check: Check) {
 pub fn Case.mark_coached(edit self) { @was_coached = true }
 
 pub fn Case.toggle_crossed_off(edit self, suspect: Fault) {
+  claim every fault: Fault {
+    @crossed_off.has(fault) == (old @crossed_off.has(fault) != (fault == suspect))
+  }
+
   if @crossed_off.has(suspect) {
     @crossed_off.retain(other => other != suspect)
   } else {

@@ -4,6 +4,7 @@ import ./cases { Case }
 import ./checks { Check }
 import ./diagnoses { Diagnosis }
 import ./faults { Fault }
+import ./progress { standing_of }
 import ./schedule { deal }
 
 pub type Drill {
@@ -14,9 +15,12 @@ pub type Drill {
 }
   claim @open is not none or not @history.is_empty()
   claim every method { keeps_its_word(old self, self) }
+  claim every method {
+    if admits_its_help(old self) { admits_its_help(self) }
+  }
 
-// A case keeps its fault, its complaint and its checks, and can only end by being judged. What has
-// been judged is never rewritten.
+// A case keeps its fault, its complaint, its checks in their order and any mark of help, and can
+// only end by being judged. What has been judged is never rewritten.
 spec fn keeps_its_word(was: Drill, now: Drill) -> Bool {
   before = was.open else return now.history == was.history
   after = now.open else return any named: Fault {
@@ -25,12 +29,24 @@ spec fn keeps_its_word(was: Drill, now: Drill) -> Bool {
 
   now.history == was.history
     and (after.fault, after.symptom) == (before.fault, before.symptom)
-    and before.checks.all(check => after.checks.has(check))
+    and before.checks.size <= after.checks.size
+    and after.checks[..before.checks.size] == before.checks
+    and (after.was_coached or not before.was_coached)
+}
+
+// The coach is never beside a reading in a case that could still pass for unaided.
+spec fn admits_its_help(drill: Drill) -> Bool {
+  case = drill.open else return true
+  case.was_coached or case.checks.is_empty() or not drill.has_coach
 }
 
 pub Drill is Json
 
-pub fn Drill.new(seed: Int) -> Drill { Drill { open: deal([], seed) } }
+pub fn Drill.new(seed: Int) -> Drill {
+  claim result.history.is_empty() and result.open == deal([], seed) and admits_its_help(result)
+
+  Drill { open: deal([], seed) }
+}
 
 // The number of the case that's open, or else of the one that has just been judged.
 pub fn Drill.case_number(self) -> Int {
@@ -38,6 +54,13 @@ pub fn Drill.case_number(self) -> Int {
 }
 
 pub fn Drill.make(edit self, check: Check) {
+  claim @has_coach == old @has_coach and (@open is none) == (old @open is none)
+  claim if old @open is some(was) and @open is some(now) {
+    now.checks == (if was.checks.has(check) { was.checks } else { was.checks + [check] })
+      and now.crossed_off == was.crossed_off
+      and now.was_coached == (was.was_coached or @has_coach)
+  }
+
   if edit @open is some(case) {
     case.make(check)
     if @has_coach { case.mark_coached() }
@@ -47,6 +70,13 @@ pub fn Drill.make(edit self, check: Check) {
 // The coach can be sent away for free before the first check. Calling it in after one counts as
 // help, since it shows what the readings have ruled out.
 pub fn Drill.set_coach(edit self, is_wanted: Bool) {
+  claim @has_coach == is_wanted and (@open is none) == (old @open is none)
+  claim if old @open is some(was) and @open is some(now) {
+    now.checks == was.checks
+      and now.crossed_off == was.crossed_off
+      and now.was_coached == (was.was_coached or (is_wanted and was.checks.size > 0))
+  }
+
   @has_coach = is_wanted
   if edit @open is some(case) {
     if is_wanted and not case.checks.is_empty() { case.mark_coached() }
@@ -54,20 +84,43 @@ pub fn Drill.set_coach(edit self, is_wanted: Bool) {
 }
 
 pub fn Drill.take_hint(edit self) {
+  claim @has_coach == old @has_coach and (@open is none) == (old @open is none)
+  claim if old @open is some(was) and @open is some(now) {
+    now.checks == was.checks and now.crossed_off == was.crossed_off and now.was_coached
+  }
+
   if edit @open is some(case) { case.mark_coached() }
 }
 
 pub fn Drill.toggle_crossed_off(edit self, suspect: Fault) {
+  claim @has_coach == old @has_coach and (@open is none) == (old @open is none)
+  claim if old @open is some(was) and @open is some(now) {
+    now.checks == was.checks and now.was_coached == was.was_coached and every fault: Fault {
+      now.crossed_off.has(fault) == (was.crossed_off.has(fault) != (fault == suspect))
+    }
+  }
+
   if edit @open is some(case) { case.toggle_crossed_off(suspect) }
 }
 
 pub fn Drill.name_part(edit self, named: Fault) {
+  claim @has_coach == old @has_coach and @open is none
+
+  // The part that's judged is the one that she sent, on the case just as she left it.
+  claim if old @open is some(case) { @history == old @history + [Diagnosis { case, named }] }
+
+  // A wrong part never earns credit.
+  claim if old @open is some(case) and named != case.fault {
+    standing_of(case.fault, @history) == :misjudged
+  }
+
   case = @open.take() else return
   @history.push(Diagnosis { case, named })
 }
 
 pub fn Drill.take_next_call(edit self, seed: Int) {
-  claim if old @open is none { @open == deal(@history, seed) }
+  claim @has_coach == old @has_coach
+  claim @open == if old @open is none { some(deal(@history, seed)) } else { old @open }
 
   if @open is none { @open = deal(@history, seed) }
 }

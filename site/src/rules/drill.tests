@@ -1,4 +1,3 @@
-import ./progress { standing_of }
 import ./steps { worked_example }
 
 fn Drill.case(self) -> Case { @open else panic("no case is open") }

@@ -88,3 +88,14 @@ test "pencil marks can be undone, outlast a reload, and prove nothing" {
   page_helpers.send(tab, :pump)
   expect tab.is_visible("Lucky guess · Premature")
 }
+
+test "a part that she has crossed off is judged as she sent it" {
+  tab = open_case(Case(:no_drain, :pump))
+  for control in ["Coach", "Pump sound", "Open the filter", "Cross off the drain hose"] {
+    tab.click(control)
+  }
+
+  page_helpers.send(tab, :drain_hose)
+  expect tab.is_visible("It was the drain pump, and you sent the drain hose.")
+  expect tab.is_visible("0 of 19 mastered")
+}
