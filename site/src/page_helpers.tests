@@ -6,8 +6,8 @@ import ./rules/diagnoses { Diagnosis }
 import ./rules/faults { Fault }
 import ./rules/samples { checked, naming }
 
-pub fn saved_drill(case: Case, history: List<Diagnosis> = []) -> Text {
-  "\{\"history\":{json.encode(history)},\"open\":{json.encode(case)}}"
+pub fn saved_drill(case: Case, history: List<Diagnosis> = [], has_coach: Bool = true) -> Text {
+  "\{\"history\":{json.encode(history)},\"open\":{json.encode(case)},\"has_coach\":{has_coach}}"
 }
 
 pub fn open_saved(text: Str) -> BrowserTab {
@@ -17,8 +17,8 @@ pub fn open_saved(text: Str) -> BrowserTab {
   tab
 }
 
-pub fn open_case(case: Case, history: List<Diagnosis> = []) -> BrowserTab {
-  open_saved(saved_drill(case, history: history))
+pub fn open_case(case: Case, history: List<Diagnosis> = [], has_coach: Bool = true) -> BrowserTab {
+  open_saved(saved_drill(case, history: history, has_coach: has_coach))
 }
 
 pub fn send(tab: BrowserTab, part: Fault) {

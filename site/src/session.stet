@@ -25,16 +25,22 @@ task save_first_case {
 }
 
 // Another tab may have moved on or started over, and a press mustn't reach a case it wasn't for.
-fn change_shown_case(change: pure fn(edit Drill)) {
+// Returns whether the change was made.
+fn change_shown_case(change: pure fn(edit Drill)) -> ignorable Bool {
   shown = @saved.value
-  @saved.change(latest => if latest == shown { change(edit latest) })
+  @saved.change(latest => {
+    if latest != shown { return false }
+    change(edit latest)
+    true
+  })
 }
 
 pub fn make_check(check: Check) { change_shown_case(it => it.make(check)) }
 
-pub fn take_hint() { change_shown_case(it => it.take_hint()) }
+// Returns false if the hint wasn't counted as help, and then it mustn't be given.
+pub fn take_hint() -> Bool { change_shown_case(it => it.take_hint()) }
 
-pub fn set_coach(is_wanted: Bool) { @saved.change(it => it.set_coach(is_wanted)) }
+pub fn set_coach(is_wanted: Bool) { change_shown_case(it => it.set_coach(is_wanted)) }
 
 pub fn toggle_crossed_off(suspect: Fault) {
   change_shown_case(it => it.toggle_crossed_off(suspect))

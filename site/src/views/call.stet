@@ -29,12 +29,15 @@ pub view Call(case: Case, number: Int) {
     case.symptom.suspects().filter(fault => not case.crossed_off.has(fault))
   }
 
+  // Another tab may have started over on the same complaint, and that case has had no help.
+  live counted_hint = if case.was_coached { @hint } else { none }
+
   // The check that the trainee is thinking about, and hasn't made yet.
-  live considered = unmade(@pointed_at, case) else unmade(@hint, case)
+  live considered = unmade(@pointed_at, case) else unmade(@counted_hint, case)
 
   fn give_hint() {
+    if not session.take_hint() { return }
     best = best_check(case.suspects())
-    session.take_hint()
     @hint = best
     Window.focus("check-{best.name}")
   }

@@ -1,0 +1,82 @@
+// A tab is stale when another has saved a drill that it hasn't yet heard of.
+import json
+import test_tabs { BrowserTab, css }
+import ./page_helpers { four_cases, open_case, saved_drill, send }
+import ./rules/cases { Case }
+import ./rules/samples { checked }
+
+with test_tabs
+
+// Every control that changes the open case, each with a setting of the coach in which it shows.
+fn each_control() -> (Str, Bool) {
+  each(
+    ("Pump sound", true),
+    ("Send the drain pump", true),
+    ("Where next?", true),
+    ("Coach", true),
+    ("Coach", false),
+    ("Cross off the air tube", false),
+  )
+}
+
+fn store_unheard(tab: BrowserTab, drill: Str) { tab.store(:local, "drill", drill, is_heard: false) }
+
+fn stored_drill(tab: BrowserTab) -> Drill? {
+  json.try_decode<Drill>(try tab.stored(:local, "drill"))
+}
+
+test "no press reaches a case that another tab has changed unseen" {
+  (control, is_coach_on) = each_control()
+  elsewhere = each(
+    saved_drill(Case(:leak, :filter), history: four_cases(), has_coach: is_coach_on),
+    saved_drill(Case(:no_drain, :filter), has_coach: is_coach_on),
+    saved_drill(checked(:no_drain, :pump, [:bucket]), has_coach: false),
+  )
+
+  tab = open_case(Case(:no_drain, :pump), has_coach: is_coach_on)
+  tab.click("Drain pump")
+  store_unheard(tab, elsewhere)
+  tab.click(control)
+  latest = json.decode<Drill>(elsewhere)
+  expect stored_drill(tab) == latest
+
+  // The tab catches up, so that her next press is for the case that she sees.
+  expect tab.texts(css("q")) == [latest.open?.symptom.complaint else ""]
+  expect tab.count(css(".made")) == latest.open?.checks.size
+  expect tab.is_checked("Coach") == latest.has_coach
+}
+
+test "each of those presses is saved from a tab that's up to date" {
+  (control, is_coach_on) = each_control()
+  tab = open_case(Case(:no_drain, :pump), has_coach: is_coach_on)
+  tab.click("Drain pump")
+  before = stored_drill(tab)
+  tab.click(control)
+  expect stored_drill(tab) is some(after) and after != before
+}
+
+test "a stale debrief doesn't skip the verdict on a later case" {
+  tab = open_case(Case(:no_drain, :pump))
+  send(tab, :pump)
+  store_unheard(tab, "\{\"history\":{json.encode(four_cases())}}")
+  tab.click("Take the next call")
+  expect tab.is_visible("It was the heater, and you sent the drain pump.")
+}
+
+test "a hint that wasn't counted as help isn't given" {
+  tab = open_case(Case(:no_drain, :pump))
+  store_unheard(tab, saved_drill(Case(:no_drain, :pump), has_coach: false))
+  tab.click("Where next?")
+  expect tab.has_text(css("#coach-note"), "You're on your own.")
+  expect tab.count(css(".considered")) == 0 and not tab.is_focused("Water marks")
+}
+
+test "a hint isn't carried into a fresh drill that has the same complaint" {
+  tab = open_case(Case(:no_drain, :pump))
+  tab.click("Where next?")
+  tab.focus("Coach")
+  expect tab.texts(css(".considered")) == ["Water marks"]
+  tab.store(:local, "drill", saved_drill(Case(:no_drain, :filter), has_coach: false))
+  expect tab.has_text(css("#coach-note"), "You're on your own.")
+  expect tab.count(css(".considered")) == 0
+}
