@@ -16,7 +16,7 @@ pub table Verdict | label: Str {
   misread         | "Misread"
 }
 
-spec fn is_settled(case: Case) -> Bool {
+pub spec fn is_settled(case: Case) -> Bool {
   every other: Fault {
     other == case.fault
       or not can_cause(case.symptom, other)

@@ -1,5 +1,5 @@
 // What a trainee's past diagnoses say about her. A history has the oldest first.
-import ./diagnoses { Diagnosis }
+import ./diagnoses { Diagnosis, is_settled }
 import ./faults { Fault }
 import ./steps { count_wasted, steps_of }
 
@@ -35,6 +35,8 @@ pub fn standing_of(fault: Fault, history: [Diagnosis]) -> Standing {
     result == standing_after(past)
   }
 
+  claim (result == :unseen) == every past in history { past.case.fault != fault }
+
   // No guess earns credit, however right it was.
   claim if result is :mastered | :proved {
     any past in history {
@@ -52,10 +54,21 @@ pub fn count_standing(standing: Standing, history: [Diagnosis]) -> Int {
   Fault.all.count(fault => standing_of(fault, history) == standing)
 }
 
+// The number of the latest case that hid this fault, counting from 0.
+pub spec fn last_met(fault: Fault, history: [Diagnosis]) -> Int {
+  history.find_last_where(past => past.case.fault == fault) else 0
+}
+
 // The misjudged faults, with the one that has waited longest first.
 pub fn misjudged(history: [Diagnosis]) -> List<Fault> {
   claim every fault: Fault {
     result.has(fault) == (standing_of(fault, history) == :misjudged)
+  }
+
+  claim every later in 0..result.size {
+    every earlier in 0..later {
+      last_met(result[earlier], history) <= last_met(result[later], history)
+    }
   }
 
   Fault.all
@@ -63,14 +76,39 @@ pub fn misjudged(history: [Diagnosis]) -> List<Fault> {
     .sorted_by(fault => history.find_last_where(past => past.case.fault == fault) else 0)
 }
 
+// What one case adds to a part's tally, as README.md has it. A misreading is no proof either.
+spec fn votes(past: Diagnosis, part: Fault) -> Int {
+  if past.named != part { return 0 }
+  if part == past.case.fault and is_settled(past.case) { 1 } else { 2 }
+}
+
+spec fn tally(part: Fault, history: [Diagnosis]) -> Int {
+  history[max(0, history.size - 12)..].sum(past => votes(past, part))
+}
+
 // How strongly she has been drawn to a part. Naming it without proof counts double.
 fn pull_of(part: Fault, recent: [Diagnosis]) -> Int {
+  claim result == recent.sum(past => votes(past, part))
+
   recent.count(past => past.named == part)
     + recent.count(past => past.named == part and past.verdict() != :proved)
 }
 
 // The part that has drawn her most of late. Of equals, it's the one that she named last.
 pub fn favorite(history: [Diagnosis]) -> Fault? {
+  claim (result is none) == every part: Fault { tally(part, history) < 2 }
+  claim if result is some(part) {
+    every other: Fault { tally(other, history) <= tally(part, history) }
+  }
+
+  // Sending a wrong part never goes unnoticed.
+  claim if history.last() is some(past) and past.named != past.case.fault { result is not none }
+
+  // She's never said to favor a part that she hasn't sent.
+  claim if result is some(part) {
+    any past in history { past.named == part }
+  }
+
   recent = history[max(0, history.size - habit_span)..]
   named = recent.reversed().map(past => past.named)
   part = try named.min_by(it => -pull_of(it, recent))

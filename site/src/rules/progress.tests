@@ -29,6 +29,13 @@ test "one guess makes a favorite, and one proof doesn't" {
   expect favorite([guessed(:pump, :filter), solved(:belt)]) == :pump
 }
 
+test "misreading a settled case counts double too" {
+  misread = naming(:pump, checked(:no_drain, :filter, [:open_filter]))
+  expect favorite([misread]) == :pump
+  expect favorite([solved(:belt), solved(:belt), misread]) == :pump
+  expect favorite([misread, solved(:belt), solved(:belt)]) == :belt
+}
+
 test "the favorite is the part named most, and then the one named last" {
   history = [guessed(:pump, :filter), guessed(:board, :air_tube)]
   expect favorite(history) == :board
