@@ -9,6 +9,7 @@ pub fn Finding.allows(self, fault: Fault) -> Bool { reading_of(@check, fault) ==
 
 // The faults that explain the complaint and every finding.
 pub fn fitting(symptom: Symptom, findings: [Finding]) -> List<Fault> {
+  claim result.size <= Fault.all.size
   claim every fault: Fault {
     result.has(fault)
       == (can_cause(symptom, fault)

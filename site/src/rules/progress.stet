@@ -24,6 +24,11 @@ pub fn standing_after(diagnosis: Diagnosis) -> Standing {
       and count_wasted(steps_of(diagnosis.case)) == 0)
   claim (result == :misjudged) == (diagnosis.verdict() != :proved)
 
+  // Nobody masters a fault by making every check in turn.
+  claim if result == :mastered {
+    every step in steps_of(diagnosis.case) { not step.ruled_out().is_empty() }
+  }
+
   if diagnosis.verdict() != :proved { return :misjudged }
   if diagnosis.case.was_coached or count_wasted(steps_of(diagnosis.case)) > 0 { return :proved }
   :mastered

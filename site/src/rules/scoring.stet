@@ -1,6 +1,6 @@
 // Scores a check by how many suspects it rules out, averaged over whichever of them might be the
 // fault. So a long shot that happens to come off earns no more than one that doesn't.
-import ./checks { Check }
+import ./checks { Check, reading_of }
 import ./faults { Fault }
 
 pub const full_marks = 100
@@ -19,22 +19,41 @@ pub table rating_of(points: Int) -> Rating {
   else    => :sharp
 }
 
+// How many suspects a check rules out on average, times the number of suspects.
+spec fn yield_of(check: Check, suspects: [Fault]) -> Int {
+  suspects.sum(hidden => suspects.count(it => reading_of(check, it) != reading_of(check, hidden)))
+}
+
 // The suspects that the check rules out, added up over each of them being the fault.
 fn power(check: Check, suspects: [Fault]) -> Int {
+  require suspects.size <= Fault.all.size
+  claim never panics
+  claim result == yield_of(check, suspects) and 0 <= result <= suspects.size * Fault.all.size
+
   suspects.sum(fault => suspects.count(other => check.tells_apart(fault, other)))
 }
 
 // The check that rules out the most. Of equals it's the first, which puts a question to the caller
 // before a test, and a test before the meter.
 pub fn best_check(suspects: [Fault]) -> Check {
-  claim every check in Check.all { power(check, suspects) <= power(result, suspects) }
+  require suspects.size <= Fault.all.size
+  claim never panics
+  claim every check: Check { yield_of(check, suspects) <= yield_of(result, suspects) }
 
   Check.all.min_by(check => -power(check, suspects)) else panic("there are no checks")
 }
 
 // The check's power as a percentage of the best one's, rounded up.
 pub fn points_for(check: Check, suspects: [Fault]) -> Int {
+  require suspects.size <= Fault.all.size
+  claim never panics
   claim 0 <= result <= 100
+  claim if result > 0 {
+    (result - 1) * yield_of(best_check(suspects), suspects)
+      < 100 * yield_of(check, suspects)
+      <= result * yield_of(best_check(suspects), suspects)
+  }
+
   claim (result == 0) == every fault in suspects {
     every other in suspects { not check.tells_apart(fault, other) }
   }
@@ -42,4 +61,13 @@ pub fn points_for(check: Check, suspects: [Fault]) -> Int {
   own = power(check, suspects)
   if own == 0 { return 0 }
   (full_marks * own).ceil_div(power(best_check(suspects), suspects))
+}
+
+// While two faults fit, the coach's hint gets full marks, so following it never costs a waste.
+pub proof fn a_hint_is_never_wasted(suspects: [Fault], one: Fault, other: Fault) {
+  require suspects.size <= Fault.all.size
+  require suspects.has(one) and suspects.has(other) and one != other
+  claim points_for(best_check(suspects), suspects) == 100
+
+  checks.faults_can_be_told_apart(one, other)
 }

@@ -12,14 +12,21 @@ pub type Step {
   pub readonly before: List<Fault>,
 }
   claim any fault in @before { reading_of(@check, fault) == @reading }
+  claim @before.size <= Fault.all.size
 
 pub fn Step.ruled_out(self) -> List<Fault> {
+  claim every fault: Fault {
+    result.has(fault) == (@before.has(fault) and reading_of(@check, fault) != @reading)
+  }
+
   @before.filter(fault => reading_of(@check, fault) != @reading)
 }
 
 pub fn Step.points(self) -> Int { points_for(@check, @before) }
 
 pub fn Step.rating(self) -> Rating {
+  claim (result == :sharp) == (@points() >= 90)
+  claim (result == :fair) == (60 <= @points() < 90)
   claim (result == :wasted) == @ruled_out().is_empty()
 
   // Nobody is flagged for bad luck, since a wasted check had only one reading to give.
@@ -47,7 +54,11 @@ pub fn steps_of(case: Case) -> List<Step> {
   })
 }
 
-pub fn count_wasted(steps: [Step]) -> Int { steps.count(step => step.rating() == :wasted) }
+pub fn count_wasted(steps: [Step]) -> Int {
+  claim result == steps.count(step => step.ruled_out().is_empty())
+
+  steps.count(step => step.rating() == :wasted)
+}
 
 // The mean of the steps' points, rounded down.
 pub fn average_points(steps: [Step]) -> Int? {
