@@ -43,6 +43,7 @@ spec fn admits_its_help(drill: Drill) -> Bool {
 pub Drill is Json
 
 pub fn Drill.new(seed: Int) -> Drill {
+  claim never panics
   claim result.history.is_empty() and result.open == deal([], seed) and admits_its_help(result)
 
   Drill { open: deal([], seed) }
@@ -119,6 +120,7 @@ pub fn Drill.name_part(edit self, named: Fault) {
 }
 
 pub fn Drill.take_next_call(edit self, seed: Int) {
+  claim never panics
   claim @has_coach == old @has_coach
   claim @open == if old @open is none { some(deal(@history, seed)) } else { old @open }
 

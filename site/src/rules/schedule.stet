@@ -3,7 +3,7 @@ import random
 import ./cases { Case }
 import ./diagnoses { Diagnosis }
 import ./faults { Fault, Symptom, can_cause }
-import ./progress { Standing, favorite, misjudged, standing_of }
+import ./progress { Standing, favorite, last_met, misjudged, standing_of }
 
 // A fault stays away for this many cases, so that it can't be named from memory.
 const rest_length = 2
@@ -31,7 +31,20 @@ pub fn purpose_after(history: [Diagnosis]) -> Purpose {
     standing_of(fault, history) == :misjudged and not is_resting(fault, history)
   }
 
+  // No fault is passed over for one that has waited less.
+  claim if result is :review(fault) {
+    every other: Fault {
+      if standing_of(other, history) == :misjudged and not is_resting(other, history) {
+        last_met(fault, history) <= last_met(other, history)
+      }
+    }
+  }
+
   claim if history.size % 3 == 1 and favorite(history) is some(part) { result == :lookalike(part) }
+
+  // The debrief gives this as the reason for the case, so it's never made up.
+  claim if result is :review(_) { history.size % 3 == 0 }
+  claim if result is :lookalike(part) { history.size % 3 == 1 and favorite(history) == part }
 
   match history.size % 3 {
     0 => :review(due(history) else return :practice)
@@ -48,46 +61,121 @@ fn Purpose.is_served_by(self, symptom: Symptom, fault: Fault) -> Bool {
   }
 }
 
-table need_of(standing: Standing) -> F64 {
-  :unseen    => 60.0
-  :misjudged => 20.0
-  :proved    => 8.0
-  :mastered  => 1.0
+// A case's share of the draw. It's never 0, so a draw always has a winner.
+type Worth = Int where 1 <= it <= 240
+
+table need_of(standing: Standing) -> Worth {
+  :unseen    => 60
+  :misjudged => 20
+  :proved    => 8
+  :mastered  => 1
 }
 
 // How much a case would teach. One that she has met with this very complaint teaches less.
-fn worth(symptom: Symptom, fault: Fault, history: [Diagnosis]) -> F64 {
+fn worth(symptom: Symptom, fault: Fault, history: [Diagnosis]) -> Worth {
   need = need_of(standing_of(fault, history))
   is_repeat = history.any(past => past.case.symptom == symptom and past.case.fault == fault)
-  if is_repeat { need } else { 4.0 * need }
+  if is_repeat { need } else { 4 * need }
+}
+
+// Whichever two faults are resting, some other fault shares a complaint with this part.
+proof fn has_a_lookalike(part: Fault, resting: Fault, also_resting: Fault) {
+  claim any symptom: Symptom {
+    can_cause(symptom, part) and any fault: Fault {
+      can_cause(symptom, fault) and fault != part and fault != resting and fault != also_resting
+    }
+  }
+}
+
+proof fn can_be_served(purpose: Purpose, history: [Diagnosis]) {
+  require if purpose is :review(fault) { not is_resting(fault, history) }
+  claim any symptom: Symptom {
+    any fault: Fault {
+      can_cause(symptom, fault)
+        and purpose.is_served_by(symptom, fault)
+        and not is_resting(fault, history)
+    }
+  }
+
+  part: Fault = match purpose {
+    :review(fault) | :lookalike(fault) => fault
+    :practice => :pump
+  }
+
+  last = history.last()?.case.fault else part
+  before_last = if history.size >= 2 { history[history.size - 2].case.fault } else { part }
+  prove every fault: Fault {
+    if is_resting(fault, history) { fault == last or fault == before_last }
+  }
+
+  has_a_lookalike(part, last, before_last)
+}
+
+fn pairings() -> List<(Symptom, Fault)> {
+  claim result.size == Symptom.all.size * Fault.all.size
+  claim every symptom: Symptom {
+    every fault: Fault { result.has((symptom, fault)) }
+  }
+
+  Symptom.all.flat_map(symptom => Fault.all.map(fault => (symptom, fault)))
 }
 
 // The complaints and faults that the next case may have.
-fn candidates(history: [Diagnosis]) -> List<(Symptom, Fault)> {
-  purpose = purpose_after(history)
-  Symptom.all
-    .flat_map(symptom => Fault.all.map(fault => (symptom, fault)))
-    .filter(
-      ((symptom, fault)) => can_cause(symptom, fault)
-        and purpose.is_served_by(symptom, fault)
-        and not is_resting(fault, history)
-    )
+fn candidates(purpose: Purpose, history: [Diagnosis]) -> List<(Symptom, Fault)> {
+  claim result.size <= Symptom.all.size * Fault.all.size
+  claim every symptom: Symptom {
+    every fault: Fault {
+      result.has((symptom, fault))
+        == (can_cause(symptom, fault)
+          and purpose.is_served_by(symptom, fault)
+          and not is_resting(fault, history))
+    }
+  }
+
+  pairings().filter(
+    ((symptom, fault)) => can_cause(symptom, fault)
+      and purpose.is_served_by(symptom, fault)
+      and not is_resting(fault, history)
+  )
+}
+
+// Each weight holds that many tickets, in order. Returns the position of the one that holds this.
+fn holder_of(ticket: Int, weights: [Worth]) -> Int {
+  require 0 <= ticket < weights.sum()
+  claim 0 <= result < weights.size
+  claim weights[..result].sum() <= ticket < weights[..result].sum() + weights[result]
+
+  var left = ticket
+  for at, weight in weights {
+    invariant left >= 0 and left == ticket - weights[..at].sum()
+
+    if left < weight { return at }
+    left -= weight
+  }
+
+  never
 }
 
 pub fn deal(history: [Diagnosis], seed: Int) -> Case {
-  claim result.checks.is_empty() and not result.was_coached
+  // Whatever her history, there's a next call to take.
+  claim never panics
+  claim terminates
+
+  claim result.checks.is_empty() and result.crossed_off.is_empty() and not result.was_coached
   claim if purpose_after(history) is :review(fault) { result.fault == fault }
   claim if purpose_after(history) is :lookalike(part) {
     can_cause(result.symptom, part) and result.fault != part
   }
 
-  // The last answer is never the next one.
+  // Neither of the last two answers is the next one.
+  claim if history.size >= 2 { result.fault != history[history.size - 2].case.fault }
   claim if history.last() is some(past) { result.fault != past.case.fault }
 
-  choices = candidates(history)
+  purpose = purpose_after(history)
+  proof can_be_served(purpose, history)
+  choices = candidates(purpose, history)
   weights = choices.map(((symptom, fault)) => worth(symptom, fault, history))
   var rng = random.new(seed)
-  chosen = rng.weighted(weights) else panic("every purpose has a candidate")
-  (symptom, fault) = choices[chosen]
+  (symptom, fault) = choices[holder_of(rng.below(weights.sum()), weights)]
   Case(symptom, fault)
 }

@@ -28,6 +28,35 @@ test "a fault usually comes back as a different complaint" {
   expect dealt.count(case => case.symptom != history[0].case.symptom) > 60
 }
 
+test "each weight holds as many tickets as its size" {
+  weights: List<Worth> = [2, 1, 3]
+  expect List.filled_by(6, ticket => holder_of(ticket, weights)) == [0, 0, 1, 2, 2, 2]
+}
+
+// The last two cases are resting, and the next is drawn at random.
+test "practice leans toward the faults that she knows least" {
+  var coached = solved(:pump)
+  coached.case.mark_coached()
+  history = [guessed(:filter, :filter), coached, solved(:dampers), solved(:belt), solved(:motor)]
+  dealt = List.filled_by(4000, seed => deal(history, seed).fault)
+  counts = [Fault.heater, :filter, :pump, :dampers].map(fault => dealt.count(it => it == fault))
+  expect counts[0] > counts[1] > counts[2] > counts[3] > 0
+}
+
+// At worst, all the other faults are ahead of it, and every third case is a review.
+test "no misjudged fault is left waiting, even by a trainee who always sends the pump" {
+  first_seed = 1000 * each(0..3)
+  var history = List<Diagnosis>()
+  for turn in 0..150 {
+    history.push(naming(:pump, deal(history, first_seed + turn)))
+  }
+
+  longest_wait = 3 * Fault.all.size
+  for at, past in history[..history.size - longest_wait] {
+    expect history[at + 1..=at + longest_wait].any(later => later.case.fault == past.case.fault)
+  }
+}
+
 test "there's always a case to deal" (calls: List<(Fault, Fault, Bool)>, seed: Int) {
   history = calls.map(((named, fault, is_solved)) => if is_solved {
     solved(fault)
