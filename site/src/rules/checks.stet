@@ -1,6 +1,7 @@
 // The checks that a trainee can choose, and what each one reads under each fault.
 import json { Json }
 import ./faults { Fault }
+import ./mechanism { Washer }
 
 pub table Method | label: Str {
   ask            | "Ask the caller"
@@ -81,7 +82,8 @@ pub table Reading | label: Str  | report: Str                                 | 
   open_circuit    | "Open"      | "The circuit is broken."
 }
 
-// This is the whole model of the machine. A check's last row is what a healthy machine reads.
+// This is all that the page knows of the machine. A check's last row is what a healthy machine
+// reads.
 pub table reading_of(check: Check, fault: Fault) -> Reading {
   :lock_click    | :door_lock or :board                      => :no_click
   :lock_click    | _                                         => :clicks
@@ -139,6 +141,13 @@ pub table reading_of(check: Check, fault: Fault) -> Reading {
   :heater_ohms   | _                                         => :element_whole
 }
 
+// No reading contradicts the fault's description, and "normal" is what a healthy machine reads.
+pub proof fn readings_follow_the_mechanism(check: Check, fault: Fault) {
+  claim reading_of(check, fault) == Washer { broken: fault }.reads(check)
+  claim reading_of(check, fault).is_normal
+    == (reading_of(check, fault) == Washer { broken: none }.reads(check))
+}
+
 pub fn Check.tells_apart(self, one: Fault, other: Fault) -> Bool {
   reading_of(self, one) != reading_of(self, other)
 }
@@ -150,5 +159,17 @@ pub proof fn faults_can_be_told_apart(one: Fault, other: Fault) {
 
 // The checks on which this fault reads differently from a healthy machine.
 pub fn signs_of(fault: Fault) -> List<Check> {
+  claim every check: Check {
+    result.has(check)
+      == (Washer { broken: fault }.reads(check) != Washer { broken: none }.reads(check))
+  }
+
+  prove every check: Check {
+    reading_of(check, fault).is_normal
+      == (Washer { broken: fault }.reads(check) == Washer { broken: none }.reads(check))
+  } by {
+    readings_follow_the_mechanism(check, fault)
+  }
+
   Check.all.filter(check => not reading_of(check, fault).is_normal)
 }

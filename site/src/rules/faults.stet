@@ -1,5 +1,6 @@
 // What can go wrong with the Eddy W7, an invented washing machine, and what its owner notices.
 import json { Json }
+import ./mechanism { Washer }
 
 // Each part fails in just one way, so naming the part names the fault.
 pub table Fault | part: Str       | trouble: Str {
@@ -59,6 +60,17 @@ pub table can_cause(symptom: Symptom, fault: Fault) -> Bool {
   :stalls    | :inlet_hose or :inlet_valve or :level_sensor or :air_tube => true
   :stalls    | :pump or :motor or :heater or :thermistor => true
   _          | _                                         => false
+}
+
+// No caller complains of something that the fault wouldn't do. The three vague complaints list only
+// some of their causes, to keep a case small, and the others list them all.
+pub proof fn complaints_follow_the_mechanism(symptom: Symptom, fault: Fault) {
+  claim if can_cause(symptom, fault) { Washer { broken: fault }.shows(symptom) }
+  claim if Washer { broken: fault }.shows(symptom) {
+    can_cause(symptom, fault) or symptom is :wet_load | :poor_wash | :stalls
+  }
+
+  claim not Washer { broken: none }.shows(symptom)
 }
 
 // The faults that fit before anything has been checked.

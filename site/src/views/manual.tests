@@ -36,3 +36,41 @@ test "the manual says how each check is made, and what's normal" {
   expect cells.size == 21 * 3
   expect cells[18..21] == ["Hose in a bucket", "Unhook the inlet hose and open the tap.", "Gushes"]
 }
+
+// Each has a part, how its description begins, its complaints and its readings. If a description
+// changes, see that rules/mechanism.stet still follows it.
+const entries: List<Text> = [
+  "Inlet hose|It's crushed|Won't fill, Poor wash, Leaks, Never finishes|Behind, Soap left, Trickle, Trickle",
+  "Inlet valve|Its coil has burned|Won't fill, Never finishes|Soap left, No water, Open",
+  "Dispenser|Its jets are blocked|Poor wash, Leaks|In front, Soap left",
+  "Level sensor|It's stuck at full|Won't fill, Soaking laundry, Never finishes|Soap left, No water, Gives up, Full, 0 V",
+  "Air tube|It has split|Won't drain, Leaks, Never finishes|In front, Overfills, Stays, Cold, Empty",
+  "Pump filter|It's packed|Won't drain, Soaking laundry, Noisy, Leaks|In front, Clogged, Stays, Rattles",
+  "Drain pump|Its impeller has broken|Won't drain, Soaking laundry, Noisy, Never finishes|Stays, Rattles",
+  "Drain hose|It's kinked shut|Won't drain, Soaking laundry, Leaks|Behind, Stays",
+  "Drive belt|It has snapped|Drum won't turn, Soaking laundry, Poor wash|No drag, Still",
+  "Motor brushes|They're worn down|Drum won't turn, Soaking laundry, Poor wash|Still, Open",
+  "Motor|Its winding has burned|Drum won't turn, Poor wash, Never finishes|Still, Open, Open",
+  "Speed sensor|Its coil is broken|Drum won't turn, Soaking laundry, Noisy|Gives up, Surges, Open",
+  "Bearings|They've rusted|Noisy, Leaks|Grinds, Clunks, Behind, Gives up",
+  "Dampers|They've gone soft|Soaking laundry, Noisy|Bounces, Gives up",
+  "Heater|Its element has burned|Poor wash, Never finishes|Cold, Open",
+  "Thermistor|It reads far too hot|Poor wash, Never finishes|Cold, 203 °F",
+  "Door lock|It won't engage|Won't fill, Drum won't turn|No click, Soap left, No water, Still, Cold, 0 V, 0 V",
+  "Door seal|It's torn|Noisy, Leaks|Squeaks, In front",
+  "Control board|Its relays are dead|Won't fill, Won't drain, Drum won't turn|No click, Soap left, No water, Stays, Silent, Still, Cold, 0 V, 0 V",
+]
+
+test "each fault's description is shown with the complaints and readings that go with it" {
+  tab = open_case(checked(:no_drain, :pump, []))
+  tab.click("Manual")
+  for at, entry in entries {
+    [part, trouble, complaints, signs] =
+      entry.split('|').list() else panic("an entry has four parts")
+    row = "tbody tr:nth-child({at + 1}):has(.part)"
+    tab.click(part)
+    expect tab.has_text(css(".part-card p"), trouble)
+    expect tab.texts(css("{row} td:last-child")) == [complaints]
+    expect tab.texts(css("{row} .signs b")).join(", ") == signs
+  }
+}
