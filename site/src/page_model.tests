@@ -1,0 +1,228 @@
+// Plays cases on the page beside a plain model of README.md. The model reads the machine's two
+// tables, and must use none of the other rules.
+import random { Rng }
+import test_tabs { BrowserTab, css }
+import ./page_helpers { open_case, send }
+import ./rules/cases { Case }
+import ./rules/checks { Check, reading_of }
+import ./rules/faults { Fault, Symptom, can_cause }
+
+with test_tabs
+
+// A number picks one of the complaint's suspects.
+type Move = make(Check) | switch_coach | ask_for_hint | cross_off(Int) | choose(Int) | reload
+
+type Model {
+  symptom: Symptom,
+  fault: Fault,
+  has_coach: Bool,
+  made: List<Check> = [],
+  crossed_off: Set<Fault> = Set(),
+  chosen: Fault? = none,
+  was_helped: Bool = false,
+  has_wasted: Bool = false,
+}
+
+fn causes_of(symptom: Symptom) -> List<Fault> { Fault.all.filter(it => can_cause(symptom, it)) }
+
+fn pick_cause(symptom: Symptom, pick: Int) -> Fault {
+  causes_of(symptom)[pick % causes_of(symptom).size]
+}
+
+fn Model.fitting(self) -> List<Fault> {
+  causes_of(@symptom)
+    .filter(it => @made.all(check => reading_of(check, it) == reading_of(check, @fault)))
+}
+
+fn Model.play(edit self, tab: BrowserTab, move: Move) {
+  match move {
+    :make(check) => {
+      tab.click(check.label)
+      if @has_coach { @was_helped = true }
+      if @made.has(check) { return }
+      fit_before = @fitting().size
+      @made.push(check)
+      if @fitting().size == fit_before { @has_wasted = true }
+    }
+    :switch_coach => {
+      tab.click("Coach")
+      @has_coach = not @has_coach
+      if @has_coach and @made.size > 0 { @was_helped = true }
+    }
+    :ask_for_hint => if @has_coach and @fitting().size > 1 {
+      tab.click("Where next?")
+      @was_helped = true
+    }
+    :cross_off(pick) => if not @has_coach {
+      suspect = pick_cause(@symptom, pick)
+      tab.click("Cross off {suspect.noun()}")
+      if @crossed_off.has(suspect) {
+        @crossed_off.swap_remove(suspect)
+      } else {
+        @crossed_off.add(suspect)
+      }
+    }
+    :choose(pick) => {
+      tab.click(pick_cause(@symptom, pick).part)
+      @chosen = pick_cause(@symptom, pick)
+    }
+    :reload => {
+      tab.reload()
+      @chosen = none
+    }
+  }
+}
+
+fn parts(faults: [Fault]) -> List<Text> { faults.map(it => "{it.part}") }
+
+fn numbers(faults: [Fault]) -> List<Text> { faults.map(it => "{Int(it) + 1}") }
+
+fn expect_suspects(tab: BrowserTab, model: Model) {
+  causes = causes_of(model.symptom)
+  left = if model.has_coach {
+    model.fitting()
+  } else {
+    causes.filter(it => not model.crossed_off.has(it))
+  }
+
+  out = causes.filter(it => not left.has(it))
+  expect tab.texts(css(".suspects > :not(.out) b")) == parts(left)
+  expect tab.texts(css(".suspects > .out b")) == parts(out)
+  expect tab.texts(css(".pin.tone-suspect")) == numbers(left)
+  expect tab.texts(css(".pin.tone-cleared")) == numbers(out)
+  expect tab.count(css(".part.tone-suspect")) == left.size
+
+  chosen = causes.filter(it => it == model.chosen)
+  expect tab.texts(css(".suspect[aria-pressed=true] b")) == parts(chosen)
+  expect tab.texts(css(".pin.chosen")) == numbers(chosen)
+
+  if model.has_coach {
+    expect tab.has_text(css("#tally"), "All {causes.size} fit") == out.is_empty()
+    expect tab.has_text(css("#tally"), "Send it.") == (left.size == 1)
+  } else {
+    expect tab.count(css(".out .cross-off[aria-pressed=true]")) == out.size
+    expect tab.count(css(".out small"), showing: "Crossed off") == out.size
+    expect tab.count(css(".suspect small"), showing: "On your list") == left.size
+  }
+}
+
+fn expect_readings(tab: BrowserTab, model: Model) {
+  made = Check.all.filter(check => model.made.has(check))
+  expect tab.texts(css(".check .reading")) == made.map(it => "{reading_of(it, model.fault).label}")
+  expect tab.count(css(".machine.symptom-{model.symptom.name}")) == 1
+
+  check = model.made.last() else return
+  reading = reading_of(check, model.fault)
+  expect tab.texts(css(".display > *")) == [check.label, reading.label]
+  expect tab.texts(css(".remarks > :first-child")) == [reading.report]
+  expect tab.is_visible(css(".display.abnormal")) == not reading.is_normal
+}
+
+fn expect_coach(tab: BrowserTab, model: Model) {
+  expect tab.is_checked("Coach") == model.has_coach
+  expect tab.has_text(css("main"), "Ruled out ") == (model.has_coach and model.made.size > 0)
+  expect tab.has_text(css("#coach-note"), match (model.has_coach, model.was_helped) {
+    (true, _) => "switch this off first"
+    (false, true) => "The coach has helped"
+    (false, false) => "You're on your own"
+  })
+}
+
+fn expect_verdict(tab: BrowserTab, model: Model, sent: Fault) {
+  (is_right, is_settled) = (sent == model.fault, model.fitting().size == 1)
+  (verdict, ending) = match (is_right, is_settled) {
+    (true, true) => ("Proved", "and you proved it")
+    (true, false) => ("Lucky guess", "but you guessed")
+    _ if model.fitting().has(sent) => ("Wrong guess", "and you sent {sent.noun()}")
+    else => ("Misread", "and you sent {sent.noun()}")
+  }
+
+  expect tab.texts(css(".judgment > .eyebrow"))
+    == [if is_settled { verdict } else { "{verdict} · Premature" }]
+  expect tab.texts(css(".judgment h2")) == ["It was {model.fault.noun()}, {ending}."]
+  expect tab.texts(css(".part-card p")) == [model.fault.trouble]
+  expect tab.texts(css("q")) == [model.symptom.complaint]
+  expect tab.texts(css(".pin.tone-suspect"))
+    == numbers(model.fitting().filter(it => it != model.fault))
+  expect tab.texts(css(".steps h3"))
+    == model.made.map(check => "{check.label}: {reading_of(check, model.fault).label}")
+
+  is_mastery = is_right and is_settled and not model.was_helped and not model.has_wasted
+  mastered = if is_mastery { 1 } else { 0 }
+  expect tab.is_visible("{mastered} of 19 mastered")
+  expect tab.attribute(css("progress"), "value") == "{mastered}"
+}
+
+fn play_case(take model: Model, moves: [Move], sent: Fault) {
+  tab = open_case(Case(model.symptom, model.fault), has_coach: model.has_coach)
+  for move in moves {
+    model.play(tab, move)
+    expect_suspects(tab, model)
+    expect_readings(tab, model)
+    expect_coach(tab, model)
+  }
+
+  send(tab, sent)
+  expect_verdict(tab, model, sent)
+  tab.close()
+}
+
+fn random_move(edit rng: Rng) -> Move {
+  match rng.below(10) {
+    0..=3 => :make(Check.all[rng.below(Check.all.size)])
+    4 => :switch_coach
+    5 => :ask_for_hint
+    6 | 7 => :cross_off(rng.below(8))
+    8 => :choose(rng.below(8))
+    else => :reload
+  }
+}
+
+// The seeds are fixed, since a page is too slow for the usual hundreds of generated runs.
+test "random moves leave the page agreeing with the model" {
+  set_time_limit(120s)
+  seed = each(0..16)
+  var rng = random.new(seed)
+  symptom = Symptom.all[seed % Symptom.all.size]
+  model = Model { symptom, fault: pick_cause(symptom, rng.below(8)), has_coach: rng.chance(0.5) }
+  moves = List.filled_by(8, _ => random_move(edit rng))
+  play_case(model, moves, pick_cause(symptom, rng.below(8)))
+}
+
+// Random moves seldom settle a case without waste, so this one makes each check that's of use.
+test "every case can be mastered on the page" {
+  set_time_limit(120s)
+  symptom = Symptom.all[each(0..Symptom.all.size)]
+  for fault in causes_of(symptom) {
+    var model = Model { symptom, fault, has_coach: false }
+    tab = open_case(Case(symptom, fault), has_coach: false)
+    for check in Check.all.reversed() {
+      if model.fitting().any(it => reading_of(check, it) != reading_of(check, fault)) {
+        model.play(tab, :make(check))
+      }
+    }
+
+    expect_readings(tab, model)
+    send(tab, fault)
+    expect tab.is_visible("1 of 19 mastered")
+    tab.close()
+  }
+}
+
+test "an unaided proof is mastery, unless a check was wasted" {
+  moves: List<Move> = [:make(each(Check.pump_sound, Check.drain_test)), :make(:open_filter)]
+  play_case(Model { symptom: :no_drain, fault: :filter, has_coach: false }, moves, :filter)
+}
+
+// This uses the coach after pencil marks that are wrong, and then misreads a settled case.
+test "pencil marks and the coach's list are kept apart" {
+  moves: List<Move> = [
+    :cross_off(2), :cross_off(0), :make(:open_filter), :make(:pump_sound), :choose(1),
+    :cross_off(0), :switch_coach, :reload, :switch_coach,
+  ]
+  play_case(
+    Model { symptom: :no_drain, fault: :pump, has_coach: false },
+    moves,
+    each(Fault.pump, Fault.filter),
+  )
+}
