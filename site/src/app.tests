@@ -152,3 +152,21 @@ test "misreading a settled case is wrong, but isn't premature" {
   tab.click("Progress")
   expect tab.texts(css(".figures dd")) == ["1", "1", "0", "0 of 1", "50"]
 }
+
+test "a choice doesn't carry over to a later case that has the same complaint" {
+  tab = open_case(Case(:no_drain, :pump))
+  tab.click("Drain pump")
+  tab.store(:local, "drill", saved_drill(Case(:no_drain, :filter), history: four_cases()))
+  expect tab.is_visible("Case 5 · Priya Novak") and tab.is_disabled("Send a part")
+}
+
+test "starting over doesn't always deal the same case" {
+  tab = open_tab("/")
+  dealt = List.filled_by(4, _ => {
+    tab.store(:local, "drill", saved_drill(Case(:leak, :filter), history: four_cases()))
+    for control in ["Progress", "Start over", "Erase"] { tab.click(control) }
+    tab.stored(:local, "drill")
+  })
+
+  expect Set.of(dealt).size > 1
+}

@@ -1,5 +1,8 @@
-import test_tabs { css }
+import test_tabs { BrowserTab, css }
 import ../page_helpers { open_case }
+import ../rules/checks
+import ../rules/faults { Symptom }
+import ../rules/samples { checked }
 
 with test_tabs
 
@@ -54,6 +57,37 @@ test "two faults that have read alike look alike" {
   expect screens[0] == screens[1]
 }
 
+// All that a screen says, and the marks on it that could single out a part.
+fn look_at(tab: BrowserTab) -> Text {
+  marks = [
+    ".chosen", ".tone-suspect", ".tone-cleared", ".tone-broken", ".out", ".abnormal", ".considered",
+  ]
+  marked = marks.map(mark => "{tab.count(css(mark))}: {tab.texts(css(mark)).join(", ")}")
+  "{tab.screen()} {marked.join("; ")} {tab.attribute(css(".machine"), "class") else ""}"
+}
+
+// Each suspect is set beside the next one, after every check on which they agree.
+test "no screen gives away a fault that the readings haven't" {
+  set_time_limit(120s)
+  (symptom, has_coach) = each((Symptom.no_drain, true), (Symptom.no_turn, false))
+  suspects = symptom.suspects()
+  at = each(1..suspects.size)
+  (one, other) = (suspects[at - 1], suspects[at])
+  made = Check.all.filter(check => not check.tells_apart(one, other))
+  looks = [one, other].map(fault => {
+    tab = open_case(checked(symptom, fault, made), has_coach: has_coach)
+    seen = ["Drill", one.part, "Progress", "Manual", "Only this call's suspects"].map(control => {
+      tab.click(control)
+      look_at(tab)
+    })
+
+    tab.close()
+    seen
+  })
+
+  expect looks[0] == looks[1]
+}
+
 test "without the coach, checks are scored but nothing says what they rule out" {
   tab = open_case(Case(:no_drain, :pump))
   for control in ["Coach", "Pump sound", "Drain hose"] { tab.click(control) }
@@ -98,4 +132,32 @@ test "a part that she has crossed off is judged as she sent it" {
   page_helpers.send(tab, :drain_hose)
   expect tab.is_visible("It was the drain pump, and you sent the drain hose.")
   expect tab.is_visible("0 of 19 mastered")
+}
+
+test "every check is on offer, under its method" {
+  tab = open_case(Case(:no_drain, :pump))
+  expect tab.count(css(".check")) == Check.all.size
+  for method in checks.Method.all {
+    expect tab.texts(css(`[aria-label="` + method.label + `"] .check`))
+      == Check.all.filter(check => check.method == method).map(check => "{check.label}")
+  }
+}
+
+test "a forecast lasts while the pointer or the focus is on its check" {
+  tab = open_case(Case(:no_drain, :pump))
+  tab.hover("Water marks")
+  expect tab.count(css(".forecast")) == 5
+  tab.hover("Drain pump")
+  expect tab.count(css(".forecast")) == 0
+  tab.focus("Pump sound")
+  expect tab.texts(css(".considered")) == ["Pump sound"] and tab.count(css(".forecast")) == 5
+  tab.focus("Drain pump")
+  expect tab.count(css(".forecast")) == 0
+}
+
+test "a reading shows under its own check alone" {
+  tab = open_case(checked(:no_turn, :brushes, [:motor_ohms]))
+  expect tab.texts(css(".made")) == ["Motor circuit Open"]
+  tab.click("Motor winding")
+  expect tab.texts(css(".made .reading")) == ["Open", "2 Ω"]
 }

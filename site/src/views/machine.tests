@@ -1,6 +1,7 @@
 import test_tabs { css }
 import ../page_helpers { open_case }
 import ../rules/cases { Case }
+import ../rules/samples { checked }
 
 with test_tabs
 
@@ -24,4 +25,10 @@ test "the machine acts out the latest reading, and the probe goes to the check p
   expect tab.count(css(".machine.reading-overfills")) == 1
   tab.hover("Pump sound")
   expect (tab.attribute(css(".probe"), "style") else "").contains("116px 345px")
+}
+
+test "the probe rests on the latest check, and a pin names its part" {
+  tab = open_case(checked(:no_drain, :pump, [:lock_click, :pump_sound]))
+  expect (tab.attribute(css(".probe"), "style") else "").contains("116px 345px")
+  expect tab.attribute(css(".pin", text: "7"), "data-tip") == "Drain pump"
 }

@@ -20,11 +20,14 @@ test "the manual can be searched for a reading" {
   tab.click("Bearings")
   expect tab.texts(css(".part-card h3")) == ["13. Bearings"]
   expect tab.texts(css(".pin.chosen")) == ["13"]
+  tab.click(css(".pin", text: "15"))
+  expect tab.texts(css(".part-card h3")) == ["15. Heater"]
 }
 
 test "the manual narrows to the call's suspects, but doesn't say which are ruled out" {
-  tab = open_case(checked(:no_drain, :pump, [:pump_sound]))
+  tab = open_case(checked(:no_drain, :pump, [:pump_sound, :open_filter]))
   tab.click("Manual")
+  expect tab.count(css("tbody .part")) == 19
   tab.click("Only this call's suspects")
   expect tab.texts(css("tbody .part-number")) == ["5", "6", "7", "8", "19"]
 }
@@ -34,6 +37,9 @@ test "the manual says how each check is made, and what's normal" {
   tab.click("Manual")
   cells = tab.texts(css("#check-table td"))
   expect cells.size == 21 * 3
+  expect cells.chunks(3).map(row => row[2]).join(", ")
+    == "Clicks, Smooth, Firm, None, Clean, Rinsed, Gushes, Fills, Empties, Hums, Spins, Warms, Half, "
+      + "68 °F, 120 V, 900 Ω, 120 V, 5 Ω, 2 Ω, 900 Ω, 14 Ω"
   expect cells[18..21] == ["Hose in a bucket", "Unhook the inlet hose and open the tap.", "Gushes"]
 }
 
