@@ -45,5 +45,10 @@ pub fn Diagnosis.is_premature(self) -> Bool {
 
 // The first reading that the named part couldn't have given.
 pub fn Diagnosis.overlooked(self) -> Finding? {
+  claim result?.check == @case.checks.first_where(
+    check => reading_of(check, @named) != reading_of(check, @case.fault)
+  )
+  claim if result is some(finding) { finding.reading == reading_of(finding.check, @case.fault) }
+
   @case.findings().first_where(finding => not finding.allows(@named))
 }

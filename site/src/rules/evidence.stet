@@ -31,6 +31,14 @@ pub fn outcomes(check: Check, suspects: [Fault]) -> List<Outcome> {
   groups.map((reading, group) => Outcome { reading, suspects: group })
 }
 
+test "every suspect is in one outcome, under its own reading" {
+  for check in Check.all {
+    groups = outcomes(check, Fault.all)
+    expect groups.flat_map(group => group.suspects).sorted_by(it => it.number()) == Fault.all
+    expect groups.all(group => group.suspects.all(it => reading_of(check, it) == group.reading))
+  }
+}
+
 test "a check sorts the suspects by what each would read" {
   expect outcomes(:pump_sound, Symptom.no_drain.suspects()) == [
     Outcome { reading: :hums, suspects: [:air_tube, :drain_hose] },

@@ -1,6 +1,7 @@
 import test_tabs { css, open_tab, role }
 import ../page_helpers { four_cases, open_case }
 import ../rules/cases { Case }
+import ../rules/samples { guessed, solved }
 
 with test_tabs
 
@@ -23,6 +24,15 @@ test "a past case can be reopened" {
   expect tab.is_visible("It was the control board, and you proved it.")
   tab.click("Close")
   expect tab.count(role(:dialog)) == 0
+}
+
+test "a past case keeps the reason that it was dealt for" {
+  tab = open_case(Case(:leak, :bearings), history: [
+    guessed(:pump, :filter), solved(:drain_hose), solved(:belt),
+  ])
+  for control in ["Progress", "Case 2"] { tab.click(control) }
+  expect tab.is_visible("Case 2: Won't drain")
+  expect tab.has_text(css("#purpose"), "You had been favoring the drain pump")
 }
 
 test "starting over asks first" {

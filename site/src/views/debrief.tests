@@ -41,6 +41,11 @@ test "each suspect's line ends under the check that ruled it out" {
   tab = open_case(checked(:no_drain, :pump, [:lock_click, :pump_sound]))
   send(tab, :pump)
   expect tab.texts(css(".track b")) == ["✕", "Still fit", "The fault", "✕", "✕"]
+  expect tab.texts(css(".stop")) == ["Door click Clicks", "Pump sound Rattles"]
+  expect tab.texts(css(".lane .name"))
+    == ["5 Air tube", "6 Pump filter", "7 Drain pump", "8 Drain hose", "19 Control board"]
+  expect tab.count(css(`[aria-label="Ruled out by Pump sound"]`)) == 2
+  expect tab.count(css(`[aria-label="Ruled out by Door click"]`)) == 1
   columns = tab.bounding_boxes(css(".stop, .finish"))
   markers = tab.bounding_boxes(css(".track b"))
   ends = markers.map(marker => columns.count(column => column.x <= marker.x))
@@ -74,4 +79,25 @@ test "mastering the last fault is celebrated, and guessing it isn't" {
   if is_checked { tab.click("Open the filter") }
   send(tab, :filter)
   expect tab.is_visible(css("#finished")) == is_checked
+}
+
+test "the course isn't over while a fault is only proved" {
+  others = Fault.all.filter(fault => fault != :filter).map(solved)
+  tab = open_case(Case(:no_drain, :filter), history: others)
+  tab.click("Open the filter")
+  send(tab, :filter)
+  expect tab.is_visible("18 of 19 mastered") and not tab.is_visible(css("#finished"))
+  expect tab.is_visible("Case 19 · Jonas Park")
+}
+
+test "the explanation names what else fit, beside the part that was sent" {
+  tab = open_case(checked(:no_drain, :pump, [:pump_sound]))
+  send(tab, :filter)
+  expect tab.has_text(css(".verdict-hasty #explanation"), "The evidence also fit the drain pump.")
+}
+
+test "a proof is explained as one" {
+  tab = open_case(checked(:no_drain, :filter, [:open_filter]))
+  send(tab, :filter)
+  expect tab.texts(css(".verdict-proved #explanation")) == ["No other fault fits these readings."]
 }

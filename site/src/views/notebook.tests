@@ -12,6 +12,7 @@ test "each check is listed with its score and what it ruled out" {
     == ["Drain test: Stays", "Open the filter: Clean", "Pump sound: Rattles", "Fill test: Fills"]
   expect tab.texts(css(".steps .score"))
     == ["Wasted · 0", "Narrow · 50", "Sharp · 100", "Wasted · 0"]
+  expect tab.texts(css(".steps .danger")) == ["Wasted · 0", "Wasted · 0"]
   expect tab.texts(css(".comment")) == [
     "Every fault that still fit gives this reading, so it couldn't rule one out.",
     "It ruled out the pump filter. On average, “Water marks” rules out more.",
@@ -36,4 +37,12 @@ test "the readout has the latest reading" {
   expect tab.texts(css(".reading.abnormal")) == ["Rattles"]
   expect tab.texts(css(".display.abnormal > *")) == ["Pump sound", "Rattles"]
   expect tab.texts(css(".result > *")) == ["Sharp · 100", "Ruled out 3 of 4"]
+}
+
+// The heat test splits these five suspects 3 and 2, for a power of 12 where the best has 16.
+test "a fair check is told of a better one" {
+  tab = open_case(Case(:no_drain, :board))
+  tab.click("Heat test")
+  expect tab.texts(css(".steps .score")) == ["Fair · 75"]
+  expect tab.has_text(css(".comment"), "On average, “Water marks” rules out more.")
 }

@@ -1,6 +1,7 @@
 import test_tabs { css, open_tab }
 import ../page_helpers { four_cases, open_case }
 import ../rules/cases { Case }
+import ../rules/samples { guessed }
 
 with test_tabs
 
@@ -35,4 +36,13 @@ test "a newcomer's report is empty, and visiting it leaves her case as it was" {
   expect tab.count(css("#favorite b, #coming-back b")) == 0
   tab.click("Drill")
   expect tab.count(css(".made")) == 1
+}
+
+test "the faults that are coming back are in the order of their wait, and each is listed" {
+  history = [guessed(:pump, :heater), guessed(:belt, :belt), guessed(:pump, :filter)]
+  tab = open_case(Case(:leak, :bearings), history: history)
+  tab.click("Progress")
+  expect tab.texts(css("#coming-back b")) == ["the heater, the drive belt and the pump filter"]
+  expect tab.texts(css(".standing-misjudged b")) == ["Pump filter", "Drive belt", "Heater"]
+  expect tab.count(css(".standing-unseen li")) == 16
 }
