@@ -12,7 +12,7 @@ import ./views/report_card { ReportCard }
 
 claim before session.start_over() { dialog.confirm returned true }
 
-// No control, now or later, can save without asking whether its tab is up to date.
+// Short of starting over, no control can save without asking whether its tab is up to date.
 claim never uses Storage.set except [
   session.change_shown_case,
   session.start_over,

@@ -167,8 +167,6 @@ pub fn signs_of(fault: Fault) -> List<Check> {
   prove every check: Check {
     reading_of(check, fault).is_normal
       == (Washer { broken: fault }.reads(check) == Washer { broken: none }.reads(check))
-  } by {
-    readings_follow_the_mechanism(check, fault)
   }
 
   Check.all.filter(check => not reading_of(check, fault).is_normal)

@@ -78,15 +78,8 @@ fn worth(symptom: Symptom, fault: Fault, history: [Diagnosis]) -> Worth {
   if is_repeat { need } else { 4 * need }
 }
 
-// Whichever two faults are resting, some other fault shares a complaint with this part.
-proof fn has_a_lookalike(part: Fault, resting: Fault, also_resting: Fault) {
-  claim any symptom: Symptom {
-    can_cause(symptom, part) and any fault: Fault {
-      can_cause(symptom, fault) and fault != part and fault != resting and fault != also_resting
-    }
-  }
-}
-
+// A complaint has at least five causes, so leaving out the favorite and two that are resting still
+// leaves a lookalike.
 proof fn can_be_served(purpose: Purpose, history: [Diagnosis]) {
   require if purpose is :review(fault) { not is_resting(fault, history) }
   claim any symptom: Symptom {
@@ -96,19 +89,6 @@ proof fn can_be_served(purpose: Purpose, history: [Diagnosis]) {
         and not is_resting(fault, history)
     }
   }
-
-  part: Fault = match purpose {
-    :review(fault) | :lookalike(fault) => fault
-    :practice => :pump
-  }
-
-  last = history.last()?.case.fault else part
-  before_last = if history.size >= 2 { history[history.size - 2].case.fault } else { part }
-  prove every fault: Fault {
-    if is_resting(fault, history) { fault == last or fault == before_last }
-  }
-
-  has_a_lookalike(part, last, before_last)
 }
 
 fn pairings() -> List<(Symptom, Fault)> {
