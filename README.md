@@ -40,45 +40,62 @@ browser's tools, so this is practice and not an exam.
   longest. Cases 2, 5, 8 and so on look like your favorite. The rest, and any turn with nothing to
   do, are drawn at random, leaning toward faults that you know least. A fault rests for two cases
   after each appearance.
+- **A tab that has fallen behind another** ignores a press that would change the drill, and catches
+  up. Only "Start over" acts regardless.
 
 ## What's proved
 
-These are claims on the rules in site/src/rules. They hold for every call that returns, and don't
-say that nothing panics.
+These are claims on the rules in site/src/rules. Dealing a case and scoring a check are proved never
+to panic. The other claims hold for every call that returns.
 
 | Rule | Where |
 |-|-|
 | The complaint and every reading agree with the one hidden fault, by the machine's tables. | cases.stet |
+| Those tables agree with a separate model of how the machine works, in mechanism.stet. Every reading is the model's, "normal" is what a healthy machine reads, and every complaint is one that the fault would cause. | checks.stet, faults.stet |
 | The fault never changes during a case. Short of starting over, a case ends only by being judged, and is never rewritten. | cases.stet, drill.stet |
 | The faults that still fit are exactly those that explain the complaint and every reading, and the hidden one is always among them. | cases.stet |
 | While another fault fits, a check that you haven't made tells it from the hidden one. | cases.stet |
+| The part that's judged is the part that you sent, on the case as you left it. Pencil marks add no check and don't affect the verdict. | drill.stet, diagnoses.stet |
 | A diagnosis is proved exactly when it's right and nothing else fits, and premature exactly when more than one fault fits. | diagnoses.stet |
-| A right guess is never mastery, and leaves the fault misjudged. | progress.stet |
+| A fault is mastered exactly when its latest case was proved with no help and no wasted check. A right guess or a wrong part leaves it misjudged. | progress.stet |
+| Help is a hint, a check pressed with the coach on, or switching the coach on after a check. Nothing else counts, and it can't be undone. | drill.stet |
+| A check's score is its share of the best check's, rounded up, and is rated as above. While two faults fit, the best check scores 100. | scoring.stet, steps.stet |
 | A check is rated wasted exactly when it ruled out nothing. Then it had only one reading to give, so bad luck is never flagged. | steps.stet |
-| On a review's turn, if any misjudged fault has had its rest, the case hides one of them. | schedule.stet |
+| Your favorite is a part with the highest count in the last 12 cases, where any naming without proof counts double. You have none exactly when no count reaches two. | progress.stet |
+| Whatever your history, there's a next case to deal, and it hides neither of the last two faults. | schedule.stet |
+| On a review's turn, if any misjudged fault has had its rest, the case hides the one of those that has waited longest. | schedule.stet |
 | On a lookalike's turn, if you have a favorite, the case has one of its complaints and a different cause. | schedule.stet |
-| The next call never hides the same fault as the last. | schedule.stet |
 
-A claim in site/src/app.stet also proves that "Start over" acts only after you confirm it. That one
-rests on Stet's experimental model of a page.
+Two claims in site/src/app.stet cover every control, and rest on Stet's experimental model of a page.
+"Start over" acts only after you confirm it. Apart from that and the very first case, every save goes
+through the one function that looks for a stale tab. That it then ignores the press is only tested.
 
 ## What's only tested
 
-- That the machine's tables make sense, such as that a motor with no power doesn't turn.
-- The scores' arithmetic, and that the coach's route proves every case within four checks.
-- Finding your favorite, the length of a rest, the order in which faults come back, and that
-  there's always a case to deal.
-- Which uses of the coach count as help.
-- All that the page shows, and that its controls call the right rules. Page tests read back the
-  lists, figures, chart and drawing. They also try reloads, two tabs, double clicks, full or damaged
-  storage, a small phone and a history of 1,000 cases.
+- That mechanism.stet follows the faults' descriptions. It was written by hand, and adds a few facts
+  of its own, such as where each leak comes out. A test holds the opening words of each description
+  beside its complaints and readings.
+- Which of their possible causes are listed for "Soaking laundry", "Poor wash" and "Never finishes".
+  The other complaints are proved to list them all.
+- Average scores, and that the coach's route proves every case within four checks.
+- Which of two equal parts is your favorite, the odds of a random case, and that no misjudged fault
+  is left waiting for long.
+- All that the page shows, and that its controls call the right rules:
+  - Every case is mastered on the page, and random moves are compared with a plain model.
+  - For two of the complaints, faults that have read alike look alike on every screen.
+  - Each control that changes the drill is pressed from a stale tab.
+  - Other tests read back the lists, figures, chart and drawing, and try reloads, double clicks, full
+    or damaged storage, a small phone and a history of 1,000 cases.
 
-The animations and colors have no tests, and the page hasn't been tried with a screen reader.
+The animations, the colors and where most things sit in the drawing have no tests, and the page hasn't
+been tried with a screen reader. A browser has no lock on its storage, so if two tabs save within a
+few milliseconds, one press may be lost.
 
 ## The code
 
 site/src/rules has the machine and the rules, with no vars or views. site/src/session.stet saves the
-one `Drill` value, and site/src/views draws it.
+one `Drill` value, and site/src/views draws it. rules/mechanism.stet and page_model.tests are models to
+check the code against, so keep them apart from it.
 
 The page uses Stet's look, icons, avatar, tabs, dialog, tooltips and extra/data_table. It leaves out:
 
