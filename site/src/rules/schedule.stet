@@ -12,6 +12,10 @@ const rest_length = 2
 pub type Purpose = review(misjudged: Fault) | lookalike(favorite: Fault) | practice
 
 fn is_resting(fault: Fault, history: [Diagnosis]) -> Bool {
+  claim result == any ago in 1..=2 {
+    ago <= history.size and history[history.size - ago].case.fault == fault
+  }
+
   history[max(0, history.size - rest_length)..].any(past => past.case.fault == fault)
 }
 

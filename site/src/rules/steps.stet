@@ -25,8 +25,8 @@ pub fn Step.ruled_out(self) -> List<Fault> {
 pub fn Step.points(self) -> Int { points_for(@check, @before) }
 
 pub fn Step.rating(self) -> Rating {
-  claim (result == :sharp) == (@points() >= 90)
-  claim (result == :fair) == (60 <= @points() < 90)
+  claim (result == :sharp) == (points_for(@check, @before) >= 90)
+  claim (result == :fair) == (60 <= points_for(@check, @before) < 90)
   claim (result == :wasted) == @ruled_out().is_empty()
 
   // Nobody is flagged for bad luck, since a wasted check had only one reading to give.
