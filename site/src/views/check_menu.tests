@@ -1,4 +1,4 @@
-import test_tabs { css }
+import test_tabs { BrowserTab, css }
 import ../page_helpers { open_case }
 import ../rules/cases { Case }
 
@@ -9,4 +9,25 @@ test "a tap on a small phone makes the check that was touched" {
   tab.resize(each(320, 340), 700)
   tab.tap("Turn the drum")
   expect tab.texts(css(".display small")) == ["Turn the drum"]
+}
+
+// Where each control is on the page, however far that has scrolled.
+fn control_spots(tab: BrowserTab) -> List<(F64, F64)> {
+  top = tab.bounding_box(css("main")).y
+  tab.bounding_boxes(css("main :is(button, input)")).map(box => (box.x, box.y - top))
+}
+
+// A finger or a pointer points at a check before it presses it, and a press can't be taken back.
+// The widths are the narrowest of each layout. Between them, these complaints have the longest
+// names and readings.
+test "pointing at a check moves no control, and its forecasts fit their tiles" {
+  set_time_limit(120s)
+  tab = open_case(each(Case(:wet_load, :pump), Case(:no_fill, :board), Case(:leak, :filter)))
+  tab.resize(each(320, 360, 641, 961), 800)
+  at_rest = control_spots(tab)
+  for check in Check.all {
+    tab.focus(check.label)
+    expect control_spots(tab) == at_rest
+    expect not tab.overflows_horizontally(css(".suspect"))
+  }
 }
