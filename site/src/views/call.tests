@@ -14,7 +14,7 @@ test "pointing at a check shows what each suspect that's left would read" {
   expect tab.texts(css(".suspect small"))
     == ["If so: In front", "If so: In front", "If so: None", "If so: Behind", "Ruled out"]
   expect tab.texts(css(".forecast:not(.abnormal)")) == ["If so: None"]
-  expect tab.is_visible("Look for marks on the floor, front and back.")
+  expect tab.texts(css("#how")) == ["Look for marks on the floor, front and back."]
 }
 
 test "choosing a suspect marks the checks that it would upset" {

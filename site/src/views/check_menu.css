@@ -1,3 +1,7 @@
+.notes { display: grid }
+.notes > span { grid-area: 1 / 1 }
+.notes > :not(.shown) { visibility: hidden }
+
 .methods { display: grid; grid-template-columns: repeat(3, minmax(0, 1fr)); gap: 0.75rem }
 .method { display: grid; gap: 0.3rem; align-content: start }
 .method h3 { display: flex; grid-column: 1 / -1; align-items: center; gap: 0.4rem }

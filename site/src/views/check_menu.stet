@@ -16,7 +16,7 @@ pub view CheckMenu(
   <section class="panel" aria-label="Checks">
     <header>
       <h2>"Checks"</h2>
-      <p id="how">{considered?.how else "The best one splits the suspects most evenly."}</p>
+      <How considered={considered}/>
       children()
     </header>
     <div class="methods">
@@ -40,6 +40,16 @@ pub view CheckMenu(
       }
     </div>
   </section>
+}
+
+// Every note takes up its room, shown or not, so that a longer one can't push the checks away.
+view How(considered: Check?) {
+  <p id="how" class="notes">
+    <span class.shown={considered is none}>"The best one splits the suspects most evenly."</span>
+    for check in Check.all {
+      <span class.shown={considered == check}>{check.how}</span>
+    }
+  </p>
 }
 
 view MethodIcon(method: Method) {

@@ -1,12 +1,13 @@
+/* A tile is always wide enough for a forecast. */
 .suspects {
   display: grid;
-  grid-template-columns: repeat(auto-fill, minmax(min(11rem, 45%), 1fr));
+  grid-template-columns: repeat(auto-fill, minmax(clamp(9rem, 45%, 11rem), 1fr));
   gap: 0.5rem;
 }
 
 .suspect {
   display: grid;
-  grid-template-columns: auto 1fr;
+  grid-template-columns: auto minmax(0, 1fr);
   align-items: center;
   gap: 0 0.5rem;
   width: 100%;
@@ -33,7 +34,8 @@
 .dispatch { display: flex; flex-wrap: wrap; align-items: center; gap: 0.5rem 1rem }
 .dispatch p { flex: 1 1 16rem; font-size: 0.875rem; line-height: 1.25 }
 
-.forecast { color: var(--success); font-weight: 700 }
+/* A second line would move the checks just as one is being pressed. */
+.forecast { color: var(--success); font-weight: 700; white-space: nowrap }
 .forecast.abnormal { color: var(--destructive) }
 
 .suspects > li { position: relative }
