@@ -155,6 +155,14 @@ test "a forecast lasts while the pointer or the focus is on its check" {
   expect tab.count(css(".forecast")) == 0
 }
 
+test "the focused check keeps its forecast when the pointer leaves another" {
+  tab = open_case(Case(:no_drain, :pump))
+  tab.hover("Water marks")
+  tab.focus("Pump sound")
+  tab.hover("Drain pump")
+  expect tab.texts(css(".considered")) == ["Pump sound"] and tab.count(css(".forecast")) == 5
+}
+
 test "a reading shows under its own check alone" {
   tab = open_case(checked(:no_turn, :brushes, [:motor_ohms]))
   expect tab.texts(css(".made")) == ["Motor circuit Open"]
