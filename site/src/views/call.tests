@@ -163,6 +163,20 @@ test "the focused check keeps its forecast when the pointer leaves another" {
   expect tab.texts(css(".considered")) == ["Pump sound"] and tab.count(css(".forecast")) == 5
 }
 
+// The pointer and the focus each visit a check of their own and leave it, in every order.
+test "the forecast is for the check last reached, of those that have the pointer or the focus" {
+  tab = open_case(Case(:no_drain, :pump))
+  var reached = List<Text>()
+  for _ in 0..5 {
+    is_pointer = each(true, false)
+    label = if is_pointer { "Water marks" } else { "Pump sound" }
+    target = if reached.has(label) { "Drain pump" } else { label }
+    if is_pointer { tab.hover(target) } else { tab.focus(target) }
+    if target == label { reached.push(label) } else { reached.retain(other => other != label) }
+    expect tab.texts(css(".considered")) == reached[max(0, reached.size - 1)..]
+  }
+}
+
 test "a reading shows under its own check alone" {
   tab = open_case(checked(:no_turn, :brushes, [:motor_ohms]))
   expect tab.texts(css(".made")) == ["Motor circuit Open"]
