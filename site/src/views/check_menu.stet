@@ -4,6 +4,8 @@ import ../rules/checks { Check, Method, Reading, reading_of }
 import ../rules/evidence { Finding }
 import ../rules/faults { Fault }
 
+type Means = pointer | focus
+
 // The checks that the `supposed` fault would upset say how. `children` go in the heading's row.
 pub view CheckMenu(
   findings: List<Finding>,
@@ -13,6 +15,15 @@ pub view CheckMenu(
   on.make: Check,
   children: view(),
 ) {
+  // The checks that have the pointer or the focus, with the one that was reached last at the end.
+  var reached: List<(Means, Check)> = []
+
+  fn point(means: Means, target: Check?) {
+    @reached.retain(it => it.0 != means)
+    if target is some(check) { @reached.push((means, check)) }
+    on.point(@reached.last().map(it => it.1))
+  }
+
   <section class="panel" aria-label="Checks">
     <header>
       <h2>"Checks"</h2>
@@ -30,10 +41,10 @@ pub view CheckMenu(
               expected={supposed.map(fault => reading_of(check, fault))}
               class.considered={considered == check}
               on.click={on.make(check)}
-              on.pointerenter={on.point(check)}
-              on.pointerleave={on.point(none)}
-              on.focus={on.point(check)}
-              on.blur={on.point(none)}
+              on.pointerenter={point(:pointer, check)}
+              on.pointerleave={point(:pointer, none)}
+              on.focus={point(:focus, check)}
+              on.blur={point(:focus, none)}
             />
           }
         </div>
