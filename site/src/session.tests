@@ -1,6 +1,6 @@
 // A tab is stale when another has saved a drill that it hasn't yet heard of.
 import json
-import test_tabs { BrowserTab, css }
+import test_tabs { BrowserTab, css, open_tab }
 import ./page_helpers { four_cases, open_case, saved_drill, send }
 import ./rules/cases { Case }
 import ./rules/samples { checked }
@@ -79,4 +79,13 @@ test "a hint isn't carried into a fresh drill that has the same complaint" {
   tab.store(:local, "drill", saved_drill(Case(:no_drain, :filter), has_coach: false))
   expect tab.has_text(css("#coach-note"), "You're on your own.")
   expect tab.count(css(".considered")) == 0
+}
+
+test "a hint is withdrawn once another tab has settled the case" {
+  tab = open_case(Case(:no_drain, :filter))
+  tab.click("Where next?")
+  tab.focus("Coach")
+  expect tab.texts(css(".considered")) == ["Water marks"]
+  open_tab("/").click("Open the filter")
+  expect tab.has_text(css("#tally"), "Send it.") and tab.count(css(".considered")) == 0
 }
