@@ -3,7 +3,9 @@ import json
 import test_tabs { BrowserTab, css, open_tab }
 import ./page_helpers { four_cases, open_case, saved_drill, send }
 import ./rules/cases { Case }
+import ./rules/faults { Symptom }
 import ./rules/samples { checked }
+import ./rules/scoring { points_for }
 
 with test_tabs
 
@@ -88,4 +90,21 @@ test "a hint is withdrawn once another tab has settled the case" {
   expect tab.texts(css(".considered")) == ["Water marks"]
   open_tab("/").click("Open the filter")
   expect tab.has_text(css("#tally"), "Send it.") and tab.count(css(".considered")) == 0
+}
+
+test "whatever another tab has checked, a hint that's still shown gets full marks" {
+  tab = open_case(Case(:no_drain, :filter))
+  tab.click("Where next?")
+  tab.focus("Coach")
+  expect tab.count(css(".considered")) == 1
+  for fault in Symptom.no_drain.suspects() {
+    for check in Check.all {
+      var case = checked(:no_drain, fault, [check])
+      case.mark_coached()
+      tab.store(:local, "drill", saved_drill(case))
+      shown = tab.texts(css(".considered"))
+      hinted = Check.all.first_where(it => shown.has(it.label)) else continue
+      expect points_for(hinted, case.suspects()) == 100
+    }
+  }
 }
