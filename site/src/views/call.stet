@@ -2,6 +2,7 @@
 import icons { Icon }
 import ../rules/cases { Case }
 import ../rules/checks { Check }
+import ../rules/evidence { Finding }
 import ../rules/faults { Fault }
 import ../rules/scoring { best_check }
 import ../rules/steps { steps_of }
@@ -17,7 +18,9 @@ import ./suspects { Suspects }
 pub view Call(case: Case, number: Int) {
   var chosen: Fault? = none
   var pointed_at: Check? = none
-  var hint: Check? = none
+
+  // What she had found when she last asked for a hint.
+  var asked_after: List<Finding>? = none
 
   live steps = steps_of(case)
   live latest = @steps.last()
@@ -29,22 +32,18 @@ pub view Call(case: Case, number: Int) {
     case.symptom.suspects().filter(fault => not case.crossed_off.has(fault))
   }
 
-  // Another tab may have started over on the same complaint, and that case has had no help.
-  live counted_hint = if case.was_coached { @hint } else { none }
+  // A hint lasts until the next check, in any tab. Another tab may also have started over on the
+  // same complaint, and that case has had no help.
+  live is_hinted = case.was_coached and @asked_after == case.findings()
+  live hint: Check? = if @is_hinted { best_check(case.suspects()) } else { none }
 
   // The check that the trainee is thinking about, and hasn't made yet.
-  live considered = unmade(@pointed_at, case) else unmade(@counted_hint, case)
+  live considered = unmade(@pointed_at, case) else @hint
 
   fn give_hint() {
     if not session.take_hint() { return }
-    best = best_check(case.suspects())
-    @hint = best
-    Window.focus("check-{best.name}")
-  }
-
-  fn make(check: Check) {
-    @hint = none
-    session.make_check(check)
+    @asked_after = case.findings()
+    Window.focus("check-{best_check(case.suspects()).name}")
   }
 
   <Desk>
@@ -71,7 +70,7 @@ pub view Call(case: Case, number: Int) {
       supposed={if session.has_coach { @chosen } else { none }}
       considered={@considered}
       on.point={@pointed_at = value}
-      on.make={make(value)}
+      on.make={session.make_check(value)}
     >
       if session.has_coach {
         <button class="small end" disabled={case.suspects().size == 1} on.click={give_hint()}>
