@@ -98,8 +98,9 @@ test "whatever another tab has checked, a hint that's still shown gets full mark
   tab.focus("Coach")
   expect tab.count(css(".considered")) == 1
   for fault in Symptom.no_drain.suspects() {
-    for check in Check.all {
-      var case = checked(:no_drain, fault, [check])
+    for made in 0..=Check.all.size {
+      // The first of these has no check, so there the hint still shows.
+      var case = checked(:no_drain, fault, Check.all[max(0, made - 1)..made])
       case.mark_coached()
       tab.store(:local, "drill", saved_drill(case))
       shown = tab.texts(css(".considered"))
