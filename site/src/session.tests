@@ -109,3 +109,26 @@ test "whatever another tab has checked, a hint that's still shown gets full mark
     }
   }
 }
+
+test "the case on show after storage is cleared outlasts a reload" {
+  tab = open_tab("/")
+  tab.store(:local, "drill", none)
+  shown = tab.texts(css("q"))
+  expect stored_drill(tab) is not none
+  tab.reload()
+  expect tab.texts(css("q")) == shown
+}
+
+// Two fresh drills are sometimes alike by chance, so this tries a few.
+test "clearing storage doesn't bring back the case whose answer she has just seen" {
+  tab = open_tab("/")
+  answers = List.filled_by(4, _ => {
+    tab.click(css("li:first-child > .suspect"))
+    tab.click(css(".dispatch button"))
+    answer = tab.texts(css(".part-card h3"))
+    tab.store(:local, "drill", none)
+    answer
+  })
+
+  expect Set.of(answers).size > 1
+}
