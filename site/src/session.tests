@@ -1,7 +1,7 @@
 // A tab is stale when another has saved a drill that it hasn't yet heard of.
 import json
 import test_tabs { BrowserTab, css, open_tab }
-import ./page_helpers { four_cases, open_case, saved_drill, send }
+import ./page_helpers { four_cases, open_case, open_saved, saved_drill, send }
 import ./rules/cases { Case }
 import ./rules/faults { Symptom }
 import ./rules/samples { checked }
@@ -131,4 +131,44 @@ test "clearing storage doesn't bring back the case whose answer she has just see
   })
 
   expect Set.of(answers).size > 1
+}
+
+type Restart = started_over | cleared | cleared_unheard
+
+fn restart(tab: BrowserTab, how: Restart) {
+  match how {
+    :started_over => for control in ["Progress", "Start over", "Erase", "Drill"] {
+      tab.click(control)
+    }
+    :cleared => tab.store(:local, "drill", none)
+    :cleared_unheard => {
+      tab.store(:local, "drill", none, is_heard: false)
+      tab.click("Take the next call")
+    }
+  }
+}
+
+test "however a drill starts again, its case is newly dealt, and is saved before any press" {
+  how = Restart.all[each(0..Restart.all.size)]
+  (tab, other) = (open_tab("/"), open_tab("/"))
+  dealt = List.filled_by(4, _ => {
+    tab.click(css("li:first-child > .suspect"))
+    tab.click(css(".dispatch button"))
+    restart(tab, how)
+    kept = stored_drill(tab)?.open
+    expect tab.texts(css("q")) == [kept?.symptom.complaint else "nothing is saved"]
+    expect other.texts(css("q")) == tab.texts(css("q"))
+    kept?.fault
+  })
+
+  expect dealt.any(fault => fault != dealt[0])
+}
+
+// Another version of the page may be able to read it.
+test "a drill that can't be read is left alone until the first press, and is then set aside" {
+  tab = open_saved("not JSON")
+  expect tab.stored(:local, "drill") == "not JSON"
+  tab.click("Spin test")
+  expect stored_drill(tab)?.open?.checks == [:spin_test]
+  expect tab.stored(:local, "drill.unread") == "not JSON"
 }
