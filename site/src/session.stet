@@ -4,6 +4,7 @@ import ./rules/checks { Check }
 import ./rules/drill { Drill }
 import ./rules/faults { Fault }
 
+// What she sees while nothing that can be read is saved.
 var first_drill = Drill(new_seed())
 
 // Whether this visit found a saved drill that it couldn't read.
@@ -18,10 +19,19 @@ pub live case_number = @saved.value.case_number()
 
 fn new_seed() -> Int { Random.below(1_000_000_000) }
 
-// Without this, a reload before the first check would deal a different fault.
+// Without this, a reload before the first check would deal a different fault. Storage can be
+// cleared at any time, so each save leaves a first drill standing by that she hasn't seen.
 task save_first_case {
-  @was_unreadable = @saved.is_unreadable
-  if @saved.found is none { @saved.set(@first_drill) }
+  restart on @saved.found
+
+  if @saved.found is not none {
+    @first_drill = Drill(new_seed())
+  } else if @saved.is_unreadable {
+    @was_unreadable = true
+  } else {
+    // Unlike `set`, this keeps any drill that another tab has saved meanwhile.
+    @saved.change(_ => {})
+  }
 }
 
 // Another tab may have moved on or started over, and a press mustn't reach a case it wasn't for.

@@ -1,6 +1,6 @@
 // A tab is stale when another has saved a drill that it hasn't yet heard of.
 import json
-import test_tabs { BrowserTab, css, open_tab }
+import test_tabs { BrowserTab, css, open_blank_tab, open_tab }
 import ./page_helpers { four_cases, open_case, open_saved, saved_drill, send }
 import ./rules/cases { Case }
 import ./rules/faults { Symptom }
@@ -150,18 +150,38 @@ fn restart(tab: BrowserTab, how: Restart) {
 
 test "however a drill starts again, its case is newly dealt, and is saved before any press" {
   how = Restart.all[each(0..Restart.all.size)]
-  (tab, other) = (open_tab("/"), open_tab("/"))
+  tab = open_tab("/")
   dealt = List.filled_by(4, _ => {
     tab.click(css("li:first-child > .suspect"))
     tab.click(css(".dispatch button"))
     restart(tab, how)
     kept = stored_drill(tab)?.open
     expect tab.texts(css("q")) == [kept?.symptom.complaint else "nothing is saved"]
-    expect other.texts(css("q")) == tab.texts(css("q"))
     kept?.fault
   })
 
   expect dealt.any(fault => fault != dealt[0])
+}
+
+test "tabs that all hear of a clearing end up on the one case that's saved" {
+  tabs = List.filled_by(3, _ => open_tab("/"))
+  tabs[0].store(:local, "drill", none)
+  complaint = stored_drill(tabs[0])?.open?.symptom.complaint else "nothing is saved"
+  for tab in tabs { expect tab.texts(css("q")) == [complaint] }
+  tabs[1].click("Spin test")
+  for tab in tabs { expect tab.count(css(".made")) == 1 }
+}
+
+test "a first case that can't be saved keeps its complaint" {
+  tab = open_blank_tab()
+  if each(false, true) { tab.store(:local, "drill", "not JSON") }
+  tab.set_storage_full(true)
+  tab.visit("/")
+  complaint = tab.texts(css("q"))
+  for made, check in ["Spin test", "Pump sound", "Fill test"] {
+    tab.click(check)
+    expect tab.texts(css("q")) == complaint and tab.count(css(".made")) == made + 1
+  }
 }
 
 // Another version of the page may be able to read it.
