@@ -101,3 +101,10 @@ test "a proof is explained as one" {
   send(tab, :filter)
   expect tab.texts(css(".verdict-proved #explanation")) == ["No other fault fits these readings."]
 }
+
+// A burned motor reads the same, but isn't a suspect for this complaint.
+test "a proof doesn't say that no other fault could give its readings" {
+  tab = open_case(checked(:wet_load, :brushes, [:motor_ohms]))
+  send(tab, :brushes)
+  expect tab.texts(css("#explanation")) == ["No other suspect fits these readings."]
+}
