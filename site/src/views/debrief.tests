@@ -99,7 +99,7 @@ test "the explanation names what else fit, beside the part that was sent" {
 test "a proof is explained as one" {
   tab = open_case(checked(:no_drain, :filter, [:open_filter]))
   send(tab, :filter)
-  expect tab.texts(css(".verdict-proved #explanation")) == ["No other fault fits these readings."]
+  expect tab.texts(css(".verdict-proved #explanation")) == ["No other suspect fits these readings."]
 }
 
 // A burned motor reads the same, but isn't a suspect for this complaint.
