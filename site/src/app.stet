@@ -2,6 +2,7 @@ import icons { Icon }
 import widgets/dialog
 import widgets/tabs
 import widgets/tooltips
+import ./rules/drill { Drill }
 import ./rules/faults { Fault }
 import ./rules/progress { count_standing }
 import ./session
@@ -18,6 +19,9 @@ claim never uses Storage.set except [
   session.start_over,
   session.save_first_case,
 ]
+
+// Nor can a press deal a new drill, to save in place of hers.
+claim never uses Drill.new except [session.start_over, session.save_first_case, session.first_drill]
 
 table Screen | label: Str {
   drill      | "Drill"
