@@ -121,11 +121,13 @@ fn expect_readings(tab: BrowserTab, model: Model) {
 fn expect_coach(tab: BrowserTab, model: Model) {
   expect tab.is_checked("Coach") == model.has_coach
   expect tab.has_text(css("main"), "Ruled out ") == (model.has_coach and model.made.size > 0)
-  expect tab.has_text(css("#coach-note"), match (model.has_coach, model.was_helped) {
-    (true, _) => "switch this off first"
-    (false, true) => "The coach has helped"
-    (false, false) => "You're on your own"
-  })
+  note = match (model.has_coach, model.was_helped) {
+    (true, _) => "Point at a check or choose a suspect for a forecast. To master a fault, switch this off first."
+    (false, true) => "The coach has helped on this case, so it can be proved but not mastered."
+    (false, false) => "You're on your own. Prove the fault, with no check wasted, to master it."
+  }
+
+  expect tab.texts(css("#coach-note")) == [note]
 }
 
 fn expect_verdict(tab: BrowserTab, model: Model, sent: Fault) {
