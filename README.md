@@ -12,6 +12,30 @@ been tried only in Chromium.
     stet test           # runs its tests, some of which need Chromium
     stet release        # writes the site to site/dist
 
+## Open questions for the owner
+
+Each says what the page does today, and then the alternative.
+
+1. **Should a vague complaint list all its causes?** "Soaking laundry", "Poor wash" and "Never
+   finishes" list 8, 7 and 8 suspects, where the model of the machine has 13, 13 and 15. So the brushes
+   can be mastered on "Soaking laundry" while a burned motor would read the same. Of the coach's 52
+   routes, 7 end that way. Listing them all makes cases longer, and turns some saved proofs into
+   guesses, since verdicts are worked out afresh from the tables.
+2. **May a review's answer be known in advance?** On cases 4, 7, 10 and so on, the fault is the first
+   under "Coming back" that wasn't in the last two cases. She still has to prove it, but knowing it,
+   one check is enough in 43 of the 52 cases. Reviews could come at random turns and in any order.
+3. **Do forecasts before the first check count as help?** She can read them all, switch the coach off,
+   and be told "That's mastery: no coach". They say only what the manual does. If they counted, she'd
+   have to switch the coach off before taking a call.
+4. **Should proofs make a favorite?** Two proofs of a part do, so a trainee who never errs is still
+   told that she leans toward one, and three proofs outweigh a wrong part. Only guesses and wrong
+   parts could count.
+5. **Is a check scored by what it could rule out, or by what it did?** It's the first, so a long shot
+   that rules out seven suspects of eight can be "Narrow · 34". The second would reward luck.
+6. **How safe must progress be?** It has no export, and a browser that's killed can lose the last
+   minute. One unreadable case starts the whole drill over, and the old text is only kept in storage,
+   as "drill.unread". It could be kept in storage that outlasts a crash, one case to a record.
+
 ## How to use it
 
 - **Drill.** Read the complaint and press a check. You get a reading, and a score for your choice.
@@ -42,6 +66,7 @@ browser's tools, so this is practice and not an exam.
   after each appearance.
 - **A tab that has fallen behind another** ignores a press that would change the drill, and catches
   up. Only "Start over" acts regardless.
+- **The suspect that you've chosen isn't saved,** so a reload or a visit to another screen drops it.
 
 ## What's proved
 
@@ -52,8 +77,8 @@ to panic. The other claims hold for every call that returns.
 |-|-|
 | The complaint and every reading agree with the one hidden fault, by the machine's tables. | cases.stet |
 | Those tables agree with a separate model of how the machine works, in mechanism.stet. Every reading is the model's, "normal" is what a healthy machine reads, and every complaint is one that the fault would cause. | checks.stet, faults.stet |
-| The fault never changes during a case. Short of starting over, a case ends only by being judged, and is never rewritten. | cases.stet, drill.stet |
-| The faults that still fit are exactly those that explain the complaint and every reading, and the hidden one is always among them. | cases.stet |
+| No move changes the fault during a case, ends a case except by judging it, or rewrites a past case. | cases.stet, drill.stet |
+| The faults that still fit are exactly those that are listed for the complaint and give every reading, and the hidden one is always among them. | cases.stet |
 | While another fault fits, a check that you haven't made tells it from the hidden one. | cases.stet |
 | The part that's judged is the part that you sent, on the case as you left it. Pencil marks add no check and don't affect the verdict. | drill.stet, diagnoses.stet |
 | A diagnosis is proved exactly when it's right and nothing else fits, and premature exactly when more than one fault fits. | diagnoses.stet |
@@ -66,9 +91,10 @@ to panic. The other claims hold for every call that returns.
 | On a review's turn, if any misjudged fault has had its rest, the case hides the one of those that has waited longest. | schedule.stet |
 | On a lookalike's turn, if you have a favorite, the case has one of its complaints and a different cause. | schedule.stet |
 
-Two claims in site/src/app.stet cover every control, and rest on Stet's experimental model of a page.
-"Start over" acts only after you confirm it. Apart from that and the very first case, every save goes
-through the one function that looks for a stale tab. That it then ignores the press is only tested.
+Three claims in site/src/app.stet cover every control, and rest on Stet's experimental model of a page.
+"Start over" acts only after you confirm it. Apart from that and the first case, nothing deals a new
+drill, and every save goes through the one function that looks for a stale tab. That it then ignores
+the press is only tested, as is that a first case is saved only when there's no drill to replace.
 
 ## What's only tested
 
@@ -82,12 +108,13 @@ through the one function that looks for a stale tab. That it then ignores the pr
   is left waiting for long.
 - All that the page shows, and that its controls call the right rules:
   - Every case is mastered on the page, and random moves are compared with a plain model.
-  - For two of the complaints, faults that have read alike look alike on every screen.
+  - For two of the complaints, in a first case, faults that have read alike look alike on every screen.
+  - Pointing at a check moves no control, at four widths from 320 pixels.
   - Each control that changes the drill is pressed from a stale tab.
-  - Other tests read back the lists, figures, chart and drawing, and try reloads, double clicks, full
-    or damaged storage, a small phone and a history of 1,000 cases.
+  - Other tests read back the lists, figures, chart and drawing, and try reloads, double clicks, full,
+    cleared or damaged storage, a small phone and a history of 1,000 cases.
 
-The animations, the colors and where most things sit in the drawing have no tests, and the page hasn't
+The animations, the colors and where the parts sit in the drawing have no tests, and the page hasn't
 been tried with a screen reader. A browser has no lock on its storage, so if two tabs save within a
 few milliseconds, one press may be lost.
 
