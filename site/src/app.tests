@@ -170,3 +170,30 @@ test "starting over doesn't always deal the same case" {
 
   expect Set.of(dealt).size > 1
 }
+
+// The page saved this when "Never finishes" listed eight suspects, and called it mastery.
+const first_edition_case = `{"symptom":"stalls","fault":"motor","checks":["fill_test","heat_test",`
+  + `"drain_test"],"was_coached":false,"crossed_off":[]}`
+
+test "a case that was saved with fewer suspects is judged by them all, past or open" {
+  is_open = each(false, true)
+  tab = open_saved(
+    if is_open {
+      `{"history":[],"open":` + first_edition_case + `,"has_coach":false}`
+    } else {
+      `{"history":[{"case":` + first_edition_case + `,"named":"motor"}],"has_coach":false}`
+    }
+  )
+
+  expect tab.count(role(:alert)) == 0
+  if is_open { send(tab, :motor) }
+  expect tab.texts(css(".judgment > .eyebrow")) == ["Lucky guess · Premature"]
+  expect tab.has_text(
+    css("#explanation"),
+    "The evidence also fit the drive belt, the motor brushes and the speed sensor.",
+  )
+  expect tab.is_visible("0 of 19 mastered")
+  tab.click("Progress")
+  expect tab.texts(css("#coming-back b")) == ["the motor"]
+  expect tab.texts(css("#favorite b")) == ["the motor"]
+}

@@ -108,3 +108,36 @@ test "a proof doesn't say that no other fault could give its readings" {
   send(tab, :brushes)
   expect tab.texts(css("#explanation")) == ["No other suspect fits these readings."]
 }
+
+test "an open motor circuit doesn't prove the brushes, since a burned motor reads the same" {
+  tab = open_case(Case(:wet_load, :brushes), has_coach: false)
+  tab.click("Motor circuit")
+  expect tab.texts(css(".display b, .result > *")) == ["Open", "Narrow · 40"]
+  send(tab, :brushes)
+  expect tab.texts(css(".judgment > .eyebrow")) == ["Lucky guess · Premature"]
+  expect tab.texts(css("#explanation"))
+    == ["The evidence also fit the motor. A good next check was “Motor winding”."]
+  expect tab.is_visible("0 of 19 mastered")
+}
+
+test "measuring the winding as well proves the brushes" {
+  tab = open_case(Case(:wet_load, :brushes), has_coach: false)
+  for check in ["Motor circuit", "Motor winding"] { tab.click(check) }
+  expect tab.texts(css(".display b, .result > *")) == ["2 Ω", "Sharp · 100"]
+  send(tab, :brushes)
+  expect tab.is_visible("That's mastery: no coach, and no check wasted.")
+}
+
+test "a poor wash can be traced to the door lock" {
+  tab = open_case(Case(:poor_wash, :door_lock), has_coach: false)
+  route = [("Spin test", "Still"), ("Door click", "No click"), ("Pump sound", "Hums")]
+  for (check, reading) in route {
+    tab.click(check)
+    expect tab.texts(css(".display b, .result > *")) == [reading, "Sharp · 100"]
+  }
+
+  send(tab, :door_lock)
+  left = [1, 2, 3].map(nth => tab.count(css(".steps > :nth-child({nth}) .seen .part-number")))
+  expect left == [5, 2, 1]
+  expect tab.is_visible("That's mastery: no coach, and no check wasted.")
+}
