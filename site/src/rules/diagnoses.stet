@@ -4,6 +4,7 @@ import ./cases { Case }
 import ./checks { reading_of }
 import ./evidence { Finding }
 import ./faults { Fault, can_cause }
+import ./mechanism { Washer }
 
 pub data Diagnosis { case: Case, named: Fault }
 
@@ -24,10 +25,23 @@ pub spec fn is_settled(case: Case) -> Bool {
   }
 }
 
+// Whether a machine with this fault would have brought the same call, and read the same on each
+// check. This asks the model of the machine, and not the lists that the page goes by.
+spec fn could_be(fault: Fault, case: Case) -> Bool {
+  Washer { broken: fault }.shows(case.symptom) and every check in case.checks {
+    Washer { broken: fault }.reads(check) == Washer { broken: case.fault }.reads(check)
+  }
+}
+
 pub fn Diagnosis.verdict(self) -> Verdict {
   claim (result == :proved) == (@named == @case.fault and is_settled(@case))
   claim (result == :lucky) == (@named == @case.fault and not is_settled(@case))
   claim (result == :misread) == not @case.suspects().has(@named)
+
+  // Nobody is told that she has proved a part while any other in the machine could be to blame.
+  claim if result == :proved {
+    every fault: Fault { could_be(fault, @case) == (fault == @named) }
+  }
 
   if @named == @case.fault {
     if @is_premature() { :lucky } else { :proved }

@@ -62,14 +62,9 @@ pub table can_cause(symptom: Symptom, fault: Fault) -> Bool {
   _          | _                                         => false
 }
 
-// No caller complains of something that the fault wouldn't do. The three vague complaints list only
-// some of their causes, to keep a case small, and the others list them all.
+// A complaint lists every fault that would cause it, and no other.
 pub proof fn complaints_follow_the_mechanism(symptom: Symptom, fault: Fault) {
-  claim if can_cause(symptom, fault) { Washer { broken: fault }.shows(symptom) }
-  claim if Washer { broken: fault }.shows(symptom) {
-    can_cause(symptom, fault) or symptom is :wet_load | :poor_wash | :stalls
-  }
-
+  claim can_cause(symptom, fault) == Washer { broken: fault }.shows(symptom)
   claim not Washer { broken: none }.shows(symptom)
 }
 
