@@ -16,11 +16,6 @@ been tried only in Chromium.
 
 Each says what the page does today, and then the alternative.
 
-1. **Should a vague complaint list all its causes?** "Soaking laundry", "Poor wash" and "Never
-   finishes" list 8, 7 and 8 suspects, where the model of the machine has 13, 13 and 15. So the brushes
-   can be mastered on "Soaking laundry" while a burned motor would read the same. Of the coach's 52
-   routes, 7 end that way. Listing them all makes cases longer, and turns some saved proofs into
-   guesses, since verdicts are worked out afresh from the tables.
 2. **May a review's answer be known in advance?** On cases 4, 7, 10 and so on, the fault is the first
    under "Coming back" that wasn't in the last two cases. She still has to prove it, but knowing it,
    one check is enough in 43 of the 52 cases. Reviews could come at random turns and in any order.
@@ -52,6 +47,8 @@ browser's tools, so this is practice and not an exam.
 
 ## Where the brief was silent
 
+- **A complaint's suspects** are all the faults that would cause it, from 5 to 15, and any of them
+  may be dealt. No verdict or score is saved, so a saved case is judged by today's lists.
 - **A check's score** is how many suspects it rules out on average, over whichever might be the
   fault, as a percentage of the best check's. So a long shot earns no more when it comes off. From
   90 it's sharp, from 60 fair, from 1 narrow, and at 0 wasted.
@@ -76,12 +73,13 @@ to panic. The other claims hold for every call that returns.
 | Rule | Where |
 |-|-|
 | The complaint and every reading agree with the one hidden fault, by the machine's tables. | cases.stet |
-| Those tables agree with a separate model of how the machine works, in mechanism.stet. Every reading is the model's, "normal" is what a healthy machine reads, and every complaint is one that the fault would cause. | checks.stet, faults.stet |
+| Those tables agree with a separate model of how the machine works, in mechanism.stet. Every reading is the model's, "normal" is what a healthy machine reads, and a complaint lists exactly the faults that would cause it. | checks.stet, faults.stet |
 | No move changes the fault during a case, ends a case except by judging it, or rewrites a past case. | cases.stet, drill.stet |
 | The faults that still fit are exactly those that are listed for the complaint and give every reading, and the hidden one is always among them. | cases.stet |
 | While another fault fits, a check that you haven't made tells it from the hidden one. | cases.stet |
 | The part that's judged is the part that you sent, on the case as you left it. Pencil marks add no check and don't affect the verdict. | drill.stet, diagnoses.stet |
 | A diagnosis is proved exactly when it's right and nothing else fits, and premature exactly when more than one fault fits. | diagnoses.stet |
+| A case is proved only when no other fault in the model of the machine could give its complaint and all of its readings. | diagnoses.stet |
 | A fault is mastered exactly when its latest case was proved with no help and no wasted check. A right guess or a wrong part leaves it misjudged. | progress.stet |
 | Help is a hint, a check pressed with the coach on, or switching the coach on after a check. Nothing else counts, and it can't be undone. | drill.stet |
 | A check's score is its share of the best check's, rounded up, and is rated as above. While two faults fit, the best check scores 100. | scoring.stet, steps.stet |
@@ -101,8 +99,6 @@ the press is only tested, as is that a first case is saved only when there's no 
 - That mechanism.stet follows the faults' descriptions. It was written by hand, and adds a few facts
   of its own, such as where each leak comes out. A test holds the opening words of each description
   beside its complaints and readings.
-- Which of their possible causes are listed for "Soaking laundry", "Poor wash" and "Never finishes".
-  The other complaints are proved to list them all.
 - Average scores, and that the coach's route proves every case within four checks.
 - Which of two equal parts is your favorite, the odds of a random case, and that no misjudged fault
   is left waiting for long.

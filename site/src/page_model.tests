@@ -174,8 +174,8 @@ fn random_move(edit rng: Rng) -> Move {
     0..=3 => :make(Check.all[rng.below(Check.all.size)])
     4 => :switch_coach
     5 => :ask_for_hint
-    6 | 7 => :cross_off(rng.below(8))
-    8 => :choose(rng.below(8))
+    6 | 7 => :cross_off(rng.below(Fault.all.size))
+    8 => :choose(rng.below(Fault.all.size))
     else => :reload
   }
 }
@@ -186,9 +186,14 @@ test "random moves leave the page agreeing with the model" {
   seed = each(0..16)
   var rng = random.new(seed)
   symptom = Symptom.all[seed % Symptom.all.size]
-  model = Model { symptom, fault: pick_cause(symptom, rng.below(8)), has_coach: rng.chance(0.5) }
+  model = Model {
+    symptom,
+    fault: pick_cause(symptom, rng.below(Fault.all.size)),
+    has_coach: rng.chance(0.5),
+  }
+
   moves = List.filled_by(8, _ => random_move(edit rng))
-  play_case(model, moves, pick_cause(symptom, rng.below(8)))
+  play_case(model, moves, pick_cause(symptom, rng.below(Fault.all.size)))
 }
 
 // Random moves seldom settle a case without waste, so this one makes each check that's of use.

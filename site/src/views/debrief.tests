@@ -102,13 +102,6 @@ test "a proof is explained as one" {
   expect tab.texts(css(".verdict-proved #explanation")) == ["No other suspect fits these readings."]
 }
 
-// A burned motor reads the same, but isn't a suspect for this complaint.
-test "a proof doesn't say that no other fault could give its readings" {
-  tab = open_case(checked(:wet_load, :brushes, [:motor_ohms]))
-  send(tab, :brushes)
-  expect tab.texts(css("#explanation")) == ["No other suspect fits these readings."]
-}
-
 test "an open motor circuit doesn't prove the brushes, since a burned motor reads the same" {
   tab = open_case(Case(:wet_load, :brushes), has_coach: false)
   tab.click("Motor circuit")

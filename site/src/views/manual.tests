@@ -16,7 +16,7 @@ test "the manual can be searched for a reading" {
     "Water marks: Behind",
     "Spin test: Gives up",
   ]
-  expect tab.is_visible("Noisy, Leaks")
+  expect tab.is_visible("Soaking laundry, Noisy, Leaks")
   tab.click("Bearings")
   expect tab.texts(css(".part-card h3")) == ["13. Bearings"]
   expect tab.texts(css(".pin.chosen")) == ["13"]
@@ -47,24 +47,24 @@ test "the manual says how each check is made, and what's normal" {
 // changes, see that rules/mechanism.stet still follows it.
 const entries: List<Text> = [
   "Inlet hose|It's crushed|Won't fill, Poor wash, Leaks, Never finishes|Behind, Soap left, Trickle, Trickle",
-  "Inlet valve|Its coil has burned|Won't fill, Never finishes|Soap left, No water, Open",
+  "Inlet valve|Its coil has burned|Won't fill, Poor wash, Never finishes|Soap left, No water, Open",
   "Dispenser|Its jets are blocked|Poor wash, Leaks|In front, Soap left",
-  "Level sensor|It's stuck at full|Won't fill, Soaking laundry, Never finishes|Soap left, No water, Gives up, Full, 0 V",
-  "Air tube|It has split|Won't drain, Leaks, Never finishes|In front, Overfills, Stays, Cold, Empty",
-  "Pump filter|It's packed|Won't drain, Soaking laundry, Noisy, Leaks|In front, Clogged, Stays, Rattles",
+  "Level sensor|It's stuck at full|Won't fill, Soaking laundry, Poor wash, Never finishes|Soap left, No water, Gives up, Full, 0 V",
+  "Air tube|It has split|Won't drain, Soaking laundry, Poor wash, Leaks, Never finishes|In front, Overfills, Stays, Cold, Empty",
+  "Pump filter|It's packed|Won't drain, Soaking laundry, Noisy, Leaks, Never finishes|In front, Clogged, Stays, Rattles",
   "Drain pump|Its impeller has broken|Won't drain, Soaking laundry, Noisy, Never finishes|Stays, Rattles",
-  "Drain hose|It's kinked shut|Won't drain, Soaking laundry, Leaks|Behind, Stays",
-  "Drive belt|It has snapped|Drum won't turn, Soaking laundry, Poor wash|No drag, Still",
-  "Motor brushes|They're worn down|Drum won't turn, Soaking laundry, Poor wash|Still, Open",
-  "Motor|Its winding has burned|Drum won't turn, Poor wash, Never finishes|Still, Open, Open",
-  "Speed sensor|Its coil is broken|Drum won't turn, Soaking laundry, Noisy|Gives up, Surges, Open",
-  "Bearings|They've rusted|Noisy, Leaks|Grinds, Clunks, Behind, Gives up",
+  "Drain hose|It's kinked shut|Won't drain, Soaking laundry, Leaks, Never finishes|Behind, Stays",
+  "Drive belt|It has snapped|Drum won't turn, Soaking laundry, Poor wash, Never finishes|No drag, Still",
+  "Motor brushes|They're worn down|Drum won't turn, Soaking laundry, Poor wash, Never finishes|Still, Open",
+  "Motor|Its winding has burned|Drum won't turn, Soaking laundry, Poor wash, Never finishes|Still, Open, Open",
+  "Speed sensor|Its coil is broken|Drum won't turn, Soaking laundry, Poor wash, Noisy, Never finishes|Gives up, Surges, Open",
+  "Bearings|They've rusted|Soaking laundry, Noisy, Leaks|Grinds, Clunks, Behind, Gives up",
   "Dampers|They've gone soft|Soaking laundry, Noisy|Bounces, Gives up",
   "Heater|Its element has burned|Poor wash, Never finishes|Cold, Open",
   "Thermistor|It reads far too hot|Poor wash, Never finishes|Cold, 203 °F",
-  "Door lock|It won't engage|Won't fill, Drum won't turn|No click, Soap left, No water, Still, Cold, 0 V, 0 V",
+  "Door lock|It won't engage|Won't fill, Drum won't turn, Soaking laundry, Poor wash, Never finishes|No click, Soap left, No water, Still, Cold, 0 V, 0 V",
   "Door seal|It's torn|Noisy, Leaks|Squeaks, In front",
-  "Control board|Its relays are dead|Won't fill, Won't drain, Drum won't turn|No click, Soap left, No water, Stays, Silent, Still, Cold, 0 V, 0 V",
+  "Control board|Its relays are dead|Won't fill, Won't drain, Drum won't turn, Soaking laundry, Poor wash, Never finishes|No click, Soap left, No water, Stays, Silent, Still, Cold, 0 V, 0 V",
 ]
 
 test "each fault's description is shown with the complaints and readings that go with it" {
