@@ -106,6 +106,7 @@ the press is only tested, as is that a first case is saved only when there's no 
   - Every case is mastered on the page, and random moves are compared with a plain model.
   - For two of the complaints, in a first case, faults that have read alike look alike on every screen.
   - Pointing at a check moves no control, at four widths from 320 pixels.
+  - With 15 suspects, the tiles, the pins and the coach's longest route fit a laptop and a phone.
   - Each control that changes the drill is pressed from a stale tab.
   - Other tests read back the lists, figures, chart and drawing, and try reloads, double clicks, full,
     cleared or damaged storage, a small phone and a history of 1,000 cases.

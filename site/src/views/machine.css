@@ -68,7 +68,7 @@
 @keyframes dip { 50% { translate: 0 8px } }
 
 @media (max-width: 60rem) {
-  .machine { max-height: 16rem }
+  .machine { max-height: 22rem }
 }
 
 @media (prefers-reduced-motion: reduce) {

@@ -1,6 +1,6 @@
 .steps > li {
   display: grid;
-  grid-template-columns: minmax(0, 1fr) auto 6rem;
+  grid-template-columns: minmax(0, 1fr) fit-content(45%) 6rem;
   align-items: center;
   gap: 0.5rem 1rem;
   padding: 0.6rem 0;
@@ -22,7 +22,7 @@
   border-radius: 8px;
 }
 
-.outcome > div { display: flex; gap: 2px }
+.outcome > div { display: flex; flex-wrap: wrap; justify-content: center; gap: 2px }
 .outcome.seen { border: 1px solid var(--suspect-edge); background: var(--suspect-fill) }
 .outcome:not(.seen) .part-number { background: var(--secondary); color: var(--muted-foreground) }
 

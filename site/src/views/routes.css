@@ -1,8 +1,9 @@
 .scroller { margin: 0; padding: 0; overflow-x: auto }
 
 .route {
+  --stop-width: 3.6rem;
   display: grid;
-  grid-template-columns: max-content repeat(var(--columns), minmax(3.6rem, 1fr));
+  grid-template-columns: max-content repeat(var(--columns), minmax(var(--stop-width), 1fr));
   row-gap: 0.25rem;
   font-size: 0.85rem;
 }
@@ -46,5 +47,11 @@
 }
 
 @media (max-width: 40rem) {
-  .name { max-width: 5.8rem; font-size: 0.72rem; line-height: 1.1 }
+  .name { gap: 0.25rem; max-width: 5.5rem; padding-right: 0.25rem; font-size: 0.72rem; line-height: 1.1 }
+
+  /* Four checks, which is the coach's longest route, fit without scrolling sideways. */
+  .short { --stop-width: 2.55rem }
+  .short .stops { justify-items: center; font-size: 0.68rem }
+  .short .stop { width: min-content }
+  .short .lane:not(.stopped) .track b { justify-self: end }
 }

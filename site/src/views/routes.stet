@@ -34,7 +34,7 @@ pub view Routes(case: Case) {
 view Route(case: Case) {
   steps = steps_of(case)
 
-  <div class="route" style.--columns={steps.size + 1}>
+  <div class="route" class.short={steps.size <= 4} style.--columns={steps.size + 1}>
     <div class="stops">
       <span></span>
       for step in steps {

@@ -1,7 +1,7 @@
-/* A tile is always wide enough for a forecast. */
+/* A tile is always wide enough for a forecast, and a laptop shows 15 in three rows. */
 .suspects {
   display: grid;
-  grid-template-columns: repeat(auto-fill, minmax(clamp(9rem, 45%, 11rem), 1fr));
+  grid-template-columns: repeat(auto-fill, minmax(9rem, 1fr));
   gap: 0.5rem;
 }
 
@@ -9,10 +9,10 @@
   display: grid;
   grid-template-columns: auto minmax(0, 1fr);
   align-items: center;
-  gap: 0 0.5rem;
+  gap: 0 0.35rem;
   width: 100%;
   height: 100%;
-  padding: 0.5rem;
+  padding: 0.5rem 0.4rem;
   border: 1px solid var(--suspect-edge);
   border-radius: var(--radius);
   background: var(--suspect-fill);

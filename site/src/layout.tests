@@ -1,0 +1,51 @@
+// "Never finishes" has 15 suspects, which is the most that the page has to show.
+import test_tabs { BoundingBox, css }
+import ./page_helpers { open_case, send }
+import ./rules/cases { Case }
+import ./rules/samples { checked }
+
+with test_tabs
+
+test "a laptop shows 15 forecasts and every check without scrolling" {
+  tab = open_case(Case(:stalls, :brushes))
+  tab.resize(1366, 768)
+  tab.focus("Fill test")
+  boxes = tab.bounding_boxes(css(".forecast, .check"))
+  expect boxes.size == 15 + 21
+  expect boxes.all(box => box.y >= 0.0 and box.y + box.height <= 768.0)
+}
+
+fn overlap(one: BoundingBox, other: BoundingBox) -> Bool {
+  (one.x - other.x).abs() < one.width and (one.y - other.y).abs() < one.height
+}
+
+test "15 pins are apart, and large enough to read" {
+  tab = open_case(Case(:stalls, :brushes))
+  tab.resize(each(375, 1366), 768)
+  pins = tab.bounding_boxes(css(".pin circle"))
+  expect pins.size == 15
+  expect pins.all(pin => pin.width >= 17.0 and pins.count(other => overlap(pin, other)) == 1)
+}
+
+// The first check leaves all 15 in one group, and the second splits them four ways.
+test "the suspects' numbers stay on the screen, and leave room for the words beside them" {
+  tab = open_case(checked(:stalls, :brushes, [:push_drum, :fill_test]))
+  tab.resize(each(320, 375, 641, 961, 1366), 768)
+  expect not tab.overflows_horizontally(css("html"))
+  expect not tab.overflows_horizontally(css(".suspect"))
+  send(tab, :brushes)
+  expect not tab.overflows_horizontally(css("html"))
+  expect not tab.overflows_horizontally(css(".outcomes"))
+  expect tab.bounding_boxes(css(".comment")).map(box => box.width >= 130.0) == [true, true]
+}
+
+test "a phone shows the whole of the coach's longest route" {
+  tab = open_case(Case(:stalls, :brushes))
+  tab.resize(375, 768)
+  send(tab, :brushes)
+  tab.click("The coach's route")
+  expect tab.count(css(".lane")) == 15 and tab.count(css(".stop")) == 4
+  expect not tab.overflows_horizontally(css(".scroller"))
+  stops = tab.bounding_boxes(css(".stop"))
+  for at in 1..stops.size { expect stops[at - 1].x + stops[at - 1].width < stops[at].x }
+}
