@@ -48,3 +48,13 @@ test "an old habit is forgotten" {
   expect favorite([guessed(:pump, :filter)] + others[..11]) == :pump
   expect favorite([guessed(:pump, :filter)] + others[..12]) is none
 }
+
+test "a habit is of parts sent without proof, from that case until 12 more have passed" {
+  var history: List<Diagnosis> = [guessed(:pump, :filter), guessed(:belt, :motor)]
+  for fault in [Fault.pump] + Fault.all[8..] {
+    expect favorite(history) == :belt
+    history.push(solved(fault))
+  }
+
+  expect history.size == 14 and favorite(history) is none
+}

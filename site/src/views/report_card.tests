@@ -1,7 +1,7 @@
 import test_tabs { css, open_tab }
 import ../page_helpers { four_cases, open_case }
 import ../rules/cases { Case }
-import ../rules/samples { guessed }
+import ../rules/samples { guessed, solved }
 
 with test_tabs
 
@@ -45,4 +45,13 @@ test "the faults that are coming back are in the order of their wait, and each i
   expect tab.texts(css("#coming-back b")) == ["the heater, the drive belt and the pump filter"]
   expect tab.texts(css(".standing-misjudged b")) == ["Pump filter", "Drive belt", "Heater"]
   expect tab.count(css(".standing-unseen li")) == 16
+}
+
+test "three proofs of the heater don't outweigh one wrong pump, and proofs alone show no leaning" {
+  was_wrong = each(true, false)
+  second = if was_wrong { guessed(:pump, :filter) } else { solved(:filter) }
+  history = [solved(:heater), second] + [Fault.belt, :heater, :motor, :board, :heater].map(solved)
+  tab = open_case(Case(:leak, :bearings), history: history)
+  tab.click("Progress")
+  expect tab.texts(css("#favorite b")).join("") == if was_wrong { "the drain pump" } else { "" }
 }
