@@ -106,12 +106,12 @@ pub fn favorite(history: [Diagnosis]) -> Fault? {
     every other: Fault { tally(other, history) <= tally(part, history) }
   }
 
-  // Sending a wrong part never goes unnoticed.
-  claim if history.last() is some(past) and past.named != past.case.fault { result is not none }
+  // Sending a part without proof never goes unnoticed.
+  claim if history.last() is some(past) and past.verdict() != :proved { result is not none }
 
-  // She's never said to favor a part that she hasn't sent.
+  // She's never said to favor a part that she proved whenever she sent it.
   claim if result is some(part) {
-    any past in history { past.named == part }
+    any past in history { past.named == part and past.verdict() != :proved }
   }
 
   recent = history[max(0, history.size - habit_span)..]
