@@ -22,9 +22,6 @@ Each says what the page does today, and then the alternative.
 3. **Do forecasts before the first check count as help?** She can read them all, switch the coach off,
    and be told "That's mastery: no coach". They say only what the manual does. If they counted, she'd
    have to switch the coach off before taking a call.
-4. **Should proofs make a favorite?** Two proofs of a part do, so a trainee who never errs is still
-   told that she leans toward one, and three proofs outweigh a wrong part. Only guesses and wrong
-   parts could count.
 5. **Is a check scored by what it could rule out, or by what it did?** It's the first, so a long shot
    that rules out seven suspects of eight can be "Narrow · 34". The second would reward luck.
 6. **How safe must progress be?** It has no export, and a browser that's killed can lose the last
@@ -55,8 +52,9 @@ browser's tools, so this is practice and not an exam.
 - **Mastery** takes a proof with no coach and no wasted check. The coach can be switched off for
   free until the first check or hint. A fault is judged by its latest case, so mastery can be lost.
 - **A fault is misjudged** if you sent the wrong part for it, or the right one by a guess.
-- **Your favorite** is the part that you named most in the last 12 cases, where naming it without
-  proof counts double. One proof isn't enough to make a favorite.
+- **Your favorite** is the part that you sent most often without proof in the last 12 cases. Lucky
+  guesses, wrong guesses and misreadings each count once, and proofs count nothing. Of equals, it's
+  the one last sent without proof. One such case is enough, and with none you have no favorite.
 - **Cases take turns.** Cases 4, 7, 10 and so on bring back the misjudged fault that has waited
   longest. Cases 2, 5, 8 and so on look like your favorite. The rest, and any turn with nothing to
   do, are drawn at random, leaning toward faults that you know least. A fault rests for two cases
@@ -84,7 +82,7 @@ to panic. The other claims hold for every call that returns.
 | Help is a hint, a check pressed with the coach on, or switching the coach on after a check. Nothing else counts, and it can't be undone. | drill.stet |
 | A check's score is its share of the best check's, rounded up, and is rated as above. While two faults fit, the best check scores 100. | scoring.stet, steps.stet |
 | A check is rated wasted exactly when it ruled out nothing. Then it had only one reading to give, so bad luck is never flagged. | steps.stet |
-| Your favorite is a part with the highest count in the last 12 cases, where any naming without proof counts double. You have none exactly when no count reaches two. | progress.stet |
+| Your favorite is the part sent most often without proof in the last 12 cases, and of equals the one last sent so. You have none exactly when all of those cases were proved. | progress.stet |
 | Whatever your history, there's a next case to deal, and it hides neither of the last two faults. | schedule.stet |
 | On a review's turn, if any misjudged fault has had its rest, the case hides the one of those that has waited longest. | schedule.stet |
 | On a lookalike's turn, if you have a favorite, the case has one of its complaints and a different cause. | schedule.stet |
@@ -100,8 +98,7 @@ the press is only tested, as is that a first case is saved only when there's no 
   of its own, such as where each leak comes out. A test holds the opening words of each description
   beside its complaints and readings.
 - Average scores, and that the coach's route proves every case within four checks.
-- Which of two equal parts is your favorite, the odds of a random case, and that no misjudged fault
-  is left waiting for long.
+- The odds of a random case, and that no misjudged fault is left waiting for long.
 - All that the page shows, and that its controls call the right rules:
   - Every case is mastered on the page, and random moves are compared with a plain model.
   - For two of the complaints, in a first case, faults that have read alike look alike on every screen.

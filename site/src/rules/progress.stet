@@ -1,13 +1,10 @@
 // What a trainee's past diagnoses say about her. A history has the oldest first.
-import ./diagnoses { Diagnosis, is_settled }
+import ./diagnoses { Diagnosis }
 import ./faults { Fault }
 import ./steps { count_wasted, steps_of }
 
 // A habit is judged on this many of the latest cases, so that one she has dropped is forgotten.
 const habit_span = 12
-
-// One guess makes a favorite, and so do two proofs, but one proof doesn't.
-const least_pull = 2
 
 pub table Standing | label: Str {
   mastered         | "Mastered"
@@ -81,29 +78,46 @@ pub fn misjudged(history: [Diagnosis]) -> List<Fault> {
     .sorted_by(fault => history.find_last_where(past => past.case.fault == fault) else 0)
 }
 
-// What one case adds to a part's tally, as README.md has it. A misreading is no proof either.
-spec fn votes(past: Diagnosis, part: Fault) -> Int {
-  if past.named != part { return 0 }
-  if part == past.case.fault and is_settled(past.case) { 1 } else { 2 }
+// Whether she sent this part on a lucky guess, a wrong guess or a misreading.
+spec fn leans_toward(past: Diagnosis, part: Fault) -> Bool {
+  past.named == part and past.verdict() != :proved
 }
+
+spec fn last_twelve(history: [Diagnosis]) -> [Diagnosis] { history[max(0, history.size - 12)..] }
 
 spec fn tally(part: Fault, history: [Diagnosis]) -> Int {
-  history[max(0, history.size - 12)..].sum(past => votes(past, part))
+  last_twelve(history).count(past => leans_toward(past, part))
 }
 
-// How strongly she has been drawn to a part. Naming it without proof counts double.
-fn pull_of(part: Fault, recent: [Diagnosis]) -> Int {
-  claim result == recent.sum(past => votes(past, part))
-
-  recent.count(past => past.named == part)
-    + recent.count(past => past.named == part and past.verdict() != :proved)
+spec fn last_leaned(part: Fault, history: [Diagnosis]) -> Int {
+  last_twelve(history).find_last_where(past => leans_toward(past, part)) else -1
 }
 
-// The part that has drawn her most of late. Of equals, it's the one that she named last.
+// How many times she sent this part without proof, and then how late the last of those was.
+fn pull_of(part: Fault, recent: [Diagnosis]) -> (Int, Int) {
+  claim result.0 == recent.count(past => leans_toward(past, part))
+  claim result.1 == (recent.find_last_where(past => leans_toward(past, part)) else -1)
+
+  (
+    recent.count(past => past.named == part and past.verdict() != :proved),
+    recent.find_last_where(past => past.named == part and past.verdict() != :proved) else -1,
+  )
+}
+
+// The part that she has sent most often of late without proof. Of equals, it's the one that she
+// last sent without proof.
 pub fn favorite(history: [Diagnosis]) -> Fault? {
-  claim (result is none) == every part: Fault { tally(part, history) < 2 }
+  claim (result is none) == every part: Fault { tally(part, history) == 0 }
   claim if result is some(part) {
     every other: Fault { tally(other, history) <= tally(part, history) }
+  }
+
+  claim if result is some(part) {
+    every other: Fault {
+      if tally(other, history) == tally(part, history) {
+        last_leaned(other, history) <= last_leaned(part, history)
+      }
+    }
   }
 
   // Sending a part without proof never goes unnoticed.
@@ -115,7 +129,7 @@ pub fn favorite(history: [Diagnosis]) -> Fault? {
   }
 
   recent = history[max(0, history.size - habit_span)..]
-  named = recent.reversed().map(past => past.named)
-  part = try named.min_by(it => -pull_of(it, recent))
-  if pull_of(part, recent) >= least_pull { part } else { none }
+  prove recent.last() == history.last()
+  part = try Fault.all.max_by(it => pull_of(it, recent))
+  if pull_of(part, recent).0 > 0 { part } else { none }
 }

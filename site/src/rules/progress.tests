@@ -22,25 +22,28 @@ test "misjudged faults wait in the order of their latest cases, until they're pr
   expect misjudged(history + [guessed(:pump, :board), solved(:belt)]) == [:filter, :board]
 }
 
-test "one guess makes a favorite, and one proof doesn't" {
+test "one guess makes a favorite, and proofs never do" {
   expect favorite([]) is none
   expect favorite([solved(:pump)]) is none
-  expect favorite([solved(:pump), solved(:pump)]) == :pump
+  expect favorite([solved(:pump), solved(:pump)]) is none
   expect favorite([guessed(:pump, :filter), solved(:belt)]) == :pump
 }
 
-test "misreading a settled case counts double too" {
+test "a lucky guess, a wrong guess and a misreading each count once" {
   misread = naming(:pump, checked(:no_drain, :filter, [:open_filter]))
-  expect favorite([misread]) == :pump
-  expect favorite([solved(:belt), solved(:belt), misread]) == :pump
-  expect favorite([misread, solved(:belt), solved(:belt)]) == :belt
+  sent = each(guessed(:pump, :pump), guessed(:pump, :filter), misread)
+  belt = guessed(:belt, :motor)
+  expect favorite([sent, solved(:belt), solved(:belt)]) == :pump
+  expect favorite([belt, sent]) == :pump and favorite([sent, belt]) == :belt
+  expect favorite([sent, sent, belt]) == :pump and favorite([belt, belt, sent]) == :belt
 }
 
-test "the favorite is the part named most, and then the one named last" {
+test "of equals, the favorite is the part last sent without proof" {
   history = [guessed(:pump, :filter), guessed(:board, :air_tube)]
   expect favorite(history) == :board
   expect favorite(history.reversed()) == :pump
-  expect favorite([solved(:pump)] + history) == :pump
+  expect favorite([solved(:pump)] + history) == :board
+  expect favorite(history + [solved(:pump)]) == :board
 }
 
 test "an old habit is forgotten" {

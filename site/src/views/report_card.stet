@@ -62,7 +62,7 @@ view Favorite() {
       </p>
     } else {
       <p class="muted">
-        "You have none at the moment. A part that you guess, or keep naming, will show up here."
+        "You have none at the moment. A part that you send without proof will show up here."
       </p>
     }
   </section>
