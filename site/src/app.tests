@@ -197,3 +197,18 @@ test "a case that was saved with fewer suspects is judged by them all, past or o
   expect tab.texts(css("#coming-back b")) == ["the motor"]
   expect tab.texts(css("#favorite b")) == ["the motor"]
 }
+
+// Cases took turns when this was saved, and the fourth would have been a review of the filter.
+test "a case that was saved with no reason isn't given one" {
+  tab = open_saved(
+    `{"history":[{"case":{"symptom":"no_drain","fault":"filter"},"named":"pump"},`
+      + `{"case":{"symptom":"noise","fault":"dampers","checks":["push_drum"]},"named":"dampers"},`
+      + `{"case":{"symptom":"leak","fault":"door_seal","checks":["turn_drum"]},"named":"door_seal"}],`
+      + `"open":{"symptom":"leak","fault":"filter"}}`
+  )
+
+  send(tab, :filter)
+  expect tab.is_visible("Case 4 · Omar Bell") and tab.count(css("#purpose")) == 0
+  for control in ["Progress", "Case 2"] { tab.click(control) }
+  expect tab.is_visible("Case 2: Noisy") and tab.count(css("#purpose")) == 0
+}

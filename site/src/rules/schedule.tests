@@ -77,3 +77,14 @@ test "a flawless trainee masters every fault within 40 cases" {
 
   expect progress.count_standing(:mastered, history) == Fault.all.size
 }
+
+// She sent the pump for the filter, and has proved two cases since.
+fn after_a_wrong_pump() -> List<Diagnosis> {
+  [naming(:pump, Case(:no_drain, :filter)), solved(:dampers), solved(:door_seal)]
+}
+
+test "case 4 needn't hide the fault that's coming back, and case 2 may hide the favorite" {
+  history = after_a_wrong_pump()
+  expect List.filled_by(100, seed => deal(history, seed)).any(case => case.fault != :filter)
+  expect List.filled_by(100, seed => deal(history[..1], seed)).any(case => case.fault == :pump)
+}
