@@ -88,3 +88,26 @@ test "case 4 needn't hide the fault that's coming back, and case 2 may hide the 
   expect List.filled_by(100, seed => deal(history, seed)).any(case => case.fault != :filter)
   expect List.filled_by(100, seed => deal(history[..1], seed)).any(case => case.fault == :pump)
 }
+
+// The drill of someone who proves about half of her cases, and guesses the rest.
+fn mixed_history(size: Int, seed: Int) -> List<Diagnosis> {
+  var rng = random.new(seed), history = List<Diagnosis>()
+  for _ in 0..size {
+    case = deal(history, rng.below(1_000_000_000))
+    guess = rng.choice(case.suspects()) else panic("a case has no suspects")
+    history.push(
+      if rng.chance(0.5) { naming(case.fault, worked_example(case)) } else { naming(guess, case) }
+    )
+  }
+
+  history
+}
+
+test "whatever her history, each complaint is dealt with more than one fault behind it" {
+  size = each(0, 1, 2, 3, 4, 5, 6, 30, 31, 32)
+  history = mixed_history(size, each(0..2))
+  dealt = List.filled_by(1500, seed => deal(history, seed))
+  for symptom in Set.of(dealt.map(case => case.symptom)) {
+    expect Set.of(dealt.filter(case => case.symptom == symptom).map(case => case.fault)).size > 1
+  }
+}
