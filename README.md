@@ -72,7 +72,7 @@ to panic. The other claims hold for every call that returns.
 |-|-|
 | The complaint and every reading agree with the one hidden fault, by the machine's tables. | cases.stet |
 | Those tables agree with a separate model of how the machine works, in mechanism.stet. Every reading is the model's, "normal" is what a healthy machine reads, and a complaint lists exactly the faults that would cause it. | checks.stet, faults.stet |
-| No move changes the fault during a case, ends a case except by judging it, or rewrites a past case. | cases.stet, drill.stet |
+| No move changes a case's fault or the reason that it was dealt for, ends a case except by judging it, or rewrites a past case. | cases.stet, drill.stet |
 | The faults that still fit are exactly those that are listed for the complaint and give every reading, and the hidden one is always among them. | cases.stet |
 | While another fault fits, a check that you haven't made tells it from the hidden one. | cases.stet |
 | The part that's judged is the part that you sent, on the case as you left it. Pencil marks add no check and don't affect the verdict. | drill.stet, diagnoses.stet |

@@ -3,34 +3,39 @@ import json { Json }
 import ./checks { Check, reading_of }
 import ./evidence { Finding, fitting }
 import ./faults { Fault, Symptom, can_cause }
+import ./purposes { Purpose }
 
 // No reading is stored. Each is worked out from the one fault, so none can disagree with it.
 pub type Case {
   pub readonly symptom: Symptom,
   pub readonly fault: Fault,
+  pub readonly purpose: Purpose = :practice,
   pub readonly checks: List<Check> = [],
   pub readonly was_coached: Bool = false,
   // These are the trainee's own pencil marks, which may be wrong and aren't judged.
   pub readonly crossed_off: List<Fault> = [],
 }
   claim can_cause(@symptom, @fault)
+  claim @purpose.is_served_by(@symptom, @fault)
   // allow(slow-guard): There are few checks, so a long list soon repeats one.
   claim every later in 0..@checks.size {
     every earlier in 0..later { @checks[earlier] != @checks[later] }
   }
-  claim every method { @fault == old @fault and @symptom == old @symptom }
+  claim every method {
+    @fault == old @fault and @symptom == old @symptom and @purpose == old @purpose
+  }
   claim every method {
     if old @was_coached { @was_coached }
   }
 
 pub Case is Json
 
-pub fn Case.new(symptom: Symptom, fault: Fault) -> Case {
-  require can_cause(symptom, fault)
-  claim result.symptom == symptom and result.fault == fault
+pub fn Case.new(symptom: Symptom, fault: Fault, purpose: Purpose = :practice) -> Case {
+  require can_cause(symptom, fault) and purpose.is_served_by(symptom, fault)
+  claim result.symptom == symptom and result.fault == fault and result.purpose == purpose
   claim result.checks.is_empty() and result.crossed_off.is_empty() and not result.was_coached
 
-  Case { symptom, fault }
+  Case { symptom, fault, purpose }
 }
 
 // A check that's asked for twice, as by a double click, is made once.

@@ -26,3 +26,10 @@ test "a saved case whose fault can't cause its complaint isn't loaded" {
   expect json.try_decode<Case>(`{"symptom":"leak","fault":"filter"}`) is not none
   expect json.try_decode<Case>(`{"symptom":"leak","fault":"belt"}`) is none
 }
+
+test "a saved case whose reason doesn't fit it isn't loaded" {
+  saved = `{"symptom":"no_drain","fault":"filter","purpose":{"lookalike":"pump"}}`
+  expect json.try_decode<Case>(saved)?.purpose == :lookalike(:pump)
+  expect json.try_decode<Case>(saved.replace("pump", "filter")) is none
+  expect json.try_decode<Case>(saved.replace("lookalike", "review")) is none
+}

@@ -5,7 +5,7 @@ import ./checks { Check }
 import ./diagnoses { Diagnosis }
 import ./faults { Fault }
 import ./progress { standing_of }
-import ./schedule { deal }
+import ./schedule { deal, has_true_reason }
 
 pub type Drill {
   pub readonly history: List<Diagnosis> = [],
@@ -18,9 +18,12 @@ pub type Drill {
   claim every method {
     if admits_its_help(old self) { admits_its_help(self) }
   }
+  claim every method {
+    if old @open is none and @open is some(case) { has_true_reason(case, @history) }
+  }
 
-// A case keeps its fault, its complaint, its checks in their order and any mark of help, and can
-// only end by being judged. What has been judged is never rewritten.
+// A case keeps its fault, its complaint, its purpose, its checks in their order and any mark of
+// help, and can only end by being judged. What has been judged is never rewritten.
 spec fn keeps_its_word(was: Drill, now: Drill) -> Bool {
   before = was.open else return now.history == was.history
   after = now.open else return any named: Fault {
@@ -28,7 +31,8 @@ spec fn keeps_its_word(was: Drill, now: Drill) -> Bool {
   }
 
   now.history == was.history
-    and (after.fault, after.symptom) == (before.fault, before.symptom)
+    and (after.fault, after.symptom, after.purpose)
+      == (before.fault, before.symptom, before.purpose)
     and before.checks.size <= after.checks.size
     and after.checks[..before.checks.size] == before.checks
     and (after.was_coached or not before.was_coached)

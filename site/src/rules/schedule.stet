@@ -4,12 +4,10 @@ import ./cases { Case }
 import ./diagnoses { Diagnosis }
 import ./faults { Fault, Symptom, can_cause }
 import ./progress { Standing, favorite, last_met, misjudged, standing_of }
+import ./purposes { Purpose }
 
 // A fault stays away for this many cases, so that it can't be named from memory.
 const rest_length = 2
-
-// Why a case is dealt.
-pub type Purpose = review(misjudged: Fault) | lookalike(favorite: Fault) | practice
 
 fn is_resting(fault: Fault, history: [Diagnosis]) -> Bool {
   claim result == any ago in 1..=2 {
@@ -19,31 +17,27 @@ fn is_resting(fault: Fault, history: [Diagnosis]) -> Bool {
   history[max(0, history.size - rest_length)..].any(past => past.case.fault == fault)
 }
 
+spec fn is_due(fault: Fault, history: [Diagnosis]) -> Bool {
+  standing_of(fault, history) == :misjudged and not is_resting(fault, history)
+}
+
+spec fn has_waited_longest(fault: Fault, history: [Diagnosis]) -> Bool {
+  is_due(fault, history) and every other: Fault {
+    if is_due(other, history) { last_met(fault, history) <= last_met(other, history) }
+  }
+}
+
 fn due(history: [Diagnosis]) -> Fault? {
   misjudged(history).first_where(fault => not is_resting(fault, history))
 }
 
 // The three purposes take turns, so that none of them crowds out the others.
-pub fn purpose_after(history: [Diagnosis]) -> Purpose {
+fn purpose_after(history: [Diagnosis]) -> Purpose {
   claim if history.size % 3 == 0 {
-    (result is :review(_)) == any fault: Fault {
-      standing_of(fault, history) == :misjudged and not is_resting(fault, history)
-    }
+    (result is :review(_)) == any fault: Fault { is_due(fault, history) }
   }
 
-  claim if result is :review(fault) {
-    standing_of(fault, history) == :misjudged and not is_resting(fault, history)
-  }
-
-  // No fault is passed over for one that has waited less.
-  claim if result is :review(fault) {
-    every other: Fault {
-      if standing_of(other, history) == :misjudged and not is_resting(other, history) {
-        last_met(fault, history) <= last_met(other, history)
-      }
-    }
-  }
-
+  claim if result is :review(fault) { has_waited_longest(fault, history) }
   claim if history.size % 3 == 1 and favorite(history) is some(part) { result == :lookalike(part) }
 
   // The debrief gives this as the reason for the case, so it's never made up.
@@ -54,14 +48,6 @@ pub fn purpose_after(history: [Diagnosis]) -> Purpose {
     0 => :review(due(history) else return :practice)
     1 => :lookalike(favorite(history) else return :practice)
     else => :practice
-  }
-}
-
-fn Purpose.is_served_by(self, symptom: Symptom, fault: Fault) -> Bool {
-  match self {
-    :review(wanted) => fault == wanted
-    :lookalike(part) => fault != part and can_cause(symptom, part)
-    :practice => true
   }
 }
 
@@ -140,16 +126,24 @@ fn holder_of(ticket: Int, weights: [Worth]) -> Int {
   never
 }
 
+// Whether the reason that a debrief gives for this case is true of the cases that came before it.
+pub spec fn has_true_reason(case: Case, history: [Diagnosis]) -> Bool {
+  match case.purpose {
+    :review(fault) => case.fault == fault and has_waited_longest(fault, history)
+    :lookalike(part) =>
+      favorite(history) == part and can_cause(case.symptom, part) and case.fault != part
+    :practice => true
+  }
+}
+
 pub fn deal(history: [Diagnosis], seed: Int) -> Case {
   // Whatever her history, there's a next call to take.
   claim never panics
   claim terminates
 
   claim result.checks.is_empty() and result.crossed_off.is_empty() and not result.was_coached
-  claim if purpose_after(history) is :review(fault) { result.fault == fault }
-  claim if purpose_after(history) is :lookalike(part) {
-    can_cause(result.symptom, part) and result.fault != part
-  }
+  claim result.purpose == purpose_after(history)
+  claim has_true_reason(result, history)
 
   // Neither of the last two answers is the next one.
   claim if history.size >= 2 { result.fault != history[history.size - 2].case.fault }
@@ -161,5 +155,5 @@ pub fn deal(history: [Diagnosis], seed: Int) -> Case {
   weights = choices.map(((symptom, fault)) => worth(symptom, fault, history))
   var rng = random.new(seed)
   (symptom, fault) = choices[holder_of(rng.below(weights.sum()), weights)]
-  Case(symptom, fault)
+  Case(symptom, fault, purpose: purpose)
 }

@@ -82,7 +82,7 @@ view PastCase(number: Int, on.close) {
         <h2>"Case {number}: {past.case.symptom.label}"</h2>
         <button class="end" on.click={on.close()}>"Close"</button>
       </div>
-      <Report diagnosis={past} number={number}/>
+      <Report diagnosis={past}/>
     </div>
   </dialog.Dialog>
 }

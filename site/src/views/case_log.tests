@@ -1,7 +1,7 @@
 import test_tabs { css, open_tab, role }
 import ../page_helpers { four_cases, open_case }
 import ../rules/cases { Case }
-import ../rules/samples { guessed, solved }
+import ../rules/samples { guessed, naming, solved }
 
 with test_tabs
 
@@ -28,7 +28,9 @@ test "a past case can be reopened" {
 
 test "a past case keeps the reason that it was dealt for" {
   tab = open_case(Case(:leak, :bearings), history: [
-    guessed(:pump, :filter), solved(:drain_hose), solved(:belt),
+    guessed(:pump, :filter),
+    naming(:drain_hose, Case(:no_drain, :drain_hose, purpose: :lookalike(:pump))),
+    solved(:belt),
   ])
   for control in ["Progress", "Case 2"] { tab.click(control) }
   expect tab.is_visible("Case 2: Won't drain")

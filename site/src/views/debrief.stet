@@ -4,7 +4,6 @@ import ../rules/cases { Case }
 import ../rules/diagnoses { Diagnosis }
 import ../rules/faults { Fault }
 import ../rules/progress { count_standing }
-import ../rules/schedule { Purpose, purpose_after }
 import ../rules/steps { steps_of }
 import ../session
 import ./desk { Caller, Desk }
@@ -21,7 +20,7 @@ pub view Debrief(diagnosis: Diagnosis) {
       <Machine tones={revealed(diagnosis.case)} symptom={diagnosis.case.symptom}/>
       <PartCard fault={diagnosis.case.fault}/>
     }
-    <Report diagnosis={diagnosis} number={session.case_number}>
+    <Report diagnosis={diagnosis}>
       if count_standing(:mastered, session.history) == Fault.all.size {
         <p class="alert success" id="finished">
           <Icon name={icons.award}/>"You've mastered every fault. More calls will keep you sharp."
@@ -34,11 +33,9 @@ pub view Debrief(diagnosis: Diagnosis) {
   </Desk>
 }
 
-// `number` is the case's place in the history, from 1. `children` go below the verdict.
-pub view Report(diagnosis: Diagnosis, number: Int, children: view()) {
-  <Judgment diagnosis={diagnosis} purpose={purpose_after(session.history[..number - 1])}>
-    children()
-  </Judgment>
+// `children` go below the verdict.
+pub view Report(diagnosis: Diagnosis, children: view()) {
+  <Judgment diagnosis={diagnosis}>children()</Judgment>
   <Routes case={diagnosis.case}/>
   <Notebook steps={steps_of(diagnosis.case)}/>
 }
@@ -50,7 +47,7 @@ fn revealed(case: Case) -> Map<Fault, Tone> {
 }
 
 // The focus goes to the verdict and not its button, so that a second Enter doesn't skip it.
-view Judgment(diagnosis: Diagnosis, purpose: Purpose, children: view()) {
+view Judgment(diagnosis: Diagnosis, children: view()) {
   verdict = diagnosis.verdict()
 
   <section
@@ -66,7 +63,9 @@ view Judgment(diagnosis: Diagnosis, purpose: Purpose, children: view()) {
     <h2>{headline(diagnosis)}</h2>
     <p id="explanation">{explanation(diagnosis)}</p>
     <p id="consequence">{consequence(diagnosis)}</p>
-    if why_dealt(purpose) is some(reason) { <p id="purpose"><b>"Why this case? "</b>{reason}</p> }
+    if why_dealt(diagnosis.case.purpose) is some(reason) {
+      <p id="purpose"><b>"Why this case? "</b>{reason}</p>
+    }
     children()
   </section>
 }

@@ -3,7 +3,7 @@ import ../rules/checks { reading_of }
 import ../rules/diagnoses { Diagnosis }
 import ../rules/faults { Fault }
 import ../rules/progress { standing_after }
-import ../rules/schedule { Purpose }
+import ../rules/purposes { Purpose }
 import ../rules/scoring { best_check }
 
 pub fn list_parts(parts: [Fault]) -> Text {
