@@ -16,9 +16,6 @@ been tried only in Chromium.
 
 Each says what the page does today, and then the alternative.
 
-2. **May a review's answer be known in advance?** On cases 4, 7, 10 and so on, the fault is the first
-   under "Coming back" that wasn't in the last two cases. She still has to prove it, but knowing it,
-   one check is enough in 43 of the 52 cases. Reviews could come at random turns and in any order.
 3. **Do forecasts before the first check count as help?** She can read them all, switch the coach off,
    and be told "That's mastery: no coach". They say only what the manual does. If they counted, she'd
    have to switch the coach off before taking a call.
@@ -55,10 +52,15 @@ browser's tools, so this is practice and not an exam.
 - **Your favorite** is the part that you sent most often without proof in the last 12 cases. Lucky
   guesses, wrong guesses and misreadings each count once, and proofs count nothing. Of equals, it's
   the one last sent without proof. One such case is enough, and with none you have no favorite.
-- **Cases take turns.** Cases 4, 7, 10 and so on bring back the misjudged fault that has waited
-  longest. Cases 2, 5, 8 and so on look like your favorite. The rest, and any turn with nothing to
-  do, are drawn at random, leaning toward faults that you know least. A fault rests for two cases
-  after each appearance.
+- **Each case is drawn** as a review, a lookalike or practice, with equal chances, whatever its number
+  and whatever came before. A review or a lookalike with nothing to do is practice.
+  - A review brings back the misjudged fault that has waited longest, of those that have rested.
+  - A lookalike has one of your favorite's complaints, and a different cause.
+  - Practice may hide any fault. It and a lookalike lean toward the faults that you know least.
+  - A fault rests for two cases after each appearance.
+- **"Why this case?"** is only answered once the part is sent, with the reason that was saved when
+  the case was dealt. Practice has none, even if it hides a misjudged fault. Nor does a case that was
+  dealt before reasons were saved.
 - **A tab that has fallen behind another** ignores a press that would change the drill, and catches
   up. Only "Start over" acts regardless.
 - **The suspect that you've chosen isn't saved,** so a reload or a visit to another screen drops it.
@@ -84,8 +86,9 @@ to panic. The other claims hold for every call that returns.
 | A check is rated wasted exactly when it ruled out nothing. Then it had only one reading to give, so bad luck is never flagged. | steps.stet |
 | Your favorite is the part sent most often without proof in the last 12 cases, and of equals the one last sent so. You have none exactly when all of those cases were proved. | progress.stet |
 | Whatever your history, there's a next case to deal, and it hides neither of the last two faults. | schedule.stet |
-| On a review's turn, if any misjudged fault has had its rest, the case hides the one of those that has waited longest. | schedule.stet |
-| On a lookalike's turn, if you have a favorite, the case has one of its complaints and a different cause. | schedule.stet |
+| A case's kind is drawn without looking at your history. It's a review whenever one is drawn and a misjudged fault has had its rest, and a lookalike whenever one is drawn and you have a favorite. | schedule.stet |
+| The reason that's saved with a case is true. A review hides the rested, misjudged fault that had waited longest, and a lookalike has a complaint of your favorite's with a different cause. | schedule.stet, drill.stet |
+| Whatever your history, every complaint has more than one fault in the draw for practice. That the draw reaches them is only tested. | schedule.stet |
 
 Three claims in site/src/app.stet cover every control, and rest on Stet's experimental model of a page.
 "Start over" acts only after you confirm it. Apart from that and the first case, nothing deals a new
@@ -98,10 +101,12 @@ the press is only tested, as is that a first case is saved only when there's no 
   of its own, such as where each leak comes out. A test holds the opening words of each description
   beside its complaints and readings.
 - Average scores, and that the coach's route proves every case within four checks.
-- The odds of a random case, and that no misjudged fault is left waiting for long.
+- That the three kinds of case come equally often, the odds of each fault, and that a misjudged fault
+  is back within 19 reviews. Reviews come by chance, so no number of cases is sure to bring it back.
 - All that the page shows, and that its controls call the right rules:
   - Every case is mastered on the page, and random moves are compared with a plain model.
   - For two of the complaints, in a first case, faults that have read alike look alike on every screen.
+  - A review, a lookalike and practice look alike on every screen until the part is sent.
   - Pointing at a check moves no control, at four widths from 320 pixels.
   - With 15 suspects, the tiles, the pins and the coach's longest route fit a laptop and a phone.
   - Each control that changes the drill is pressed from a stale tab.

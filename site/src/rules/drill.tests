@@ -41,14 +41,16 @@ test "a check that's made with the coach counts, though the coach is then sent a
   expect drill.case().was_coached
 }
 
-test "one lucky guess is back within five cases" (seed: u32) {
+test "one lucky guess is back by the first review after its rest" (seed: u32) {
   guess_at = each(0..3)
-  var drill = Drill(seed)
-  for turn in 0..=guess_at + 5 {
+  var drill = Drill(seed), turn = 0
+  while drill.case().purpose is not :review(_) and turn < 60 {
     if turn == guess_at { drill.name_part(drill.case().fault) } else { solve(edit drill) }
-    drill.take_next_call(Int(seed) + turn + 1)
+    turn += 1
+    drill.take_next_call(Int(seed) + turn)
   }
 
+  solve(edit drill)
   expect standing_of(drill.history[guess_at].case.fault, drill.history) == :proved
 }
 

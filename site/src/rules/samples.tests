@@ -22,3 +22,8 @@ pub fn solved(fault: Fault) -> Diagnosis {
 pub fn guessed(named: Fault, fault: Fault) -> Diagnosis {
   naming(named, Case(fault.symptoms()[0], fault))
 }
+
+// She sent the pump for the filter, and has proved two cases since.
+pub fn after_a_wrong_pump() -> List<Diagnosis> {
+  [naming(:pump, Case(:no_drain, :filter)), solved(:dampers), solved(:door_seal)]
+}

@@ -31,23 +31,25 @@ fn due(history: [Diagnosis]) -> Fault? {
   misjudged(history).first_where(fault => not is_resting(fault, history))
 }
 
-// The three purposes take turns, so that none of them crowds out the others.
-fn purpose_after(history: [Diagnosis]) -> Purpose {
-  claim if history.size % 3 == 0 {
-    (result is :review(_)) == any fault: Fault { is_due(fault, history) }
-  }
+type Kind = review | lookalike | practice
 
+// This isn't given the history, so nothing that she knows can foretell it.
+fn kind_of(seed: Int) -> Kind {
+  var rng = random.stream(seed, 0)
+  Kind.all[rng.below(Kind.all.size)]
+}
+
+// A review or a lookalike with nothing to do is practice.
+fn purpose_for(kind: Kind, history: [Diagnosis]) -> Purpose {
+  claim (result is :review(_)) == (kind == :review and any fault: Fault { is_due(fault, history) })
+  claim (result is :lookalike(_)) == (kind == :lookalike and favorite(history) is not none)
   claim if result is :review(fault) { has_waited_longest(fault, history) }
-  claim if history.size % 3 == 1 and favorite(history) is some(part) { result == :lookalike(part) }
+  claim if result is :lookalike(part) { favorite(history) == part }
 
-  // The debrief gives this as the reason for the case, so it's never made up.
-  claim if result is :review(_) { history.size % 3 == 0 }
-  claim if result is :lookalike(part) { history.size % 3 == 1 and favorite(history) == part }
-
-  match history.size % 3 {
-    0 => :review(due(history) else return :practice)
-    1 => :lookalike(favorite(history) else return :practice)
-    else => :practice
+  match kind {
+    :review => :review(due(history) else return :practice)
+    :lookalike => :lookalike(favorite(history) else return :practice)
+    :practice => :practice
   }
 }
 
@@ -109,6 +111,17 @@ fn candidates(purpose: Purpose, history: [Diagnosis]) -> List<(Symptom, Fault)> 
   )
 }
 
+// Any case may be practice, so her history and the complaint never leave just one fault in the
+// draw.
+pub proof fn no_complaint_gives_its_fault_away(history: [Diagnosis], symptom: Symptom) {
+  spec choices = candidates(purpose_for(:practice, history), history)
+  claim any one: Fault {
+    any other: Fault {
+      one != other and choices.has((symptom, one)) and choices.has((symptom, other))
+    }
+  }
+}
+
 // Each weight holds that many tickets, in order. Returns the position of the one that holds this.
 fn holder_of(ticket: Int, weights: [Worth]) -> Int {
   require 0 <= ticket < weights.sum()
@@ -142,18 +155,18 @@ pub fn deal(history: [Diagnosis], seed: Int) -> Case {
   claim terminates
 
   claim result.checks.is_empty() and result.crossed_off.is_empty() and not result.was_coached
-  claim result.purpose == purpose_after(history)
+  claim result.purpose == purpose_for(kind_of(seed), history)
   claim has_true_reason(result, history)
 
   // Neither of the last two answers is the next one.
   claim if history.size >= 2 { result.fault != history[history.size - 2].case.fault }
   claim if history.last() is some(past) { result.fault != past.case.fault }
 
-  purpose = purpose_after(history)
+  purpose = purpose_for(kind_of(seed), history)
   proof can_be_served(purpose, history)
   choices = candidates(purpose, history)
   weights = choices.map(((symptom, fault)) => worth(symptom, fault, history))
-  var rng = random.new(seed)
+  var rng = random.stream(seed, 1)
   (symptom, fault) = choices[holder_of(rng.below(weights.sum()), weights)]
   Case(symptom, fault, purpose: purpose)
 }

@@ -1,30 +1,38 @@
-import ./samples { guessed, naming, solved }
+import ./samples { after_a_wrong_pump, guessed, naming, solved }
 import ./steps { worked_example }
 
-test "a guess is followed by a case that looks like the part guessed, but isn't" (
+// The first case of this kind that's dealt from this seed onward.
+fn deal_as(kind: Kind, history: [Diagnosis], seed: Int) -> Case {
+  var next = seed
+  while kind_of(next) != kind { next = next +% 1 }
+  deal(history, next)
+}
+
+test "after a guess, a lookalike looks like the part guessed, but isn't" (
   part: Fault,
   fault: Fault,
   seed: Int,
 ) {
-  next = deal([guessed(part, fault)], seed)
+  next = deal_as(:lookalike, [guessed(part, fault)], seed)
   expect next.suspects().has(part) and next.fault != part and next.fault != fault
 }
 
 test "the fault that was misjudged first comes back first" (seed: Int) {
   history = [guessed(:pump, :heater), guessed(:pump, :filter), solved(:belt)]
-  expect deal(history, seed).fault == :heater
-  expect deal(history + [solved(:heater), solved(:motor), solved(:board)], seed).fault == :filter
+  expect deal_as(:review, history, seed).fault == :heater
+  later = history[..] + [solved(:heater), solved(:motor), solved(:board)]
+  expect deal_as(:review, later, seed).fault == :filter
 }
 
 test "a misjudged fault rests before it comes back" {
   history = [solved(:belt), guessed(:pump, :filter), solved(:motor)]
-  expect purpose_after(history) == :practice
+  expect purpose_for(:review, history) == :practice
   for seed in 0..50 { expect deal(history, seed).fault != :filter }
 }
 
 test "a fault usually comes back as a different complaint" {
   history = [guessed(:pump, :heater), solved(:belt), solved(:motor)]
-  dealt = List.filled_by(100, seed => deal(history, seed))
+  dealt = List.filled_by(100, at => deal_as(:review, history, 100 * at))
   expect dealt.count(case => case.symptom != history[0].case.symptom) > 60
 }
 
@@ -33,17 +41,19 @@ test "each weight holds as many tickets as its size" {
   expect List.filled_by(6, ticket => holder_of(ticket, weights)) == [0, 0, 1, 2, 2, 2]
 }
 
-// The last two cases are resting, and the next is drawn at random.
+// Only the heater is unseen, so that a mastered fault gets about one deal in 200.
 test "practice leans toward the faults that she knows least" {
+  set_time_limit(120s)
   var coached = solved(:pump)
   coached.case.mark_coached()
-  history = [guessed(:filter, :filter), coached, solved(:dampers), solved(:belt), solved(:motor)]
-  dealt = List.filled_by(4000, seed => deal(history, seed).fault)
+  mastered = Fault.all.filter(fault => fault is not :heater | :filter | :pump).map(solved)
+  history = [guessed(:filter, :filter), coached] + mastered
+  dealt = List.filled_by(4000, at => deal_as(:practice, history, 100 * at).fault)
   counts = [Fault.heater, :filter, :pump, :dampers].map(fault => dealt.count(it => it == fault))
   expect counts[0] > counts[1] > counts[2] > counts[3] > 0
 }
 
-// At worst, all the other faults are ahead of it, and every third case is a review.
+// At worst, all the other faults are ahead of it.
 test "no misjudged fault is left waiting, even by a trainee who always sends the pump" {
   first_seed = 1000 * each(0..3)
   var history = List<Diagnosis>()
@@ -51,9 +61,11 @@ test "no misjudged fault is left waiting, even by a trainee who always sends the
     history.push(naming(:pump, deal(history, first_seed + turn)))
   }
 
-  longest_wait = 3 * Fault.all.size
-  for at, past in history[..history.size - longest_wait] {
-    expect history[at + 1..=at + longest_wait].any(later => later.case.fault == past.case.fault)
+  for at, past in history[..50] {
+    wait = history[at + 1..].find_where(later => later.case.fault == past.case.fault)
+    expect wait is some(cases)
+      and history[at + 1..at + 1 + cases].count(it => it.case.purpose is :review(_))
+        < Fault.all.size
   }
 }
 
@@ -78,15 +90,54 @@ test "a flawless trainee masters every fault within 40 cases" {
   expect progress.count_standing(:mastered, history) == Fault.all.size
 }
 
-// She sent the pump for the filter, and has proved two cases since.
-fn after_a_wrong_pump() -> List<Diagnosis> {
-  [naming(:pump, Case(:no_drain, :filter)), solved(:dampers), solved(:door_seal)]
+fn deal_many(history: [Diagnosis]) -> List<Case> {
+  List.filled_by(1500, seed => deal(history, seed))
 }
+
+// A third of 1,500 is 500, give or take 18.
+fn is_a_third(count: Int) -> Bool { 440 <= count <= 560 }
 
 test "case 4 needn't hide the fault that's coming back, and case 2 may hide the favorite" {
   history = after_a_wrong_pump()
-  expect List.filled_by(100, seed => deal(history, seed)).any(case => case.fault != :filter)
-  expect List.filled_by(100, seed => deal(history[..1], seed)).any(case => case.fault == :pump)
+  expect deal_many(history).any(case => case.fault != :filter)
+  expect deal_many(history[..1]).any(case => case.fault == :pump)
+}
+
+test "reviews, lookalikes and practice get a third each, whatever the case's number" {
+  later = [Fault.belt, :heater, :motor][..each(0..=3)]
+  history = after_a_wrong_pump() + later.map(solved)
+  dealt = deal_many(history)
+  reviews = dealt.filter(case => case.purpose == :review(:filter))
+  lookalikes = dealt.filter(case => case.purpose == :lookalike(:pump))
+  practice = dealt.filter(case => case.purpose == :practice)
+  expect [reviews.size, lookalikes.size, practice.size].all(is_a_third)
+  expect reviews.size + lookalikes.size + practice.size == dealt.size
+
+  expect reviews.all(case => case.fault == :filter) and practice.any(case => case.fault == :filter)
+  expect lookalikes.all(case => case.fault != :pump)
+  expect Symptom.all.filter(symptom => lookalikes.any(case => case.symptom == symptom))
+    == [:no_drain, :wet_load, :noise, :stalls]
+
+  resting = history[history.size - 2..].map(past => past.case.fault)
+  expect dealt.all(case => not resting.has(case.fault))
+}
+
+test "a review with nothing to do is practice, and isn't a second chance of a lookalike" {
+  dealt = deal_many(after_a_wrong_pump()[..1])
+  expect dealt.all(case => case.fault != :filter and case.purpose is not :review(_))
+  expect is_a_third(dealt.count(case => case.purpose == :lookalike(:pump)))
+}
+
+test "a lookalike with nothing to do is practice, and isn't a second chance of a review" {
+  history = [guessed(:pump, :filter)] + Fault.all[7..].map(solved)
+  dealt = deal_many(history)
+  expect dealt.all(case => case.purpose is not :lookalike(_))
+  expect is_a_third(dealt.count(case => case.purpose == :review(:filter)))
+}
+
+test "a trainee who has proved every case gets only practice" {
+  history = [Fault.heater, :filter, :belt, :heater, :motor, :board, :heater].map(solved)
+  expect deal_many(history).all(case => case.purpose == :practice)
 }
 
 // The drill of someone who proves about half of her cases, and guesses the rest.
@@ -106,8 +157,8 @@ fn mixed_history(size: Int, seed: Int) -> List<Diagnosis> {
 test "whatever her history, each complaint is dealt with more than one fault behind it" {
   size = each(0, 1, 2, 3, 4, 5, 6, 30, 31, 32)
   history = mixed_history(size, each(0..2))
-  dealt = List.filled_by(1500, seed => deal(history, seed))
-  for symptom in Set.of(dealt.map(case => case.symptom)) {
+  dealt = deal_many(history)
+  for symptom in Symptom.all {
     expect Set.of(dealt.filter(case => case.symptom == symptom).map(case => case.fault)).size > 1
   }
 }

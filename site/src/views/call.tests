@@ -2,7 +2,8 @@ import test_tabs { BrowserTab, css }
 import ../page_helpers { open_case }
 import ../rules/checks
 import ../rules/faults { Symptom }
-import ../rules/samples { checked }
+import ../rules/purposes { Purpose }
+import ../rules/samples { after_a_wrong_pump, checked }
 
 with test_tabs
 
@@ -86,6 +87,32 @@ test "no screen gives away a fault that the readings haven't" {
   })
 
   expect looks[0] == looks[1]
+}
+
+test "no screen shows why a case was dealt before its part is sent" {
+  set_time_limit(120s)
+  controls = [
+    "Drill",
+    "Where next?",
+    "Open the filter",
+    "Pump filter",
+    "Coach",
+    "Progress",
+    "Manual",
+    "Only this call's suspects",
+  ]
+  looks = [Purpose.practice, :review(:filter), :lookalike(:pump)].map(purpose => {
+    tab = open_case(Case(:no_drain, :filter, purpose: purpose), history: after_a_wrong_pump())
+    seen = controls.map(control => {
+      tab.click(control)
+      look_at(tab)
+    })
+
+    tab.close()
+    seen
+  })
+
+  expect looks[0] == looks[1] and looks[0] == looks[2]
 }
 
 test "without the coach, checks are scored but nothing says what they rule out" {

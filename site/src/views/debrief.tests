@@ -1,6 +1,8 @@
-import test_tabs { css }
+import json
+import test_tabs { css, open_tab }
 import ../page_helpers { open_case, send }
-import ../rules/samples { checked, guessed, solved }
+import ../rules/purposes { Purpose }
+import ../rules/samples { after_a_wrong_pump, checked, guessed, solved }
 
 with test_tabs
 
@@ -19,22 +21,52 @@ test "only an unaided proof with no waste is called mastery" {
 }
 
 test "sending the favorite again is wrong, and the debrief says why the case was dealt" {
-  tab = open_case(Case(:no_drain, :pump))
-  send(tab, :pump)
-  expect tab.count(css("#purpose")) == 0
-  tab.click("Take the next call")
+  case = Case(:no_drain, :air_tube, purpose: :lookalike(:pump))
+  tab = open_case(case, history: [guessed(:pump, :filter)])
   send(tab, :pump)
   expect tab.is_visible("The caller gets the wrong spare, and this fault will be back.")
   expect tab.has_text(css("#purpose"), "You had been favoring the drain pump")
 }
 
-test "a misjudged fault comes back" {
-  tab = open_case(Case(:no_turn, :motor), history: [guessed(:pump, :filter), solved(:belt)])
-  send(tab, :motor)
-  tab.click("Take the next call")
+const review_reason = "Why this case? You had misjudged the pump filter, so it came back."
+
+const lookalike_reason =
+  "Why this case? You had been favoring the drain pump, so this case only looked like it."
+
+test "case 4 may be a review, a lookalike or practice, and its debrief says which" {
+  set_time_limit(120s)
+  tab = open_tab("/")
+  reasons = List.filled_by(18, _ => {
+    tab.store(:local, "drill", "\{\"history\":{json.encode(after_a_wrong_pump())}}")
+    tab.click("Take the next call")
+    tab.click(css("li:first-child > .suspect"))
+    tab.click(css(".dispatch button"))
+    reason = tab.texts(css("#purpose")).join("")
+    hidden = tab.texts(css(".part-card h3"))
+    if reason == review_reason { expect hidden == ["6. Pump filter"] }
+    if reason == lookalike_reason { expect hidden != ["7. Drain pump"] }
+    reason
+  })
+
+  expect Set.of(reasons) == Set.of(["", review_reason, lookalike_reason])
+}
+
+// The filter under "Won't drain" could be dealt for any of the three.
+test "the reason is the one it was dealt for, after a reload and in the past debriefs too" {
+  (purpose, reason) = each<(Purpose, Str)>(
+    (:review(:filter), review_reason),
+    (:lookalike(:pump), lookalike_reason),
+    (:practice, ""),
+  )
+
+  tab = open_case(Case(:no_drain, :filter, purpose: purpose), history: after_a_wrong_pump())
+  tab.click("Open the filter")
   send(tab, :filter)
-  expect tab.texts(css(".part-card h3")) == ["6. Pump filter"]
-  expect tab.has_text(css("#purpose"), "You had misjudged the pump filter")
+  expect tab.texts(css("#purpose")).join("") == reason
+  tab.reload()
+  expect tab.texts(css("#purpose")).join("") == reason
+  for control in ["Take the next call", "Progress", "Case 4"] { tab.click(control) }
+  expect tab.is_visible("Case 4: Won't drain") and tab.texts(css("#purpose")).join("") == reason
 }
 
 test "each suspect's line ends under the check that ruled it out" {
