@@ -94,6 +94,8 @@ Three claims in site/src/app.stet cover every control, and rest on Stet's experi
 "Start over" acts only after you confirm it. Apart from that and the first case, nothing deals a new
 drill, and every save goes through the one function that looks for a stale tab. That it then ignores
 the press is only tested, as is that a first case is saved only when there's no drill to replace.
+One in views/call.stet says that "Where next?" always asks to be counted as help. That it gives no
+hint when that's refused is only tested.
 
 ## What's only tested
 

@@ -4,7 +4,7 @@ import test_tabs { BrowserTab, open_blank_tab }
 import ./rules/cases { Case }
 import ./rules/diagnoses { Diagnosis }
 import ./rules/faults { Fault }
-import ./rules/samples { checked, naming }
+import ./rules/samples { checked, guessed, naming, solved }
 
 pub fn saved_drill(case: Case, history: List<Diagnosis> = [], has_coach: Bool = true) -> Text {
   "\{\"history\":{json.encode(history)},\"open\":{json.encode(case)},\"has_coach\":{has_coach}}"
@@ -35,4 +35,10 @@ pub fn four_cases() -> List<Diagnosis> {
     naming(:pump, checked(:no_drain, :pump, [:pump_sound])),
     naming(:pump, checked(:stalls, :heater, [])),
   ]
+}
+
+// The dampers and the motor are only met at the very start, so a page that forgets old cases shows.
+pub fn long_history(size: Int) -> List<Diagnosis> {
+  (first, rest) = ([solved(:dampers), guessed(:belt, :motor)], four_cases())
+  List.filled_by(size, at => if at < first.size { first[at] } else { rest[at % rest.size] })
 }

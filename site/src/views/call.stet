@@ -41,6 +41,9 @@ pub view Call(case: Case, number: Int) {
   live considered = unmade(@pointed_at, case) else @hint
 
   fn give_hint() {
+    // No press is let off from being counted as help.
+    claim session.take_hint called
+
     if not session.take_hint() { return }
     @asked_after = case.findings()
     Window.focus("check-{best_check(case.suspects()).name}")

@@ -1,5 +1,5 @@
 import test_tabs { BrowserTab, css }
-import ../page_helpers { open_case }
+import ../page_helpers { long_history, open_case }
 import ../rules/checks
 import ../rules/faults { Symptom }
 import ../rules/purposes { Purpose }
@@ -136,6 +136,14 @@ test "a hint counts as help, even before the first check" {
   tab.click("Where next?")
   tab.click("Coach")
   expect tab.has_text(css("#coach-note"), "The coach has helped")
+}
+
+test "a hint counts as help late in a drill too" {
+  tab = open_case(Case(:no_drain, :filter), history: long_history(30))
+  for control in ["Where next?", "Coach", "Open the filter"] { tab.click(control) }
+  page_helpers.send(tab, :filter)
+  expect tab.texts(css(".judgment > .eyebrow")) == ["Proved"]
+  expect tab.texts(css("#consequence")) == ["To master this fault, prove it without the coach."]
 }
 
 test "pencil marks can be undone, outlast a reload, and prove nothing" {
