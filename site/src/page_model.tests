@@ -2,9 +2,10 @@
 // tables, and must use none of the other rules.
 import random { Rng }
 import test_tabs { BrowserTab, css }
-import ./page_helpers { open_case, send }
+import ./page_helpers { long_history, open_case, send }
 import ./rules/cases { Case }
 import ./rules/checks { Check, reading_of }
+import ./rules/diagnoses { Diagnosis }
 import ./rules/faults { Fault, Symptom, can_cause }
 
 with test_tabs
@@ -34,15 +35,52 @@ fn Model.fitting(self) -> List<Fault> {
     .filter(it => @made.all(check => reading_of(check, it) == reading_of(check, @fault)))
 }
 
+fn Model.record(edit self, check: Check) {
+  if @made.has(check) { return }
+  fit_before = @fitting().size
+  @made.push(check)
+  if @fitting().size == fit_before { @has_wasted = true }
+}
+
+// A case whose part has been sent.
+type Past { model: Model, sent: Fault }
+
+fn past_of(saved: Diagnosis) -> Past {
+  case = saved.case
+  var model = Model {
+    symptom: case.symptom,
+    fault: case.fault,
+    has_coach: false,
+    was_helped: case.was_coached,
+  }
+
+  for check in case.checks { model.record(check) }
+  Past { model, sent: saved.named }
+}
+
+fn Past.is_proved(self) -> Bool { @model.fitting() == [@sent] }
+
+fn Past.is_mastery(self) -> Bool {
+  @is_proved() and not @model.was_helped and not @model.has_wasted
+}
+
+// Each fault's latest case, with the one that was longest ago first.
+fn latest_cases(pasts: [Past]) -> List<Past> {
+  var latest = List<Past>()
+  for past in pasts {
+    latest.retain(other => other.model.fault != past.model.fault)
+    latest.push(past)
+  }
+
+  latest
+}
+
 fn Model.play(edit self, tab: BrowserTab, move: Move) {
   match move {
     :make(check) => {
       tab.click(check.label)
       if @has_coach { @was_helped = true }
-      if @made.has(check) { return }
-      fit_before = @fitting().size
-      @made.push(check)
-      if @fitting().size == fit_before { @has_wasted = true }
+      @record(check)
     }
     :switch_coach => {
       tab.click("Coach")
@@ -149,23 +187,39 @@ fn expect_verdict(tab: BrowserTab, model: Model, sent: Fault) {
   expect tab.texts(css(".steps h3"))
     == model.made.map(check => "{check.label}: {reading_of(check, model.fault).label}")
 
-  is_mastery = is_right and is_settled and not model.was_helped and not model.has_wasted
-  mastered = if is_mastery { 1 } else { 0 }
+  consequence = match (is_right, is_settled, model.was_helped, model.has_wasted) {
+    (false, _, _, _) => "The caller gets the wrong spare, and this fault will be back."
+    (_, false, _, _) => "A right guess isn't mastery, so this fault will be back."
+    (_, _, true, _) => "To master this fault, prove it without the coach."
+    (_, _, _, true) => "To master this fault, prove it without wasting a check."
+    else => "That's mastery: no coach, and no check wasted."
+  }
+
+  expect tab.texts(css("#consequence")) == [consequence]
+}
+
+fn expect_mastery(tab: BrowserTab, pasts: [Past]) {
+  mastered = latest_cases(pasts).count(past => past.is_mastery())
   expect tab.is_visible("{mastered} of 19 mastered")
   expect tab.attribute(css("progress"), "value") == "{mastered}"
 }
 
-fn play_case(take model: Model, moves: [Move], sent: Fault) {
-  tab = open_case(Case(model.symptom, model.fault), has_coach: model.has_coach)
+fn play_moves(tab: BrowserTab, edit model: Model, moves: [Move]) {
   for move in moves {
     model.play(tab, move)
     expect_suspects(tab, model)
     expect_readings(tab, model)
     expect_coach(tab, model)
   }
+}
 
+fn play_case(take model: Model, moves: [Move], sent: Fault, cases_before: Int = 0) {
+  history = long_history(cases_before)
+  tab = open_case(Case(model.symptom, model.fault), history: history, has_coach: model.has_coach)
+  play_moves(tab, edit model, moves)
   send(tab, sent)
   expect_verdict(tab, model, sent)
+  expect_mastery(tab, history.map(past_of) + [Past { model, sent }])
   tab.close()
 }
 
@@ -232,4 +286,20 @@ test "pencil marks and the coach's list are kept apart" {
     moves,
     each(Fault.pump, Fault.filter),
   )
+}
+
+// These are the three kinds of help, and then a waste, a guess and a mastery.
+test "late in a drill, a case is judged as a first one is" {
+  set_time_limit(120s)
+  moves = each<List<Move>>(
+    [:ask_for_hint, :switch_coach, :make(:open_filter)],
+    [:make(:open_filter), :switch_coach],
+    [:switch_coach, :make(:pump_sound), :switch_coach, :switch_coach, :make(:open_filter)],
+    [:switch_coach, :make(:drain_test), :make(:open_filter)],
+    [:switch_coach, :make(:pump_sound), :cross_off(2)],
+    [:switch_coach, :cross_off(0), :reload, :choose(3), :make(:open_filter)],
+  )
+
+  model = Model { symptom: :no_drain, fault: :filter, has_coach: true }
+  play_case(model, moves, :filter, cases_before: each(30, 1000))
 }

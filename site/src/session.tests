@@ -1,7 +1,7 @@
 // A tab is stale when another has saved a drill that it hasn't yet heard of.
 import json
 import test_tabs { BrowserTab, css, open_blank_tab, open_tab }
-import ./page_helpers { four_cases, open_case, open_saved, saved_drill, send }
+import ./page_helpers { four_cases, long_history, open_case, open_saved, saved_drill, send }
 import ./rules/cases { Case }
 import ./rules/faults { Symptom }
 import ./rules/samples { checked }
@@ -46,6 +46,17 @@ test "no press reaches a case that another tab has changed unseen" {
   expect tab.texts(css("q")) == [latest.open?.symptom.complaint else ""]
   expect tab.count(css(".made")) == latest.open?.checks.size
   expect tab.is_checked("Coach") == latest.has_coach
+}
+
+test "late in a drill, a stale tab's press is still ignored, and gives no hint" {
+  (control, is_coach_on) = each_control()
+  earlier = long_history(1000)
+  tab = open_case(Case(:no_drain, :pump), history: earlier, has_coach: is_coach_on)
+  tab.click("Drain pump")
+  elsewhere = saved_drill(Case(:no_drain, :filter), history: earlier, has_coach: is_coach_on)
+  store_unheard(tab, elsewhere)
+  tab.click(control)
+  expect stored_drill(tab) == json.decode<Drill>(elsewhere) and not tab.is_focused("Water marks")
 }
 
 test "each of those presses is saved from a tab that's up to date" {

@@ -2,7 +2,6 @@ import test_tabs { BrowserTab, css }
 import ../page_helpers { long_history, open_case }
 import ../rules/checks
 import ../rules/faults { Symptom }
-import ../rules/purposes { Purpose }
 import ../rules/samples { after_a_wrong_pump, checked }
 
 with test_tabs
@@ -89,30 +88,30 @@ test "no screen gives away a fault that the readings haven't" {
   expect looks[0] == looks[1]
 }
 
-test "no screen shows why a case was dealt before its part is sent" {
+// Between them, the four cases have every purpose and two faults, which read alike on these checks.
+test "no screen shows why a case was dealt or what it hides, early in a drill or late" {
   set_time_limit(120s)
-  controls = [
-    "Drill",
-    "Where next?",
-    "Open the filter",
-    "Pump filter",
-    "Coach",
-    "Progress",
-    "Manual",
-    "Only this call's suspects",
+  history = long_history(each(0, 1000)) + after_a_wrong_pump()
+  controls = ["Where next?", "Pump sound", "Pump filter", "Coach", "Progress", "Manual"]
+  cases = [
+    Case(:no_drain, :pump),
+    Case(:no_drain, :filter),
+    Case(:no_drain, :filter, purpose: :review(:filter)),
+    Case(:no_drain, :filter, purpose: :lookalike(:pump)),
   ]
-  looks = [Purpose.practice, :review(:filter), :lookalike(:pump)].map(purpose => {
-    tab = open_case(Case(:no_drain, :filter, purpose: purpose), history: after_a_wrong_pump())
+  looks = cases.map(case => {
+    tab = open_case(case, history: history)
+    at_first = look_at(tab)
     seen = controls.map(control => {
       tab.click(control)
       look_at(tab)
     })
 
     tab.close()
-    seen
+    (at_first, seen)
   })
 
-  expect looks[0] == looks[1] and looks[0] == looks[2]
+  for look in looks[1..] { expect look == looks[0] }
 }
 
 test "without the coach, checks are scored but nothing says what they rule out" {
