@@ -107,7 +107,10 @@ hint when that's refused is only tested.
   is back within 19 reviews. Reviews come by chance, so no number of cases is sure to bring it back.
 - All that the page shows, and that its controls call the right rules:
   - Every case is mastered on the page, and random moves are compared with a plain model.
-  - For two of the complaints, in a first case, faults that have read alike look alike on every screen.
+  - Each kind of help and each verdict is tried after 30 and 1,000 cases. Drills are played for 14
+    cases from 1, 15 and 1,000, beside a model of the reasons, the favorite and what's coming back.
+  - For two of the complaints, faults that have read alike look alike on every screen. One pair is
+    also tried late in a drill.
   - A review, a lookalike and practice look alike on every screen until the part is sent.
   - Pointing at a check moves no control, at four widths from 320 pixels.
   - With 15 suspects, the tiles, the pins and the coach's longest route fit a laptop and a phone.

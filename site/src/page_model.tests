@@ -1,11 +1,13 @@
 // Plays cases on the page beside a plain model of README.md. The model reads the machine's two
 // tables, and must use none of the other rules.
+import json
 import random { Rng }
 import test_tabs { BrowserTab, css }
-import ./page_helpers { long_history, open_case, send }
+import ./page_helpers { long_history, open_case, open_saved, send }
 import ./rules/cases { Case }
 import ./rules/checks { Check, reading_of }
 import ./rules/diagnoses { Diagnosis }
+import ./rules/drill { Drill }
 import ./rules/faults { Fault, Symptom, can_cause }
 
 with test_tabs
@@ -302,4 +304,97 @@ test "late in a drill, a case is judged as a first one is" {
 
   model = Model { symptom: :no_drain, fault: :filter, has_coach: true }
   play_case(model, moves, :filter, cases_before: each(30, 1000))
+}
+
+fn waiting(pasts: [Past]) -> List<Fault> {
+  latest_cases(pasts).filter(past => not past.is_proved()).map(past => past.model.fault)
+}
+
+fn resting(pasts: [Past]) -> List<Fault> {
+  pasts[max(0, pasts.size - 2)..].map(it => it.model.fault)
+}
+
+fn favorite_after(pasts: [Past]) -> Fault? {
+  unproved = pasts[max(0, pasts.size - 12)..].filter(it => not it.is_proved()).map(it => it.sent)
+  var leader: Fault? = none
+  for part in unproved {
+    if unproved.count(it => it == part) >= unproved.count(it => it == leader) { leader = part }
+  }
+
+  leader
+}
+
+// Returns which kind of case the debrief says that it was.
+fn expect_true_reason(tab: BrowserTab, model: Model, earlier: [Past]) -> Text {
+  [reason] = tab.texts(css("#purpose")) else return "practice"
+  if reason.contains("misjudged") {
+    expect waiting(earlier).first_where(it => not resting(earlier).has(it)) == model.fault
+    expect reason.contains("You had misjudged {model.fault.noun()},")
+    return "review"
+  }
+
+  part = favorite_after(earlier) else panic("she had no favorite")
+  expect reason.contains("You had been favoring {part.noun()},")
+  expect can_cause(model.symptom, part) and model.fault != part
+  "lookalike"
+}
+
+fn expect_progress(tab: BrowserTab, pasts: [Past]) {
+  expect tab.texts(css("#favorite b")).join("")
+    == (favorite_after(pasts).map(it => it.noun()) else "")
+  expect tab.texts(css("#coming-back b")).join("").replace(" and ", ", ")
+    == waiting(pasts).map(it => it.noun()).join(", ")
+  expect tab.texts(css(".figures dd"))[..3] == [
+    "{pasts.size}",
+    "{pasts.count(past => past.sent != past.model.fault)}",
+    "{pasts.count(past => past.model.fitting().size > 1)}",
+  ]
+
+  last = pasts[pasts.size - 1]
+  expect tab.texts(css("tbody tr:first-child td"))[..4]
+    == ["Case {pasts.size}", last.model.symptom.label, last.model.fault.part, last.sent.part]
+}
+
+// She makes a move at random, and then either proves the case or guesses.
+fn play_dealt_case(tab: BrowserTab, edit rng: Rng) -> Past {
+  drill = json.decode<Drill>(tab.stored(:local, "drill") else "")
+  dealt = drill.open else panic("no case is open")
+  var model = Model { symptom: dealt.symptom, fault: dealt.fault, has_coach: drill.has_coach }
+  play_moves(tab, edit model, [random_move(edit rng)])
+  is_careful = rng.chance(0.5)
+  for check in Check.all {
+    is_useful = model.fitting().any(it => reading_of(check, it) != reading_of(check, model.fault))
+    if is_careful and is_useful { model.play(tab, :make(check)) }
+  }
+
+  sent = model.fitting()[rng.below(model.fitting().size)]
+  send(tab, sent)
+  expect_verdict(tab, model, sent)
+  Past { model, sent }
+}
+
+test "a drill agrees with the model from one case to the next, however long it gets" {
+  set_time_limit(240s)
+  cases_before = each(1, 15, 1000)
+  history = long_history(cases_before)
+  tab = open_saved("\{\"history\":{json.encode(history)}}")
+  var rng = random.new(cases_before), pasts = history.map(past_of), kinds = Set<Text>()
+  for _ in 0..14 {
+    tab.click("Take the next call")
+    expect tab.has_text(css(".caller"), "Case {pasts.size + 1} ·")
+    past = play_dealt_case(tab, edit rng)
+    expect not resting(pasts).has(past.model.fault)
+    kinds.add(expect_true_reason(tab, past.model, pasts))
+    reason = tab.texts(css("#purpose"))
+    pasts.push(past)
+    expect_mastery(tab, pasts)
+
+    tab.click("Progress")
+    expect_progress(tab, pasts)
+    tab.click("Case {pasts.size}")
+    expect tab.texts(css("#purpose")) == reason
+    tab.reload()
+  }
+
+  expect kinds == Set.of(["review", "lookalike", "practice"])
 }

@@ -7,7 +7,7 @@ import ../rules/samples { after_a_wrong_pump, checked }
 with test_tabs
 
 test "pointing at a check shows what each suspect that's left would read" {
-  tab = open_case(Case(:no_drain, :pump))
+  tab = open_case(Case(:no_drain, :pump), history: long_history(each(0, 1000)))
   tab.click("Door click")
   expect tab.count(css(".forecast")) == 0
   tab.hover("Water marks")
@@ -18,14 +18,14 @@ test "pointing at a check shows what each suspect that's left would read" {
 }
 
 test "choosing a suspect marks the checks that it would upset" {
-  tab = open_case(Case(:no_drain, :pump))
+  tab = open_case(Case(:no_drain, :pump), history: long_history(each(0, 1000)))
   tab.click("Drain hose")
   expect tab.texts(css(".sign")) == ["Behind?", "Stays?"]
   expect tab.has_text(css(".dispatch"), "It's kinked shut")
 }
 
 test "following the hints proves a case with full marks" {
-  tab = open_case(Case(:no_drain, :filter))
+  tab = open_case(Case(:no_drain, :filter), history: long_history(each(0, 1000)))
   tab.click("Where next?")
   expect tab.is_focused("Water marks")
   tab.press("enter")
@@ -115,7 +115,7 @@ test "no screen shows why a case was dealt or what it hides, early in a drill or
 }
 
 test "without the coach, checks are scored but nothing says what they rule out" {
-  tab = open_case(Case(:no_drain, :pump))
+  tab = open_case(Case(:no_drain, :pump), history: long_history(each(0, 1000)))
   for control in ["Coach", "Pump sound", "Drain hose"] { tab.click(control) }
   tab.hover("Water marks")
   helps = [css(".out"), css(".tone-cleared"), css(".forecast"), css(".sign"), css(".steps")]
