@@ -350,6 +350,11 @@ fn expect_progress(tab: BrowserTab, pasts: [Past]) {
     "{pasts.count(past => past.model.fitting().size > 1)}",
   ]
 
+  mastered = latest_cases(pasts).filter(past => past.is_mastery()).map(past => past.model.fault)
+  expect tab.texts(css(".standing-mastered b")) == parts(Fault.all.filter(it => mastered.has(it)))
+  expect tab.texts(css(".pin.tone-broken"))
+    == numbers(Fault.all.filter(it => waiting(pasts).has(it)))
+
   last = pasts[pasts.size - 1]
   expect tab.texts(css("tbody tr:first-child td"))[..4]
     == ["Case {pasts.size}", last.model.symptom.label, last.model.fault.part, last.sent.part]
@@ -379,6 +384,10 @@ test "a drill agrees with the model from one case to the next, however long it g
   history = long_history(cases_before)
   tab = open_saved("\{\"history\":{json.encode(history)}}")
   var rng = random.new(cases_before), pasts = history.map(past_of), kinds = Set<Text>()
+  tab.click("Progress")
+  expect_progress(tab, pasts)
+  tab.click("Drill")
+
   for _ in 0..14 {
     tab.click("Take the next call")
     expect tab.has_text(css(".caller"), "Case {pasts.size + 1} ·")
