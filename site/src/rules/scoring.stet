@@ -30,7 +30,8 @@ fn power(check: Check, suspects: [Fault]) -> Int {
   claim never panics
   claim result == yield_of(check, suspects) and 0 <= result <= suspects.size * Fault.all.size
 
-  suspects.sum(fault => suspects.count(other => check.tells_apart(fault, other)))
+  readings = suspects.map(fault => reading_of(check, fault))
+  readings.sum(reading => readings.count(other => other != reading))
 }
 
 // The check that rules out the most. Of equals it's the first, which puts a question to the caller
