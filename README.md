@@ -12,19 +12,6 @@ been tried only in Chromium.
     stet test           # runs its tests, some of which need Chromium
     stet release        # writes the site to site/dist
 
-## Open questions for the owner
-
-Each says what the page does today, and then the alternative.
-
-3. **Do forecasts before the first check count as help?** She can read them all, switch the coach off,
-   and be told "That's mastery: no coach". They say only what the manual does. If they counted, she'd
-   have to switch the coach off before taking a call.
-5. **Is a check scored by what it could rule out, or by what it did?** It's the first, so a long shot
-   that rules out seven suspects of eight can be "Narrow · 34". The second would reward luck.
-6. **How safe must progress be?** It has no export, and a browser that's killed can lose the last
-   minute. One unreadable case starts the whole drill over, and the old text is only kept in storage,
-   as "drill.unread". It could be kept in storage that outlasts a crash, one case to a record.
-
 ## How to use it
 
 - **Drill.** Read the complaint and press a check. You get a reading, and a score for your choice.
@@ -32,12 +19,14 @@ Each says what the page does today, and then the alternative.
   wasted checks and premature guesses, and shows the route that the coach would have taken.
 - **The coach** crosses off suspects for you. Point at a check to see what each suspect would read,
   choose a suspect to see the checks that it would upset, or press "Where next?". With the coach
-  off, you keep the list yourself.
+  off, you keep the list yourself. A check's forecast needs a pointer or a keyboard.
 - **Progress** has what you've mastered, your favorite diagnosis, the faults that are coming back
   and every past debrief. **Manual** has every fault and check, and may be used at any time.
 
 Everything is saved in this browser. That includes the hidden fault, which anyone can find with the
-browser's tools, so this is practice and not an exam.
+browser's tools, so this is practice and not an exam. There's no export. A browser that's killed can
+lose the last presses, and a drill that can't be read starts over, with its old text kept in storage
+as "drill.unread".
 
 ## Where the brief was silent
 
@@ -48,6 +37,8 @@ browser's tools, so this is practice and not an exam.
   90 it's sharp, from 60 fair, from 1 narrow, and at 0 wasted.
 - **Mastery** takes a proof with no coach and no wasted check. The coach can be switched off for
   free until the first check or hint. A fault is judged by its latest case, so mastery can be lost.
+- **Forecasts that you read before the first check aren't help,** since they say only what the manual
+  does. A hint always is.
 - **A fault is misjudged** if you sent the wrong part for it, or the right one by a guess.
 - **Your favorite** is the part that you sent most often without proof in the last 12 cases. Lucky
   guesses, wrong guesses and misreadings each count once, and proofs count nothing. Of equals, it's
@@ -86,8 +77,8 @@ to panic. The other claims hold for every call that returns.
 | A check is rated wasted exactly when it ruled out nothing. Then it had only one reading to give, so bad luck is never flagged. | steps.stet |
 | Your favorite is the part sent most often without proof in the last 12 cases, and of equals the one last sent so. You have none exactly when all of those cases were proved. | progress.stet |
 | Whatever your history, there's a next case to deal, and it hides neither of the last two faults. | schedule.stet |
-| A case's kind is drawn without looking at your history. It's a review whenever one is drawn and a misjudged fault has had its rest, and a lookalike whenever one is drawn and you have a favorite. | schedule.stet |
-| The reason that's saved with a case is true. A review hides the rested, misjudged fault that had waited longest, and a lookalike has a complaint of your favorite's with a different cause. | schedule.stet, drill.stet |
+| A case's kind is drawn without looking at your history. A review is dealt exactly when it's drawn and a misjudged fault has had its rest, and a lookalike exactly when it's drawn and you have a favorite. The chances of the draw are only tested. | schedule.stet |
+| The reason that a case is dealt with is true. A review hides the rested, misjudged fault that had waited longest, and a lookalike has a complaint of your favorite's with a different cause. | schedule.stet, drill.stet |
 | Whatever your history, every complaint has more than one fault in the draw for practice. That the draw reaches them is only tested. | schedule.stet |
 
 Three claims in site/src/app.stet cover every control, and rest on Stet's experimental model of a page.
@@ -107,13 +98,14 @@ hint when that's refused is only tested.
   is back within 19 reviews. Reviews come by chance, so no number of cases is sure to bring it back.
 - All that the page shows, and that its controls call the right rules:
   - Every case is mastered on the page, and random moves are compared with a plain model.
-  - Each kind of help and each verdict is tried after 30 and 1,000 cases. Drills are played for 14
-    cases from 1, 15 and 1,000, beside a model of the reasons, the favorite and what's coming back.
+  - Each kind of help, a waste and a guess are tried after 30 and 1,000 cases. Drills are played for
+    14 cases from 1, 15 and 1,000, beside a model of the reasons, the favorite and what's coming back.
   - For two of the complaints, faults that have read alike look alike on every screen. One pair is
     also tried late in a drill.
   - A review, a lookalike and practice look alike on every screen until the part is sent.
   - Pointing at a check moves no control, at four widths from 320 pixels.
-  - With 15 suspects, the tiles, the pins and the coach's longest route fit a laptop and a phone.
+  - With 15 suspects, the tiles, the pins and the coach's longest route fit a laptop, and a phone of
+    375 pixels. On a phone, a longer route scrolls sideways.
   - Each control that changes the drill is pressed from a stale tab.
   - Other tests read back the lists, figures, chart and drawing, and try reloads, double clicks, full,
     cleared or damaged storage, a small phone and a history of 1,000 cases.

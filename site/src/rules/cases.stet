@@ -9,6 +9,7 @@ import ./purposes { Purpose }
 pub type Case {
   pub readonly symptom: Symptom,
   pub readonly fault: Fault,
+  // A case that was saved with none is practice, so its debrief gives no reason.
   pub readonly purpose: Purpose = :practice,
   pub readonly checks: List<Check> = [],
   pub readonly was_coached: Bool = false,

@@ -58,7 +58,7 @@ view Favorite() {
     if favorite(session.history) is some(part) {
       <p>
         "Lately you've leaned toward "<b>{part.noun()}</b>
-        ". Expect calls that sound like it, and turn out to be something else."
+        ". Some calls will sound like it, and turn out to be something else."
       </p>
     } else {
       <p class="muted">
