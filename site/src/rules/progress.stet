@@ -120,16 +120,23 @@ pub fn favorite(history: [Diagnosis]) -> Fault? {
     }
   }
 
-  // Sending a part without proof never goes unnoticed.
-  claim if history.last() is some(past) and past.verdict() != :proved { result is not none }
-
   // She's never said to favor a part that she proved whenever she sent it.
   claim if result is some(part) {
     any past in history { past.named == part and past.verdict() != :proved }
   }
 
   recent = history[max(0, history.size - habit_span)..]
-  prove recent.last() == history.last()
   part = try Fault.all.max_by(it => pull_of(it, recent))
   if pull_of(part, recent).0 > 0 { part } else { none }
+}
+
+// Sending a part without proof never goes unnoticed.
+pub proof fn one_case_makes_a_favorite(history: [Diagnosis]) {
+  claim if history.last() is some(past) and past.verdict() != :proved {
+    favorite(history) is not none
+  }
+
+  prove if history.last() is some(past) and past.verdict() != :proved {
+    tally(past.named, history) > 0
+  }
 }

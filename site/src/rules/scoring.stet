@@ -71,4 +71,7 @@ pub proof fn a_hint_is_never_wasted(suspects: [Fault], one: Fault, other: Fault)
   claim points_for(best_check(suspects), suspects) == 100
 
   checks.faults_can_be_told_apart(one, other)
+  prove any check: Check { points_for(check, suspects) > 0 }
+  prove yield_of(best_check(suspects), suspects) > 0
+  prove points_for(best_check(suspects), suspects) > 0
 }
