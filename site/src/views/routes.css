@@ -53,5 +53,6 @@
   .short { --stop-width: 2.55rem }
   .short .stops { justify-items: center; font-size: 0.68rem }
   .short .stop { width: min-content }
-  .short .lane:not(.stopped) .track b { justify-self: end }
+  .short .lane:not(.stopped) .track { background-size: 100% 5px }
+  .short .lane:not(.stopped) .track b, .short .finish { justify-self: end }
 }
