@@ -1,8 +1,9 @@
 # Where to Measure Next
 
 A fault finding drill for appliance support staff. A caller's washing machine has one hidden fault,
-out of 19. You choose among 21 checks until only one fault fits, and then send the part. The machine
-is invented and simplified, so don't repair a real one by it.
+out of 19. You choose among 21 checks until only one fault fits, and then send the part. Most callers
+can't do every check, so you also decide whether to book a technician. The machine is invented and
+simplified, so don't repair a real one by it.
 
 It's a page with no server, written in Stet. **Stet's pages are experimental,** and this one has
 been tried only in Chromium.
@@ -28,15 +29,35 @@ browser's tools, so this is practice and not an exam. There's no export. A brows
 lose the last presses, and a drill that can't be read starts over, with its old text kept in storage
 as "drill.unread".
 
+## Callers and visits
+
+- **Each case has one of three callers,** drawn with equal chances whatever else is true of it. One
+  who can look and listen does the seven checks under "Ask the caller", one who can run tests also
+  does the seven service tests, and one who has a meter does all 21. A case that was saved before
+  there were callers has one with a meter.
+- **A check that's beyond the caller** keeps its forecast. Pressing it does nothing, so it isn't help
+  even with the coach on.
+- **"Book a technician"** puts all 21 checks on offer for the rest of the case. It can be pressed
+  once, can't be undone, and isn't offered when the caller has a meter. A visit is neither a check
+  nor help, so the coach can still be switched off for free after one.
+- **A visit is judged** on the faults that still fit when it's booked. It's justified if the caller's
+  checks could tell none of them from all the others. So it's unjustified when only one fits. The
+  judgment is shown at once, and the faults behind it only in the debrief.
+- **The coach** advises a visit as soon as one would be justified, and otherwise the best check on
+  offer. Before a visit is booked, only a hint says how it would be judged.
+- **A part sent while two faults fit is premature,** even if the caller could do no more.
+
 ## Where the brief was silent
 
 - **A complaint's suspects** are all the faults that would cause it, from 5 to 15, and any of them
   may be dealt. No verdict or score is saved, so a saved case is judged by today's lists.
 - **A check's score** is how many suspects it rules out on average, over whichever might be the
-  fault, as a percentage of the best check's. So a long shot earns no more when it comes off. From
-  90 it's sharp, from 60 fair, from 1 narrow, and at 0 wasted.
-- **Mastery** takes a proof with no coach and no wasted check. The coach can be switched off for
-  free until the first check or hint. A fault is judged by its latest case, so mastery can be lost.
+  fault, as a percentage of the best check that was on offer when it was chosen. So a long shot earns
+  no more when it comes off, and a visit changes no earlier score. From 90 it's sharp, from 60 fair,
+  from 1 narrow, and at 0 wasted.
+- **Mastery** takes a proof with no coach, no wasted check and no unjustified visit. The coach can be
+  switched off for free until the first check or hint. A fault is judged by its latest case, so
+  mastery can be lost.
 - **Forecasts that you read before the first check aren't help,** since they say only what the manual
   does. A hint always is.
 - **A fault is misjudged** if you sent the wrong part for it, or the right one by a guess.
