@@ -1,5 +1,6 @@
-// One call: a complaint, the fault behind it, and the checks that have been made so far.
+// One call: a complaint, the fault behind it, the caller, and what has been done so far.
 import json { Json }
+import ./callers { Caller }
 import ./checks { Check, reading_of }
 import ./evidence { Finding, fitting }
 import ./faults { Fault, Symptom, can_cause }
@@ -11,7 +12,11 @@ pub type Case {
   pub readonly fault: Fault,
   // A case that was saved with none is practice, so its debrief gives no reason.
   pub readonly purpose: Purpose = :practice,
+  // Every check was on offer in a case that was saved with none.
+  pub readonly caller: Caller = :has_meter,
   pub readonly checks: List<Check> = [],
+  // How many checks had been made when a technician was booked.
+  pub readonly booked_after: Int? = none,
   pub readonly was_coached: Bool = false,
   // These are the trainee's own pencil marks, which may be wrong and aren't judged.
   pub readonly crossed_off: List<Fault> = [],
@@ -22,8 +27,19 @@ pub type Case {
   claim every later in 0..@checks.size {
     every earlier in 0..later { @checks[earlier] != @checks[later] }
   }
+  claim if @booked_after is some(made) { 0 <= made <= @checks.size and @caller != :has_meter }
+
+  // No reading comes from a check that's beyond the caller, unless a technician was booked first.
+  claim every at, check in @checks {
+    @caller.can_make(check) or (@booked_after is some(made) and made <= at)
+  }
   claim every method {
     @fault == old @fault and @symptom == old @symptom and @purpose == old @purpose
+  }
+  claim every method { @caller == old @caller }
+  claim every method {
+    @booked_after == old @booked_after
+      or (old @booked_after is none and @booked_after == old @checks.size)
   }
   claim every method {
     if old @was_coached { @was_coached }
@@ -31,19 +47,49 @@ pub type Case {
 
 pub Case is Json
 
-pub fn Case.new(symptom: Symptom, fault: Fault, purpose: Purpose = :practice) -> Case {
+pub fn Case.new(
+  symptom: Symptom,
+  fault: Fault,
+  purpose: Purpose = :practice,
+  caller: Caller = :has_meter,
+) -> Case {
   require can_cause(symptom, fault) and purpose.is_served_by(symptom, fault)
   claim result.symptom == symptom and result.fault == fault and result.purpose == purpose
   claim result.checks.is_empty() and result.crossed_off.is_empty() and not result.was_coached
+  claim result.caller == caller and result.booked_after is none
 
-  Case { symptom, fault, purpose }
+  Case { symptom, fault, purpose, caller }
+}
+
+// Whose checks were on offer once this many had been made. A technician brings a meter.
+pub fn Case.reach_after(self, made: Int) -> Caller {
+  if @booked_after is some(booked) and booked <= made { :has_meter } else { @caller }
+}
+
+// Whose checks are on offer now.
+pub fn Case.reach(self) -> Caller { @reach_after(@checks.size) }
+
+pub fn Case.offers(self, check: Check) -> Bool {
+  claim result == (@caller.can_make(check) or @booked_after is not none)
+
+  @reach().can_make(check)
+}
+
+pub fn Case.can_book(self) -> Bool { @caller != :has_meter and @booked_after is none }
+
+pub fn Case.book_visit(edit self) {
+  claim @booked_after == if old @can_book() { some(@checks.size) } else { old @booked_after }
+  claim every check: Check { @offers(check) }
+
+  if @can_book() { @booked_after = @checks.size }
 }
 
 // A check that's asked for twice, as by a double click, is made once.
 pub fn Case.make(edit self, check: Check) {
-  claim @checks == if old @checks.has(check) { old @checks } else { old @checks + [check] }
+  spec is_made = old @offers(check) and not old @checks.has(check)
+  claim @checks == if is_made { old @checks + [check] } else { old @checks }
 
-  if not @checks.has(check) { @checks.push(check) }
+  if @offers(check) and not @checks.has(check) { @checks.push(check) }
 }
 
 // Help that has been seen can't be unseen, so this lasts for the rest of the case.
@@ -82,11 +128,14 @@ pub fn Case.suspects(self) -> List<Fault> {
   fitting(@symptom, @findings())
 }
 
-// The trainee is never stuck: while another fault fits, a check that's still on offer rules it out.
+// The trainee is never stuck: while another fault fits, a check that she hasn't made rules it out.
+// It's on offer, or else she can book a technician, who puts every check on offer.
 pub proof fn can_always_be_solved(case: Case, other: Fault) {
   claim if other != case.fault and case.suspects().has(other) {
     any check in Check.all {
-      not case.checks.has(check) and check.tells_apart(case.fault, other)
+      not case.checks.has(check)
+        and check.tells_apart(case.fault, other)
+        and (case.offers(check) or case.can_book())
     }
   }
 

@@ -1,4 +1,4 @@
-import ./samples { checked }
+import ./samples { checked, visited }
 
 test "each reading narrows the faults that fit" {
   var case = Case(:no_fill, :level_sensor)
@@ -32,4 +32,36 @@ test "a saved case whose reason doesn't fit it isn't loaded" {
   expect json.try_decode<Case>(saved)?.purpose == :lookalike(:pump)
   expect json.try_decode<Case>(saved.replace("pump", "filter")) is none
   expect json.try_decode<Case>(saved.replace("lookalike", "review")) is none
+}
+
+test "a check that's beyond the caller isn't made until a technician is booked" {
+  case = checked(:no_turn, :motor, [:spin_test, :turn_drum, :motor_ohms], caller: :looks)
+  expect case.checks == [:turn_drum] and case.booked_after is none
+  expect visited(case, [:motor_ohms]).checks == [:turn_drum, :motor_ohms]
+  expect checked(:no_turn, :motor, [:spin_test, :motor_ohms], caller: :runs_tests).checks
+    == [:spin_test]
+}
+
+test "a technician is booked once, and never for a caller who has a meter" {
+  case = visited(checked(:no_turn, :motor, [:turn_drum], caller: :looks), [:motor_ohms])
+  expect case.booked_after == 1 and visited(case, []) == case
+  expect visited(Case(:no_turn, :motor), []).booked_after is none
+}
+
+test "a case that was saved with no caller has one with a meter, and no visit" {
+  saved = `{"symptom":"no_turn","fault":"motor","checks":["motor_ohms"]}`
+  expect json.try_decode<Case>(saved)
+    == checked(:no_turn, :motor, [:motor_ohms], caller: :has_meter)
+}
+
+test "a saved case with a reading or a visit that can't have happened isn't loaded" {
+  saved = `{"symptom":"no_turn","fault":"motor","caller":"looks","checks":["motor_ohms"],"booked_after":0}`
+  expect json.try_decode<Case>(saved)
+    == visited(Case(:no_turn, :motor, caller: :looks), [:motor_ohms])
+  for made in ["-1", "1", "null"] {
+    expect json.try_decode<Case>(saved.replace("0", made)) is none
+  }
+
+  expect json.try_decode<Case>(saved.replace("looks", "has_meter")) is none
+  expect json.try_decode<Case>(saved.replace("motor_ohms", "bucket").replace("0", "2")) is none
 }

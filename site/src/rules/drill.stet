@@ -22,8 +22,8 @@ pub type Drill {
     if old @open is none and @open is some(case) { has_true_reason(case, @history) }
   }
 
-// A case keeps its fault, its complaint, its purpose, its checks in their order and any mark of
-// help, and can only end by being judged. What has been judged is never rewritten.
+// A case keeps its fault, its complaint, its purpose, its caller, its checks and any visit in their
+// order, and any mark of help. It can only end by being judged, and is never rewritten after that.
 spec fn keeps_its_word(was: Drill, now: Drill) -> Bool {
   before = was.open else return now.history == was.history
   after = now.open else return any named: Fault {
@@ -31,10 +31,12 @@ spec fn keeps_its_word(was: Drill, now: Drill) -> Bool {
   }
 
   now.history == was.history
-    and (after.fault, after.symptom, after.purpose)
-      == (before.fault, before.symptom, before.purpose)
+    and (after.fault, after.symptom, after.purpose, after.caller)
+      == (before.fault, before.symptom, before.purpose, before.caller)
     and before.checks.size <= after.checks.size
     and after.checks[..before.checks.size] == before.checks
+    and (after.booked_after == before.booked_after
+      or (before.booked_after is none and after.booked_after == before.checks.size))
     and (after.was_coached or not before.was_coached)
 }
 
@@ -60,16 +62,34 @@ pub fn Drill.case_number(self) -> Int {
 
 pub fn Drill.make(edit self, check: Check) {
   claim @has_coach == old @has_coach and (@open is none) == (old @open is none)
-  claim if old @open is some(was) and @open is some(now) {
+  claim if old @open is some(was) and @open is some(now) and was.offers(check) {
     now.checks == (if was.checks.has(check) { was.checks } else { was.checks + [check] })
+      and now.booked_after == was.booked_after
       and now.crossed_off == was.crossed_off
       and now.was_coached == (was.was_coached or @has_coach)
   }
 
+  // A check that needs a technician gives no reading, books nothing and isn't help.
+  claim if old @open is some(was) and not was.offers(check) { @open == old @open }
+
   if edit @open is some(case) {
+    if not case.offers(check) { return }
     case.make(check)
     if @has_coach { case.mark_coached() }
   }
+}
+
+// A visit is neither a check nor help.
+pub fn Drill.book_visit(edit self) {
+  claim @has_coach == old @has_coach and (@open is none) == (old @open is none)
+  claim if old @open is some(was) and @open is some(now) {
+    now.booked_after == (if was.can_book() { some(was.checks.size) } else { was.booked_after })
+      and now.checks == was.checks
+      and now.crossed_off == was.crossed_off
+      and now.was_coached == was.was_coached
+  }
+
+  if edit @open is some(case) { case.book_visit() }
 }
 
 // The coach can be sent away for free before the first check. Calling it in after one counts as
@@ -78,6 +98,7 @@ pub fn Drill.set_coach(edit self, is_wanted: Bool) {
   claim @has_coach == is_wanted and (@open is none) == (old @open is none)
   claim if old @open is some(was) and @open is some(now) {
     now.checks == was.checks
+      and now.booked_after == was.booked_after
       and now.crossed_off == was.crossed_off
       and now.was_coached == (was.was_coached or (is_wanted and was.checks.size > 0))
   }
@@ -91,7 +112,10 @@ pub fn Drill.set_coach(edit self, is_wanted: Bool) {
 pub fn Drill.take_hint(edit self) {
   claim @has_coach == old @has_coach and (@open is none) == (old @open is none)
   claim if old @open is some(was) and @open is some(now) {
-    now.checks == was.checks and now.crossed_off == was.crossed_off and now.was_coached
+    now.checks == was.checks
+      and now.booked_after == was.booked_after
+      and now.crossed_off == was.crossed_off
+      and now.was_coached
   }
 
   if edit @open is some(case) { case.mark_coached() }
@@ -100,9 +124,12 @@ pub fn Drill.take_hint(edit self) {
 pub fn Drill.toggle_crossed_off(edit self, suspect: Fault) {
   claim @has_coach == old @has_coach and (@open is none) == (old @open is none)
   claim if old @open is some(was) and @open is some(now) {
-    now.checks == was.checks and now.was_coached == was.was_coached and every fault: Fault {
-      now.crossed_off.has(fault) == (was.crossed_off.has(fault) != (fault == suspect))
-    }
+    now.checks == was.checks
+      and now.booked_after == was.booked_after
+      and now.was_coached == was.was_coached
+      and every fault: Fault {
+        now.crossed_off.has(fault) == (was.crossed_off.has(fault) != (fault == suspect))
+      }
   }
 
   if edit @open is some(case) { case.toggle_crossed_off(suspect) }

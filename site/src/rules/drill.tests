@@ -14,11 +14,12 @@ test "an open case can't be swapped for another" (seed: Int, other_seed: Int) {
   expect drill == Drill(seed)
 }
 
-test "a judged case takes no second part, and no late check" {
+test "a judged case takes no second part, and no late check or visit" {
   var drill = Drill(1)
   drill.name_part(:pump)
   drill.name_part(:belt)
   drill.make(:bucket)
+  drill.book_visit()
   expect drill.history == [Diagnosis { case: Drill(1).case(), named: :pump }]
   expect drill.case_number() == 1
   drill.take_next_call(2)
@@ -56,8 +57,22 @@ test "one lucky guess is back by the first review after its rest" (seed: u32) {
 
 test "a drill reads back as it was saved" (seed: Int, made: List<Check>, named: Fault) {
   var drill = Drill(seed)
-  for check in made { drill.make(check) }
+  for at, check in made {
+    if at == 2 { drill.book_visit() }
+    drill.make(check)
+  }
+
   expect json.try_decode<Drill>(json.encode(drill)) == drill
   drill.name_part(named)
   expect json.try_decode<Drill>(json.encode(drill)) == drill
+}
+
+test "with the coach on, neither a visit nor a check that needs one is help" {
+  var drill = Drill { open: Case(:no_turn, :motor, caller: :looks) }
+  drill.make(:spin_test)
+  expect drill.open == Case(:no_turn, :motor, caller: :looks)
+  drill.book_visit()
+  for is_wanted in [false, true, false] { drill.set_coach(is_wanted) }
+  drill.make(:spin_test)
+  expect drill.case().checks == [:spin_test] and not drill.case().was_coached
 }

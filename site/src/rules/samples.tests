@@ -1,12 +1,20 @@
 // Shorthand for the cases that tests are built from.
+import ./callers { Caller }
 import ./cases { Case }
 import ./checks { Check }
 import ./diagnoses { Diagnosis }
 import ./faults { Fault, Symptom }
 import ./steps { worked_example }
 
-pub fn checked(symptom: Symptom, fault: Fault, made: [Check]) -> Case {
-  var case = Case(symptom, fault)
+pub fn checked(symptom: Symptom, fault: Fault, made: [Check], caller: Caller = :has_meter) -> Case {
+  var case = Case(symptom, fault, caller: caller)
+  for check in made { case.make(check) }
+  case
+}
+
+// The case once a technician has been booked, and has made these checks.
+pub fn visited(take case: Case, made: [Check]) -> Case {
+  case.book_visit()
   for check in made { case.make(check) }
   case
 }
