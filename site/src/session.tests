@@ -116,7 +116,7 @@ test "whatever another tab has checked, a hint that's still shown gets full mark
       tab.store(:local, "drill", saved_drill(case))
       shown = tab.texts(css(".considered"))
       hinted = Check.all.first_where(it => shown.has(it.label)) else continue
-      expect points_for(hinted, case.suspects()) == 100
+      expect points_for(hinted, case.suspects(), case.reach()) == 100
     }
   }
 }

@@ -1,5 +1,6 @@
 // Scores a check by how many suspects it rules out, averaged over whichever of them might be the
 // fault. So a long shot that happens to come off earns no more than one that doesn't.
+import ./callers { Caller }
 import ./checks { Check, reading_of }
 import ./faults { Fault }
 
@@ -34,25 +35,29 @@ fn power(check: Check, suspects: [Fault]) -> Int {
   readings.sum(reading => readings.count(other => other != reading))
 }
 
-// The check that rules out the most. Of equals it's the first, which puts a question to the caller
-// before a test, and a test before the meter.
-pub fn best_check(suspects: [Fault]) -> Check {
+// The check that rules out the most, of those that `reach` can make. Of equals it's the first, which
+// puts a question to the caller before a test, and a test before the meter.
+pub fn best_check(suspects: [Fault], reach: Caller) -> Check {
   require suspects.size <= Fault.all.size
   claim never panics
-  claim every check: Check { yield_of(check, suspects) <= yield_of(result, suspects) }
+  claim reach.can_make(result)
+  claim every check: Check {
+    if reach.can_make(check) { yield_of(check, suspects) <= yield_of(result, suspects) }
+  }
 
-  Check.all.min_by(check => -power(check, suspects)) else panic("there are no checks")
+  offered = Check.all.filter(check => reach.can_make(check))
+  offered.min_by(check => -power(check, suspects)) else panic("no check is on offer")
 }
 
-// The check's power as a percentage of the best one's, rounded up.
-pub fn points_for(check: Check, suspects: [Fault]) -> Int {
-  require suspects.size <= Fault.all.size
+// The check's power as a percentage of that of the best one on offer, rounded up.
+pub fn points_for(check: Check, suspects: [Fault], reach: Caller) -> Int {
+  require suspects.size <= Fault.all.size and reach.can_make(check)
   claim never panics
   claim 0 <= result <= 100
   claim if result > 0 {
-    (result - 1) * yield_of(best_check(suspects), suspects)
+    (result - 1) * yield_of(best_check(suspects, reach), suspects)
       < 100 * yield_of(check, suspects)
-      <= result * yield_of(best_check(suspects), suspects)
+      <= result * yield_of(best_check(suspects, reach), suspects)
   }
 
   claim (result == 0) == every fault in suspects {
@@ -61,16 +66,18 @@ pub fn points_for(check: Check, suspects: [Fault]) -> Int {
 
   own = power(check, suspects)
   if own == 0 { return 0 }
-  (full_marks * own).ceil_div(power(best_check(suspects), suspects))
+  (full_marks * own).ceil_div(power(best_check(suspects, reach), suspects))
 }
 
-// While two faults fit, the coach's hint gets full marks, so following it never costs a waste.
-pub proof fn a_hint_is_never_wasted(suspects: [Fault], one: Fault, other: Fault) {
+// While a check on offer tells two suspects apart, the best one gets full marks. With a meter, that's
+// whenever two faults fit.
+pub proof fn a_hint_is_never_wasted(suspects: [Fault], reach: Caller, one: Fault, other: Fault) {
   require suspects.size <= Fault.all.size
   require suspects.has(one) and suspects.has(other) and one != other
-  claim points_for(best_check(suspects), suspects) == 100
+  require reach == :has_meter or any check: Check { reach.can_make(check) and check.tells_apart(one, other) }
+  claim points_for(best_check(suspects, reach), suspects, reach) == 100
 
   // Some check tells the two apart, so it scores, and the best one does too.
   checks.faults_can_be_told_apart(one, other)
-  prove any check: Check { points_for(check, suspects) > 0 }
+  prove any check: Check { reach.can_make(check) and points_for(check, suspects, reach) > 0 }
 }

@@ -1,18 +1,22 @@
 // Replays a case one check at a time, to say what each achieved.
+import ./callers { Caller }
 import ./cases { Case }
 import ./checks { Check, Reading, reading_of }
 import ./evidence { fitting }
 import ./faults { Fault }
 import ./scoring { Rating, best_check, points_for, rating_of }
 
-// `before` has the faults that still fit when the check was chosen.
+// `before` has the faults that still fit when the check was chosen, and `reach` says whose checks
+// were then on offer.
 pub type Step {
   pub readonly key check: Check,
   pub readonly reading: Reading,
   pub readonly before: List<Fault>,
+  pub readonly reach: Caller,
 }
   claim any fault in @before { reading_of(@check, fault) == @reading }
   claim @before.size <= Fault.all.size
+  claim @reach.can_make(@check)
 
 pub fn Step.ruled_out(self) -> List<Fault> {
   claim every fault: Fault {
@@ -22,11 +26,11 @@ pub fn Step.ruled_out(self) -> List<Fault> {
   @before.filter(fault => reading_of(@check, fault) != @reading)
 }
 
-pub fn Step.points(self) -> Int { points_for(@check, @before) }
+pub fn Step.points(self) -> Int { points_for(@check, @before, @reach) }
 
 pub fn Step.rating(self) -> Rating {
-  claim (result == :sharp) == (points_for(@check, @before) >= 90)
-  claim (result == :fair) == (60 <= points_for(@check, @before) < 90)
+  claim (result == :sharp) == (points_for(@check, @before, @reach) >= 90)
+  claim (result == :fair) == (60 <= points_for(@check, @before, @reach) < 90)
   claim (result == :wasted) == @ruled_out().is_empty()
 
   // Nobody is flagged for bad luck, since a wasted check had only one reading to give.
@@ -46,11 +50,18 @@ pub fn steps_of(case: Case) -> List<Step> {
   // A check is judged on what was known when it was chosen.
   claim every at, step in result { step.before == fitting(case.symptom, case.findings()[..at]) }
 
+  // It's set against the caller's checks, unless a technician was booked before it.
+  claim every at, step in result {
+    step.reach
+      == if case.booked_after is some(made) and made <= at { :has_meter } else { case.caller }
+  }
+
   findings = case.findings()
   List.filled_by(findings.size, at => Step {
     check: findings[at].check,
     reading: findings[at].reading,
     before: fitting(case.symptom, findings[..at]),
+    reach: case.reach_after(at),
   })
 }
 
@@ -69,6 +80,9 @@ pub fn average_points(steps: [Step]) -> Int? {
 // The same case, as it goes for someone who always chooses the best check.
 pub fn worked_example(case: Case) -> Case {
   var example = Case(case.symptom, case.fault)
-  while example.suspects().size > 1 { example.make(best_check(example.suspects())) }
+  while example.suspects().size > 1 {
+    example.make(best_check(example.suspects(), example.reach()))
+  }
+
   example
 }

@@ -1,5 +1,5 @@
 import ./faults { Symptom }
-import ./samples { checked }
+import ./samples { checked, visited }
 
 // The best first check splits these five suspects 2, 2 and 1, for a power of 25 - 9 = 16. The
 // filter splits them 4 and 1, for 8. Of the four that are left, the best split is 2, 1 and 1, for
@@ -16,6 +16,26 @@ test "each check is scored against the best that was on offer" {
 test "a long shot scores the same when it comes off" {
   step = steps_of(checked(:no_drain, :filter, [:open_filter]))[0]
   expect step.ruled_out().size == 4 and step.points() == 50
+}
+
+// Turning the drum splits these six suspects 5 and 1, for a power of 10. The door's click splits
+// them 4 and 2, for 16, and the motor's supply 3, 2 and 1, for 22.
+test "a check is scored against the caller's best until a visit, which changes no earlier score" {
+  asked = checked(:no_turn, :motor, [:turn_drum], caller: :looks)
+  expect steps_of(asked).map(step => step.points()) == [63]
+  expect steps_of(visited(asked, [:motor_ohms, :winding_ohms])).map(step => step.points())
+    == [63, 75, 100]
+  expect steps_of(checked(:no_turn, :motor, [:turn_drum]))[0].points() == 46
+  expect steps_of(visited(Case(:no_turn, :motor, caller: :looks), [:turn_drum]))[0].points() == 46
+}
+
+test "a check is wasted even when the caller has none better" {
+  route: List<Check> = [:lock_click, :turn_drum, :spin_test]
+  for check in Check.all[..14].filter(it => not route.has(it)) {
+    case = checked(:no_turn, :brushes, route + [check], caller: :runs_tests)
+    expect case.suspects() == [:brushes, :motor]
+    expect steps_of(case).map(step => step.points()) == [100, 100, 100, 0]
+  }
 }
 
 expect average_points([]) is none

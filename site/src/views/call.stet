@@ -35,7 +35,7 @@ pub view Call(case: Case, number: Int) {
   // A hint lasts until the next check, in any tab. Another tab may also have started over on the
   // same complaint, and that case has had no help.
   live is_hinted = case.was_coached and @asked_after == case.findings()
-  live hint: Check? = if @is_hinted { best_check(case.suspects()) } else { none }
+  live hint: Check? = if @is_hinted { best_check(case.suspects(), case.reach()) } else { none }
 
   // The check that the trainee is thinking about, and hasn't made yet.
   live considered = unmade(@pointed_at, case) else @hint
@@ -46,7 +46,7 @@ pub view Call(case: Case, number: Int) {
 
     if not session.take_hint() { return }
     @asked_after = case.findings()
-    Window.focus("check-{best_check(case.suspects()).name}")
+    Window.focus("check-{best_check(case.suspects(), case.reach()).name}")
   }
 
   <Desk>

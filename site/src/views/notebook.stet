@@ -33,7 +33,8 @@ fn comment_on(step: Step) -> Text {
   ruled_out = "It ruled out {list_parts(step.ruled_out())}."
   match step.rating() {
     :sharp => ruled_out
-    :fair | :narrow => "{ruled_out} On average, “{best_check(step.before).label}” rules out more."
+    :fair | :narrow =>
+      "{ruled_out} On average, “{best_check(step.before, step.reach).label}” rules out more."
     :wasted if step.before.size == 1 => "Only one fault still fit, so there was nothing to learn."
     :wasted => "Every fault that still fit gives this reading, so it couldn't rule one out."
   }

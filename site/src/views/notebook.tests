@@ -1,6 +1,7 @@
 import test_tabs { css }
 import ../page_helpers { open_case }
 import ../rules/cases { Case }
+import ../rules/samples { checked, visited }
 
 with test_tabs
 
@@ -45,4 +46,20 @@ test "a fair check is told of a better one" {
   tab.click("Heat test")
   expect tab.texts(css(".steps .score")) == ["Fair · 75"]
   expect tab.has_text(css(".comment"), "On average, “Water marks” rules out more.")
+}
+
+test "a comment names only a check that was on offer, even once a technician has come" {
+  (case, score, better) = each(
+    (
+      visited(checked(:no_turn, :motor, [:turn_drum], caller: :looks), []),
+      "Fair · 63",
+      "Door click",
+    ),
+    (checked(:no_turn, :motor, [:turn_drum]), "Narrow · 46", "Motor supply"),
+  )
+
+  tab = open_case(case)
+  expect tab.texts(css(".steps .score")) == [score]
+  expect tab.texts(css(".comment"))
+    == ["It ruled out the drive belt. On average, “{better}” rules out more."]
 }

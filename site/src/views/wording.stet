@@ -34,7 +34,7 @@ pub fn explanation(diagnosis: Diagnosis) -> Text {
 
   rivals = diagnosis.case.suspects().filter(fault => fault != named)
   if rivals.is_empty() { return "No other suspect fits these readings." }
-  next = best_check(diagnosis.case.suspects())
+  next = best_check(diagnosis.case.suspects(), diagnosis.case.reach())
   "The evidence also fit {list_parts(rivals)}. A good next check was “{next.label}”."
 }
 
