@@ -2,6 +2,7 @@
 import ./diagnoses { Diagnosis }
 import ./faults { Fault }
 import ./steps { count_wasted, steps_of }
+import ./visits { has_unjustified_visit, visit_of }
 
 // A habit is judged on this many of the latest cases, so that one she has dropped is forgotten.
 const habit_span = 12
@@ -18,7 +19,8 @@ pub fn standing_after(diagnosis: Diagnosis) -> Standing {
   claim (result == :mastered)
     == (diagnosis.verdict() == :proved
       and not diagnosis.case.was_coached
-      and count_wasted(steps_of(diagnosis.case)) == 0)
+      and count_wasted(steps_of(diagnosis.case)) == 0
+      and (if visit_of(diagnosis.case) is some(visit) { visit.is_justified() }))
   claim (result == :misjudged) == (diagnosis.verdict() != :proved)
 
   // Nobody masters a fault by making every check in turn.
@@ -28,6 +30,7 @@ pub fn standing_after(diagnosis: Diagnosis) -> Standing {
 
   if diagnosis.verdict() != :proved { return :misjudged }
   if diagnosis.case.was_coached or count_wasted(steps_of(diagnosis.case)) > 0 { return :proved }
+  if has_unjustified_visit(diagnosis.case) { return :proved }
   :mastered
 }
 

@@ -1,4 +1,5 @@
-import ./samples { checked, guessed, naming, solved }
+import ./samples { checked, guessed, naming, solved, visited }
+import ./checks { Check }
 
 test "a right guess isn't mastery, and takes away the mastery that came before" {
   expect standing_of(:pump, []) == :unseen
@@ -14,6 +15,15 @@ test "a proof that had the coach, or wasted a check, falls short of mastery" {
   expect standing_after(coached) == :proved
   wasteful = naming(:filter, checked(:no_drain, :filter, [:drain_test, :open_filter]))
   expect standing_after(wasteful) == :proved
+}
+
+test "an unjustified visit stands in the way of mastery, and isn't a misjudgment" {
+  (first, expected) =
+    each((Check.turn_drum, Standing.mastered), (Check.lock_click, Standing.proved))
+  case = visited(checked(:no_turn, :motor, [first], caller: :looks), [:motor_ohms, :winding_ohms])
+  history = [naming(:motor, case)]
+  expect standing_of(:motor, history) == expected
+  expect misjudged(history).is_empty() and favorite(history) is none
 }
 
 test "misjudged faults wait in the order of their latest cases, until they're proved" {

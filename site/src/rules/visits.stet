@@ -1,0 +1,72 @@
+// Judges a technician's visit by whether the caller could have done without one.
+import ./callers { Caller }
+import ./cases { Case }
+import ./checks { Check, reading_of }
+import ./evidence { fitting }
+import ./faults { Fault, can_cause }
+import ./mechanism { Washer }
+
+// The suspects that the caller's checks could tell from all the others.
+pub fn provable(suspects: [Fault], caller: Caller) -> List<Fault> {
+  claim every fault: Fault {
+    result.has(fault)
+      == (suspects.has(fault) and every other in suspects {
+        other == fault or any check: Check {
+          caller.can_make(check) and reading_of(check, fault) != reading_of(check, other)
+        }
+      })
+  }
+
+  suspects.filter(fault => suspects.all(other => other == fault or can_tell(caller, fault, other)))
+}
+
+fn can_tell(caller: Caller, one: Fault, other: Fault) -> Bool {
+  Check.all.any(check => caller.can_make(check) and check.tells_apart(one, other))
+}
+
+// `before` has the faults that still fit when it was booked. The hidden fault is left out of this,
+// so a visit can't be judged by it.
+pub data Visit { caller: Caller, before: List<Fault> }
+
+pub fn Visit.is_justified(self) -> Bool {
+  claim result == provable(@before, @caller).is_empty()
+  claim if @before.size == 1 { not result }
+
+  provable(@before, @caller).is_empty()
+}
+
+pub fn visit_of(case: Case) -> Visit? {
+  claim (result is none) == (case.booked_after is none)
+
+  // Nothing that's found after the booking counts.
+  claim if result is some(visit) and case.booked_after is some(made) {
+    visit.caller == case.caller and every other: Fault {
+      visit.before.has(other)
+        == (can_cause(case.symptom, other) and every at in 0..made {
+          reading_of(case.checks[at], other) == reading_of(case.checks[at], case.fault)
+        })
+    }
+  }
+
+  made = try case.booked_after
+  Visit { caller: case.caller, before: fitting(case.symptom, case.findings()[..made]) }
+}
+
+pub fn has_unjustified_visit(case: Case) -> Bool {
+  visit_of(case) is some(visit) and not visit.is_justified()
+}
+
+// A visit is never called justified when the caller could have proved the hidden fault. By the
+// model of the machine, some other fault would have brought the same call and read the same on all
+// that the caller can do.
+pub proof fn a_justified_visit_was_needed(case: Case) {
+  claim if visit_of(case) is some(visit) and visit.is_justified() {
+    any other: Fault {
+      other != case.fault and Washer { broken: other }.shows(case.symptom) and every check: Check {
+        if case.caller.can_make(check) {
+          Washer { broken: other }.reads(check) == Washer { broken: case.fault }.reads(check)
+        }
+      }
+    }
+  }
+}
