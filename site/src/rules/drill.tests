@@ -4,7 +4,12 @@ fn Drill.case(self) -> Case { @open else panic("no case is open") }
 
 fn solve(edit drill: Drill) {
   case = drill.case()
-  for check in worked_example(case).checks { drill.make(check) }
+  route = worked_example(case)
+  for at, check in route.checks {
+    if route.booked_after == at { drill.book_visit() }
+    drill.make(check)
+  }
+
   drill.name_part(case.fault)
 }
 

@@ -1,10 +1,11 @@
 // Replays a case one check at a time, to say what each achieved.
+import ./advice { advice_for }
 import ./callers { Caller }
 import ./cases { Case }
 import ./checks { Check, Reading, reading_of }
 import ./evidence { fitting }
 import ./faults { Fault }
-import ./scoring { Rating, best_check, points_for, rating_of }
+import ./scoring { Rating, points_for, rating_of }
 
 // `before` has the faults that still fit when the check was chosen, and `reach` says whose checks
 // were then on offer.
@@ -77,11 +78,14 @@ pub fn average_points(steps: [Step]) -> Int? {
   steps.sum(step => step.points()) / steps.size
 }
 
-// The same case, as it goes for someone who always chooses the best check.
+// The same case, as it goes for someone who always follows the coach.
 pub fn worked_example(case: Case) -> Case {
-  var example = Case(case.symptom, case.fault)
-  while example.suspects().size > 1 {
-    example.make(best_check(example.suspects(), example.reach()))
+  var example = Case(case.symptom, case.fault, caller: case.caller)
+  while advice_for(example) is some(advice) {
+    match advice {
+      :make(check) => example.make(check)
+      :book_visit => example.book_visit()
+    }
   }
 
   example

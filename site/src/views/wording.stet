@@ -1,10 +1,10 @@
 // The sentences that the page builds from a case.
+import ../rules/advice { advice_for }
 import ../rules/checks { reading_of }
 import ../rules/diagnoses { Diagnosis }
 import ../rules/faults { Fault }
 import ../rules/progress { standing_after }
 import ../rules/purposes { Purpose }
-import ../rules/scoring { best_check }
 
 pub fn list_parts(parts: [Fault]) -> Text {
   nouns = parts.map(part => part.noun())
@@ -33,9 +33,13 @@ pub fn explanation(diagnosis: Diagnosis) -> Text {
   }
 
   rivals = diagnosis.case.suspects().filter(fault => fault != named)
-  if rivals.is_empty() { return "No other suspect fits these readings." }
-  next = best_check(diagnosis.case.suspects(), diagnosis.case.reach())
-  "The evidence also fit {list_parts(rivals)}. A good next check was “{next.label}”."
+  next = match advice_for(diagnosis.case) {
+    none => return "No other suspect fits these readings."
+    some(:make(check)) => "A good next check was “{check.label}”."
+    some(:book_visit) => "A good next step was to book a technician."
+  }
+
+  "The evidence also fit {list_parts(rivals)}. {next}"
 }
 
 // What the diagnosis means for the trainee's progress.

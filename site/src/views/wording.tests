@@ -1,6 +1,6 @@
 import ../rules/cases { Case }
 import ../rules/faults { Symptom }
-import ../rules/samples { checked, naming }
+import ../rules/samples { checked, naming, visited }
 import ../rules/steps { worked_example }
 
 fn reads_alike(case: Case, other: Fault) -> Bool {
@@ -26,4 +26,13 @@ test "what a debrief says of the other faults is true by the manual" {
       }
     }
   }
+}
+
+test "the next step that a debrief suggests is a justified visit, or a check that was on offer" {
+  stuck = checked(:no_turn, :brushes, [:lock_click, :turn_drum, :spin_test], caller: :runs_tests)
+  expect explanation(naming(:brushes, stuck))
+    == "The evidence also fit the motor. A good next step was to book a technician."
+  expect explanation(naming(:brushes, visited(stuck, []))).ends_with("check was “Motor winding”.")
+  expect explanation(naming(:motor, Case(:no_turn, :motor, caller: :looks)))
+    .ends_with("check was “Door click”.")
 }
