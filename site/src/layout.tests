@@ -1,18 +1,30 @@
 // "Never finishes" has 15 suspects, which is the most that the page has to show.
 import test_tabs { BoundingBox, css }
 import ./page_helpers { open_case, send }
+import ./rules/callers { Caller }
 import ./rules/cases { Case }
 import ./rules/samples { checked }
 
 with test_tabs
 
-test "a laptop shows 15 forecasts and every check without scrolling" {
-  tab = open_case(Case(:stalls, :brushes))
+test "a laptop shows 15 forecasts, every check and any booking button without scrolling" {
+  (caller, buttons) = each((Caller.looks, 1), (Caller.has_meter, 0))
+  tab = open_case(Case(:stalls, :brushes, caller: caller))
   tab.resize(1366, 768)
   tab.focus("Fill test")
-  boxes = tab.bounding_boxes(css(".forecast, .check"))
-  expect boxes.size == 15 + 21
+  boxes = tab.bounding_boxes(css(".forecast, .check, #booking"))
+  expect boxes.size == 15 + 21 + buttons
   expect boxes.all(box => box.y >= 0.0 and box.y + box.height <= 768.0)
+}
+
+test "the marks on the checks fit, and booking a technician moves none of them" {
+  tab = open_case(Case(:stalls, :brushes, caller: :looks), has_coach: each(false, true))
+  tab.resize(each(320, 375, 641, 961, 1366), 768)
+  expect not tab.overflows_horizontally(css("html, .check, #booking"))
+  tab.focus("Book a technician")
+  before = tab.bounding_boxes(css(".check, #booking"))
+  tab.press("enter")
+  expect tab.count(css(".beyond")) == 0 and tab.bounding_boxes(css(".check, #booking")) == before
 }
 
 fn overlap(one: BoundingBox, other: BoundingBox) -> Bool {

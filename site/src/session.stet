@@ -47,6 +47,8 @@ fn change_shown_case(change: pure fn(edit Drill)) -> ignorable Bool {
 
 pub fn make_check(check: Check) { change_shown_case(it => it.make(check)) }
 
+pub fn book_visit() { change_shown_case(it => it.book_visit()) }
+
 // Returns false if the hint wasn't counted as help, and then it mustn't be given.
 pub fn take_hint() -> Bool { change_shown_case(it => it.take_hint()) }
 

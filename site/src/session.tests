@@ -4,7 +4,7 @@ import test_tabs { BrowserTab, css, open_blank_tab, open_tab }
 import ./page_helpers { four_cases, long_history, open_case, open_saved, saved_drill, send }
 import ./rules/cases { Case }
 import ./rules/faults { Symptom }
-import ./rules/samples { checked }
+import ./rules/samples { checked, visited }
 import ./rules/scoring { points_for }
 
 with test_tabs
@@ -66,6 +66,31 @@ test "each of those presses is saved from a tab that's up to date" {
   before = stored_drill(tab)
   tab.click(control)
   expect stored_drill(tab) is some(after) and after != before
+}
+
+test "a tab that has fallen behind books no visit" {
+  case = Case(:no_turn, :motor, caller: :looks)
+  elsewhere = saved_drill(
+    each(
+      checked(:no_turn, :motor, [:lock_click], caller: :looks),
+      Case(:no_turn, :motor, caller: :runs_tests),
+      visited(case, [:spin_test]),
+    )
+  )
+
+  tab = open_case(case)
+  store_unheard(tab, elsewhere)
+  tab.click("Book a technician")
+  expect stored_drill(tab) == json.decode<Drill>(elsewhere)
+}
+
+test "a visit that another tab books puts every check on offer here, and withdraws a hint" {
+  tab = open_case(Case(:no_turn, :motor, caller: :looks))
+  tab.click("Where next?")
+  tab.focus("Coach")
+  expect tab.texts(css(".considered")) == ["Door click"]
+  open_tab("/").click("Book a technician")
+  expect tab.count(css(".considered, .beyond")) == 0 and tab.is_visible("Visit: Unjustified")
 }
 
 test "a stale debrief doesn't skip the verdict on a later case" {

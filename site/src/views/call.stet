@@ -1,15 +1,18 @@
 // The screen for a case that's open. Its parts are given the findings, and never the fault.
 import icons { Icon }
+import ../rules/advice { Advice, advice_for }
+import ../rules/callers { Caller }
 import ../rules/cases { Case }
 import ../rules/checks { Check }
 import ../rules/evidence { Finding }
 import ../rules/faults { Fault }
-import ../rules/scoring { best_check }
 import ../rules/steps { steps_of }
+import ../rules/visits { visit_of }
 import ../session
+import ./booking { Booking }
 import ./check_menu { CheckMenu }
 import ./coach_switch { CoachSwitch }
-import ./desk { Caller, Desk }
+import ./desk { Complaint, Desk }
 import ./machine { Machine, suspect_tones }
 import ./notebook { Notebook }
 import ./readout { Readout }
@@ -19,8 +22,8 @@ pub view Call(case: Case, number: Int) {
   var chosen: Fault? = none
   var pointed_at: Check? = none
 
-  // What she had found when she last asked for a hint.
-  var asked_after: List<Finding>? = none
+  // What she had found when she last asked for a hint, and whose checks were on offer.
+  var asked_after: (List<Finding>, Caller)? = none
 
   live steps = steps_of(case)
   live latest = @steps.last()
@@ -32,27 +35,33 @@ pub view Call(case: Case, number: Int) {
     case.symptom.suspects().filter(fault => not case.crossed_off.has(fault))
   }
 
-  // A hint lasts until the next check, in any tab. Another tab may also have started over on the
-  // same complaint, and that case has had no help.
-  live is_hinted = case.was_coached and @asked_after == case.findings()
-  live hint: Check? = if @is_hinted { best_check(case.suspects(), case.reach()) } else { none }
+  // A hint lasts until the next check or a visit, in any tab. Another tab may also have started
+  // over on the same complaint, and that case has had no help.
+  live is_hinted = case.was_coached and @asked_after == (case.findings(), case.reach())
+  live hint: Advice? = if @is_hinted { advice_for(case) } else { none }
+  live hinted_check: Check? = if @hint is some(:make(check)) { check } else { none }
 
   // The check that the trainee is thinking about, and hasn't made yet.
-  live considered = unmade(@pointed_at, case) else @hint
+  live considered = unmade(@pointed_at, case) else @hinted_check
 
   fn give_hint() {
     // No press is let off from being counted as help.
     claim session.take_hint called
 
     if not session.take_hint() { return }
-    @asked_after = case.findings()
-    Window.focus("check-{best_check(case.suspects(), case.reach()).name}")
+    @asked_after = (case.findings(), case.reach())
+    advice = advice_for(case) else return
+    match advice {
+      :make(check) => Window.focus("check-{check.name}")
+      :book_visit => Window.focus("booking")
+    }
   }
 
   <Desk>
     view bench() {
-      <Caller
+      <Complaint
         symptom={case.symptom}
+        caller={case.caller}
         number={number}
         autofocus={number > 1 and case.checks.is_empty()}
       />
@@ -66,15 +75,20 @@ pub view Call(case: Case, number: Int) {
       />
       <Readout latest={@latest} shows_count={session.has_coach}/>
     }
-    <CoachSwitch was_coached={case.was_coached}/>
+    <CoachSwitch caller={case.caller} was_coached={case.was_coached}/>
     <Suspects symptom={case.symptom} left={@left} considered={@considered} chosen={edit @chosen}/>
     <CheckMenu
       findings={case.findings()}
+      reach={case.reach()}
+      is_visit_advised={@hint == :book_visit}
       supposed={if session.has_coach { @chosen } else { none }}
       considered={@considered}
       on.point={@pointed_at = value}
       on.make={session.make_check(value)}
     >
+      if case.caller != :has_meter {
+        <Booking visit={visit_of(case)} is_advised={@hint == :book_visit}/>
+      }
       if session.has_coach {
         <button class="small end" disabled={case.suspects().size == 1} on.click={give_hint()}>
           <Icon name={icons.lightbulb}/>"Where next?"

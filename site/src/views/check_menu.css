@@ -1,4 +1,4 @@
-.notes { display: grid }
+.notes { display: grid; flex-grow: 1 }
 .notes > span { grid-area: 1 / 1 }
 .notes > :not(.shown) { visibility: hidden }
 
@@ -20,6 +20,30 @@
   box-shadow: 0 1px 0 var(--border);
   font-size: 0.875rem;
   text-align: start;
+}
+
+/* Its two lines fit where one did, so that no check moves when a technician is booked. */
+.check.beyond {
+  align-content: center;
+  padding-block: 0;
+  border-style: dashed;
+  background: none;
+  box-shadow: none;
+  color: var(--muted-foreground);
+  line-height: 1.1;
+  cursor: not-allowed;
+}
+
+.beyond .sign { padding-block: 0 }
+
+.beyond small {
+  display: flex;
+  flex-basis: 100%;
+  align-items: center;
+  gap: 0.2rem;
+  margin-top: 0.1rem;
+  font-size: 0.7rem;
+  white-space: nowrap;
 }
 
 .check.considered { border-color: var(--ring); background: var(--selected) }
@@ -47,4 +71,9 @@
   .methods { grid-template-columns: minmax(0, 1fr) }
   .method { grid-template-columns: repeat(2, minmax(0, 1fr)) }
   .check { min-height: 2.9rem; line-height: 1.25 }
+  .check.beyond { padding-block: 0.2rem }
+}
+
+@media (max-width: 23rem) {
+  .beyond small :global(svg) { display: none }
 }

@@ -1,5 +1,6 @@
-// Every check on offer. One that has been made shows its reading.
+// Every check. One that has been made shows its reading, and one that isn't on offer says why.
 import icons { Icon }
+import ../rules/callers { Caller }
 import ../rules/checks { Check, Method, Reading, reading_of }
 import ../rules/evidence { Finding }
 import ../rules/faults { Fault }
@@ -9,8 +10,10 @@ type Means = pointer | focus
 // The checks that the `supposed` fault would upset say how. `children` go in the heading's row.
 pub view CheckMenu(
   findings: List<Finding>,
+  reach: Caller,
   supposed: Fault?,
   considered: Check?,
+  is_visit_advised: Bool,
   on.point: Check?,
   on.make: Check,
   children: view(),
@@ -27,7 +30,7 @@ pub view CheckMenu(
   <section class="panel" aria-label="Checks">
     <header>
       <h2>"Checks"</h2>
-      <How considered={considered}/>
+      <How considered={considered} is_visit_advised={is_visit_advised}/>
       children()
     </header>
     <div class="methods">
@@ -39,6 +42,7 @@ pub view CheckMenu(
               check={check}
               reading={findings.first_where(it => it.check == check)?.reading}
               expected={supposed.map(fault => reading_of(check, fault))}
+              is_offered={reach.can_make(check)}
               class.considered={considered == check}
               on.click={on.make(check)}
               on.pointerenter={point(:pointer, check)}
@@ -54,9 +58,14 @@ pub view CheckMenu(
 }
 
 // Every note takes up its room, shown or not, so that a longer one can't push the checks away.
-view How(considered: Check?) {
+view How(considered: Check?, is_visit_advised: Bool) {
   <p id="how" class="notes">
-    <span class.shown={considered is none}>"The best one splits the suspects most evenly."</span>
+    <span class.shown={considered is none and not is_visit_advised}>
+      "The best one splits the suspects most evenly."
+    </span>
+    <span class.shown={considered is none and is_visit_advised}>
+      "This caller can prove none, so book a technician."
+    </span>
     for check in Check.all {
       <span class.shown={considered == check}>{check.how}</span>
     }
@@ -71,14 +80,16 @@ view MethodIcon(method: Method) {
   }
 }
 
-// A check that has been made isn't `disabled`, since the keyboard would then lose its place.
-view CheckButton(check: Check, reading: Reading?, expected: Reading?, ...button) {
+// A check that has been made isn't `disabled`, since the keyboard would then lose its place. Nor is
+// one that needs a technician, which still gives its forecast.
+view CheckButton(check: Check, reading: Reading?, expected: Reading?, is_offered: Bool, ...button) {
   <button
     class="plain check"
     class.made={reading is not none}
+    class.beyond={not is_offered}
     id="check-{check.name}"
     aria-label={check.label}
-    aria-describedby="reading-{check.name} how"
+    aria-describedby="reading-{check.name} need-{check.name} how"
     ...
   >
     {check.label}
@@ -89,5 +100,8 @@ view CheckButton(check: Check, reading: Reading?, expected: Reading?, ...button)
         <i class="sign">"{sign.label}?"</i>
       }
     </span>
+    if not is_offered {
+      <small id="need-{check.name}"><Icon name={icons.lock}/>"Needs a technician"</small>
+    }
   </button>
 }

@@ -22,7 +22,14 @@ fn control_spots(tab: BrowserTab) -> List<(F64, F64)> {
 // names and readings.
 test "pointing at a check moves no control, and its forecasts fit their tiles" {
   set_time_limit(120s)
-  tab = open_case(each(Case(:wet_load, :pump), Case(:no_fill, :board), Case(:leak, :filter)))
+  tab = open_case(
+    each(
+      Case(:wet_load, :pump),
+      Case(:no_fill, :board),
+      Case(:leak, :filter),
+      Case(:wet_load, :pump, caller: :looks),
+    )
+  )
   tab.resize(each(320, 370, 641, 961), 800)
   at_rest = control_spots(tab)
   for check in Check.all {

@@ -6,7 +6,7 @@ import ../rules/faults { Fault }
 import ../rules/progress { count_standing }
 import ../rules/steps { steps_of }
 import ../session
-import ./desk { Caller, Desk }
+import ./desk { Complaint, Desk }
 import ./machine { Machine, Tone, suspect_tones }
 import ./notebook { Notebook }
 import ./part_card { PartCard }
@@ -16,7 +16,7 @@ import ./wording { consequence, explanation, headline, why_dealt }
 pub view Debrief(diagnosis: Diagnosis) {
   <Desk>
     view bench() {
-      <Caller symptom={diagnosis.case.symptom} number={session.case_number}/>
+      <Complaint symptom={diagnosis.case.symptom} caller={diagnosis.case.caller} number={session.case_number}/>
       <Machine tones={revealed(diagnosis.case)} symptom={diagnosis.case.symptom}/>
       <PartCard fault={diagnosis.case.fault}/>
     }

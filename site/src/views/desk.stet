@@ -1,8 +1,9 @@
 // The frame that the screens share: a dark bench for the machine, and paperwork beside it.
 import avatar { Avatar }
+import ../rules/callers { Caller }
 import ../rules/faults { Symptom }
 
-const callers: List<Text> = [
+const names: List<Text> = [
   "Ada Okafor", "Tom Reyes", "Mei Lindqvist", "Omar Bell", "Priya Novak", "Sam Whitlock",
   "Inés Haddad", "Jonas Park", "Ruth Mbeki", "Leo Tanaka", "Nora Quinn",
 ]
@@ -14,12 +15,15 @@ pub view Desk(bench: view(), children: view()) {
   </div>
 }
 
-pub view Caller(symptom: Symptom, number: Int, ...section) {
-  name = callers[(number - 1) % callers.size]
+pub view Complaint(symptom: Symptom, caller: Caller, number: Int, ...section) {
+  name = names[(number - 1) % names.size]
 
   <section class="caller" tabindex="-1" aria-label="The complaint" ...>
     <Avatar name={name}/>
-    <p class="eyebrow">"Case {number} · {name}"</p>
+    <div>
+      <p class="eyebrow">"Case {number} · {name}"</p>
+      <p id="ability">"This caller "<b>{caller.ability}</b></p>
+    </div>
     <q>{symptom.complaint}</q>
   </section>
 }

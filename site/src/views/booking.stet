@@ -1,0 +1,31 @@
+// The button that books a technician, and then the judgment of that visit.
+import icons { Icon }
+import ../rules/visits { Visit }
+import ../session
+
+// The judgment takes the button's room and its focus, so a second press has nothing to land on.
+pub view Booking(visit: Visit?, is_advised: Bool) {
+  <div class="booking">
+    if visit is some(booked) {
+      <span id="booking" class="badge {tone_of(booked)}" role="status" tabindex="-1">
+        <Icon name={icons.wrench}/>"Visit: {booked.judgment()}"
+      </span>
+    } else {
+      <button
+        id="booking"
+        class="small"
+        class.considered={is_advised}
+        on.click={
+          session.book_visit()
+          Window.focus("booking")
+        }
+      >
+        <Icon name={icons.wrench}/>"Book a technician"
+      </button>
+    }
+  </div>
+}
+
+pub fn tone_of(visit: Visit) -> Literal {
+  if visit.is_justified() { "success" } else { "danger" }
+}

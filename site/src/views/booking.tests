@@ -1,0 +1,109 @@
+import test_tabs { BrowserTab, css }
+import ../page_helpers { long_history, open_case }
+import ../rules/callers { Caller }
+import ../rules/cases { Case }
+import ../rules/checks { Check }
+import ../rules/samples { checked }
+
+with test_tabs
+
+const book = "Book a technician"
+
+test "the page says who is calling, and marks the checks that are beyond them" {
+  (caller, ability, offered) = each<(Caller, Str, Int)>(
+    (:looks, "can look and listen", 7),
+    (:runs_tests, "can run tests", 14),
+    (:has_meter, "has a meter", 21),
+  )
+
+  tab = open_case(Case(:no_turn, :motor, caller: caller))
+  expect tab.texts(css("#ability")) == ["This caller {ability}"]
+  expect tab.texts(css(".check:not(.beyond)")) == Check.all[..offered].map(it => "{it.label}")
+  expect tab.texts(css(".beyond"))
+    == Check.all[offered..].map(it => "{it.label} Needs a technician")
+  expect tab.is_visible(book) == (offered < 21)
+}
+
+test "a check that's beyond the caller has its forecast, and pressing it changes nothing" {
+  tab = open_case(Case(:no_turn, :motor, caller: :looks))
+  tab.click("Motor")
+  expect tab.texts(css(".beyond .sign")) == ["Still?", "Open?", "Open?"]
+  for check in ["Spin test", "Motor circuit"] { tab.click(check) }
+  expect tab.texts(css(".forecast")).map(it => it.replace("If so: ", ""))
+    == ["5 Ω", "Open", "Open", "5 Ω", "5 Ω", "5 Ω"]
+  expect tab.count(css(".made")) == 0 and tab.is_visible("No reading") and tab.is_visible(book)
+  tab.click("Coach")
+  expect tab.has_text(css("#coach-note"), "You're on your own.")
+}
+
+test "a visit is judged at once, puts every check on offer, and outlasts a reload" {
+  (first, judgment) =
+    each(("Turn the drum", "Visit: Justified"), ("Door click", "Visit: Unjustified"))
+  tab = open_case(Case(:no_turn, :motor, caller: :looks), has_coach: false)
+  for control in [first, book] { tab.click(control) }
+  expect tab.texts(css("#booking")) == [judgment] and tab.is_focused(css("#booking"))
+  expect tab.count(css(".beyond")) == 0 and not tab.is_visible(book)
+  tab.click("Motor winding")
+  tab.reload()
+  expect tab.texts(css("#booking, #ability")) == ["This caller can look and listen", judgment]
+  expect tab.texts(css(".display b")) == ["Open"]
+}
+
+test "a double click books one visit, and presses nothing else" {
+  tab = open_case(Case(:no_turn, :motor, caller: :looks))
+  tab.resize(each(375, 700, 1366), 768)
+  tab.double_click(book)
+  expect tab.texts(css("#booking")) == ["Visit: Unjustified"] and tab.count(css(".made")) == 0
+  tab.click("Coach")
+  expect tab.has_text(css("#coach-note"), "You're on your own.")
+}
+
+// A visit would be justified after the first of these checks, and not after the second.
+test "with the coach off, nothing shows beforehand how a visit would be judged" {
+  looks = [Check.turn_drum, Check.lock_click].map(check => {
+    tab = open_case(checked(:no_turn, :motor, [check], caller: :looks), has_coach: false)
+    tab.hover(book)
+    seen = (
+      tab.texts(css(".coach, header, .suspects, .dispatch, .beyond")),
+      tab.attribute(book, "class"),
+    )
+    expect not tab.has_text(css("main"), "Visit:") and not tab.is_disabled(book)
+    tab.close()
+    seen
+  })
+
+  expect looks[0] == looks[1]
+}
+
+// Takes each hint until there's none, and returns what they were.
+fn follow_hints(tab: BrowserTab) -> List<Text> {
+  var hints = List<Text>()
+  while not tab.is_disabled("Where next?") {
+    expect tab.count(css(".considered")) == 0
+    tab.click("Where next?")
+    hints.extend(tab.texts(css(".considered:focus")))
+    expect tab.has_text(css("#how"), "book a technician") == (hints.last() == book)
+    tab.press("enter")
+  }
+
+  hints
+}
+
+test "the hints lead each caller to a proof, by a visit where one is justified" {
+  (caller, route) = each<(Caller, Str)>(
+    (:looks, "Door click, Turn the drum, Book a technician, Spin test, Motor winding"),
+    (:runs_tests, "Door click, Turn the drum, Spin test, Book a technician, Motor winding"),
+    (:has_meter, "Motor supply, Turn the drum, Motor winding"),
+  )
+
+  tab = open_case(Case(:no_turn, :motor, caller: caller), history: long_history(each(0, 1000)))
+  expect follow_hints(tab).join(", ") == route
+  expect tab.has_text(css("#average"), "averaging 100 out of 100.")
+}
+
+test "a hint to book a technician counts as help" {
+  tab = open_case(checked(:no_turn, :motor, [:turn_drum], caller: :looks))
+  expect tab.count(css(".considered")) == 0
+  for control in ["Where next?", "Coach"] { tab.click(control) }
+  expect tab.has_text(css("#coach-note"), "The coach has helped")
+}
