@@ -2,9 +2,10 @@
 import json
 import test_tabs { BrowserTab, open_blank_tab }
 import ./rules/cases { Case }
+import ./rules/checks { Check }
 import ./rules/diagnoses { Diagnosis }
 import ./rules/faults { Fault }
-import ./rules/samples { checked, guessed, naming, solved }
+import ./rules/samples { checked, guessed, naming, solved, visited }
 
 pub fn saved_drill(case: Case, history: List<Diagnosis> = [], has_coach: Bool = true) -> Text {
   "\{\"history\":{json.encode(history)},\"open\":{json.encode(case)},\"has_coach\":{has_coach}}"
@@ -34,6 +35,17 @@ pub fn four_cases() -> List<Diagnosis> {
     naming(:board, checked(:no_drain, :board, [:drain_test, :lock_click, :bucket])),
     naming(:pump, checked(:no_drain, :pump, [:pump_sound])),
     naming(:pump, checked(:stalls, :heater, [])),
+  ]
+}
+
+// A mastery with a justified visit, a proof with an unjustified one, and a guess with none. Their
+// checks score 63, 75 and 100, and then 100 each.
+pub fn three_motor_calls() -> List<Diagnosis> {
+  measured: List<Check> = [:motor_ohms, :winding_ohms]
+  [
+    naming(:motor, visited(checked(:no_turn, :motor, [:turn_drum], caller: :looks), measured)),
+    naming(:motor, visited(checked(:no_turn, :motor, [:lock_click], caller: :looks), measured)),
+    naming(:brushes, checked(:no_turn, :brushes, [:lock_click, :turn_drum, :spin_test], caller: :runs_tests)),
   ]
 }
 

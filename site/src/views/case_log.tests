@@ -1,5 +1,5 @@
 import test_tabs { css, open_tab, role }
-import ../page_helpers { four_cases, open_case }
+import ../page_helpers { four_cases, open_case, three_motor_calls }
 import ../rules/cases { Case }
 import ../rules/samples { guessed, naming, solved }
 
@@ -35,6 +35,25 @@ test "a past case keeps the reason that it was dealt for" {
   for control in ["Progress", "Case 2"] { tab.click(control) }
   expect tab.is_visible("Case 2: Won't drain")
   expect tab.has_text(css("#purpose"), "You had been favoring the drain pump")
+}
+
+test "a past case shows its own caller and visit" {
+  (number, said) = each(
+    (
+      1,
+      "Caller: One who can look and listen.|Visit: Justified. The caller could have proved none of the faults that still fit.",
+    ),
+    (
+      2,
+      "Caller: One who can look and listen.|Visit: Unjustified. The caller could still have proved the drive belt.",
+    ),
+    (3, "Caller: One who can run tests."),
+    (4, "Caller: One who has a meter."),
+  )
+
+  tab = open_case(Case(:leak, :bearings), history: three_motor_calls() + four_cases())
+  for control in ["Progress", "Case {number}"] { tab.click(control) }
+  expect tab.texts(css("#who-called, #visit")).join("|") == said
 }
 
 test "starting over asks first" {

@@ -5,18 +5,23 @@ import ../rules/diagnoses { Diagnosis }
 import ../rules/faults { Fault }
 import ../rules/progress { count_standing }
 import ../rules/steps { steps_of }
+import ../rules/visits { visit_of }
 import ../session
 import ./desk { Complaint, Desk }
 import ./machine { Machine, Tone, suspect_tones }
 import ./notebook { Notebook }
 import ./part_card { PartCard }
 import ./routes { Routes }
-import ./wording { consequence, explanation, headline, why_dealt }
+import ./wording { consequence, explanation, headline, why_dealt, why_judged }
 
 pub view Debrief(diagnosis: Diagnosis) {
   <Desk>
     view bench() {
-      <Complaint symptom={diagnosis.case.symptom} caller={diagnosis.case.caller} number={session.case_number}/>
+      <Complaint
+        symptom={diagnosis.case.symptom}
+        caller={diagnosis.case.caller}
+        number={session.case_number}
+      />
       <Machine tones={revealed(diagnosis.case)} symptom={diagnosis.case.symptom}/>
       <PartCard fault={diagnosis.case.fault}/>
     }
@@ -62,10 +67,18 @@ view Judgment(diagnosis: Diagnosis, children: view()) {
     </p>
     <h2>{headline(diagnosis)}</h2>
     <p id="explanation">{explanation(diagnosis)}</p>
+    <CallerAndVisit case={diagnosis.case}/>
     <p id="consequence">{consequence(diagnosis)}</p>
     if why_dealt(diagnosis.case.purpose) is some(reason) {
       <p id="purpose"><b>"Why this case? "</b>{reason}</p>
     }
     children()
   </section>
+}
+
+view CallerAndVisit(case: Case) {
+  <p id="who-called"><b>"Caller: "</b>"One who {case.caller.ability}."</p>
+  if visit_of(case) is some(visit) {
+    <p id="visit"><b>"Visit: {visit.judgment()}. "</b>{why_judged(visit)}</p>
+  }
 }

@@ -1,0 +1,96 @@
+// Whole calls in which the caller can't do every check, each played with the coach off.
+import test_tabs { BrowserTab, css }
+import ./page_helpers { open_case, send }
+import ./rules/cases { Case }
+
+with test_tabs
+
+const book = "Book a technician"
+
+// Returns the reading and the score that the press leaves on show.
+fn press(tab: BrowserTab, check: Str) -> Text {
+  tab.click(check)
+  tab.texts(css(".display b, .result > *")).join(", ")
+}
+
+fn verdict(tab: BrowserTab) -> List<Text> {
+  tab.texts(css(".judgment > .eyebrow, #visit, #consequence"))
+}
+
+test "a justified visit leads to mastery, and the check before it keeps its score" {
+  tab = open_case(Case(:no_turn, :motor, caller: :looks), has_coach: false)
+  expect press(tab, "Spin test") == "----" and press(tab, "Motor circuit") == "----"
+  expect press(tab, "Turn the drum") == "Smooth, Fair · 63"
+  expect press(tab, book) == "Smooth, Fair · 63" and tab.is_visible("Visit: Justified")
+  expect press(tab, "Motor circuit") == "Open, Fair · 75"
+  expect press(tab, "Motor winding") == "Open, Sharp · 100"
+  send(tab, :motor)
+  expect verdict(tab) == [
+    "Proved",
+    "Visit: Justified. The caller could have proved none of the faults that still fit.",
+    "That's mastery: no coach, no check wasted, and a justified visit.",
+  ]
+  expect tab.texts(css("#ability b, #who-called"))
+    == ["can look and listen", "Caller: One who can look and listen."]
+  expect tab.texts(css(".steps .score")) == ["Fair · 63", "Fair · 75", "Sharp · 100"]
+  expect tab.texts(css(".comment"))[0].ends_with("“Door click” rules out more.")
+  expect tab.is_visible("1 of 19 mastered")
+}
+
+test "a proof with an unjustified visit isn't mastery, and isn't a misjudgment" {
+  tab = open_case(Case(:no_turn, :motor, caller: :looks), has_coach: false)
+  expect press(tab, "Door click") == "Clicks, Sharp · 100"
+  tab.click(book)
+  expect tab.is_visible("Visit: Unjustified") and not tab.has_text(css("main"), "could still")
+  for check in ["Motor circuit", "Motor winding"] {
+    expect press(tab, check) == "Open, Sharp · 100"
+  }
+
+  send(tab, :motor)
+  expect verdict(tab) == [
+    "Proved",
+    "Visit: Unjustified. The caller could still have proved the drive belt.",
+    "The unjustified visit stood in the way of mastery.",
+  ]
+  tab.click("Progress")
+  expect tab.texts(css(".standing-proved b")) == ["Motor"]
+  expect tab.count(css("#favorite b, #coming-back b")) == 0
+}
+
+test "a part is premature while two faults fit, though the caller could do no more" {
+  tab = open_case(Case(:no_turn, :brushes, caller: :runs_tests), has_coach: false)
+  for check in ["Door click", "Turn the drum", "Spin test"] { tab.click(check) }
+  send(tab, :brushes)
+  expect verdict(tab)
+    == ["Lucky guess · Premature", "A right guess isn't mastery, so this fault will be back."]
+  expect tab.texts(css("#explanation"))
+    == ["The evidence also fit the motor. A good next step was to book a technician."]
+  tab.click("Progress")
+  expect tab.texts(css("#favorite b, #coming-back b")) == ["the motor brushes", "the motor brushes"]
+}
+
+test "a visit that's booked after the proof costs its mastery" {
+  is_booked = each(false, true)
+  tab = open_case(Case(:no_drain, :filter, caller: :looks), has_coach: false)
+  expect press(tab, "Open the filter") == "Clogged, Narrow · 50"
+  if is_booked { tab.click(book) }
+  send(tab, :filter)
+  expect verdict(tab).join("|")
+    == if is_booked {
+      "Proved|Visit: Unjustified. The fault was already proved.|The unjustified visit stood in the way of mastery."
+    } else {
+      "Proved|That's mastery: no coach, and no check wasted."
+    }
+}
+
+test "an unjustified visit is named beside whatever else stood in the way" {
+  (control, also) = each(("Coach", "the coach"), ("Drain test", "wasting a check"))
+  tab = open_case(Case(:no_drain, :filter, caller: :looks), has_coach: false)
+  for it in [book, control, "Open the filter"] { tab.click(it) }
+  send(tab, :filter)
+  expect verdict(tab) == [
+    "Proved",
+    "Visit: Unjustified. The caller could still have proved the air tube, the pump filter, the drain pump, the drain hose and the control board.",
+    "The unjustified visit stood in the way of mastery. To master this fault, prove it without {also}.",
+  ]
+}
