@@ -51,12 +51,19 @@ test "the suspects' numbers stay on the screen, and leave room for the words bes
   expect tab.bounding_boxes(css(".comment")).map(box => box.width >= 130.0) == [true, true]
 }
 
+// These have four checks, three and a visit, and six and a visit.
 test "a phone shows the whole of the coach's longest route" {
-  tab = open_case(Case(:stalls, :brushes))
+  (case, size) = each(
+    (Case(:stalls, :brushes), 4),
+    (Case(:stalls, :door_lock, caller: :looks), 4),
+    (Case(:stalls, :thermistor, caller: :looks), 7),
+  )
+
+  tab = open_case(case)
   tab.resize(375, 768)
   send(tab, :brushes)
   tab.click("The coach's route")
-  expect tab.count(css(".lane")) == 15 and tab.count(css(".stop")) == 4
+  expect tab.count(css(".lane")) == 15 and tab.count(css(".stop")) == size
   expect not tab.overflows_horizontally(css(".scroller"))
   stops = tab.bounding_boxes(css(".stop"))
   for at in 1..stops.size { expect stops[at - 1].x + stops[at - 1].width < stops[at].x }

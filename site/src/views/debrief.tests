@@ -1,8 +1,10 @@
 import json
-import test_tabs { css, open_tab }
+import test_tabs { BrowserTab, css, open_tab }
 import ../page_helpers { open_case, send }
+import ../rules/callers { Caller }
+import ../rules/checks { Check }
 import ../rules/purposes { Purpose }
-import ../rules/samples { after_a_wrong_pump, checked, guessed, solved }
+import ../rules/samples { after_a_wrong_pump, checked, guessed, solved, visited }
 
 with test_tabs
 
@@ -91,6 +93,48 @@ test "the coach's route can be set beside the trainee's" {
   tab.click("The coach's route")
   expect tab.texts(css(".stop b")) == ["In front", "Clogged"]
   expect tab.texts(css(".track b")) == ["✕", "The fault", "✕", "✕", "✕"]
+}
+
+test "both routes show where the visit came, and each line still ends under its own check" {
+  case = visited(checked(:no_turn, :motor, [:lock_click], caller: :looks), [:motor_ohms])
+  tab = open_case(case)
+  send(tab, :motor)
+  expect tab.texts(css(".stop")) == ["Door click Clicks", "Visit Unjustified", "Motor circuit Open"]
+  expect tab.count(css(`[aria-label="Ruled out by Motor circuit"]`)) == 2
+  expect columns_of(tab, ".visit-band") == [2] and columns_of(tab, ".track b") == [3, 4, 4, 3, 1, 1]
+  tab.click("The coach's route")
+  expect columns_of(tab, ".visit-band") == [3] and columns_of(tab, ".track b") == [2, 5, 6, 4, 1, 1]
+}
+
+// Which of the chart's columns each of these is in, counting from 1.
+fn columns_of(tab: BrowserTab, selector: Str) -> List<Int> {
+  columns = tab.bounding_boxes(css(".stop, .finish"))
+  tab.bounding_boxes(css(selector)).map(box => columns.count(it => it.x <= box.x + box.width / 2.0))
+}
+
+test "a visit that came first or last is charted there" {
+  (before, after, expected) = each<(List<Check>, List<Check>, Str)>(
+    ([], [], "Unjustified"),
+    ([], [:pump_sound], "Unjustified, Rattles"),
+    ([:open_filter], [], "Clogged, Unjustified"),
+  )
+
+  tab = open_case(visited(checked(:no_drain, :filter, before, caller: :looks), after))
+  send(tab, :filter)
+  expect tab.texts(css(".stop b")).join(", ") == expected
+}
+
+test "the coach's route is the one for this caller" {
+  (caller, route) = each<(Caller, Str)>(
+    (:looks, "Door click Clicks, Turn the drum Smooth, Visit Justified, Spin test Still"),
+    (:runs_tests, "Door click Clicks, Turn the drum Smooth, Spin test Still, Visit Justified"),
+    (:has_meter, "Motor supply 120 V, Turn the drum Smooth"),
+  )
+
+  tab = open_case(visited(Case(:no_turn, :motor, caller: caller), []))
+  send(tab, :motor)
+  tab.click("The coach's route")
+  expect tab.texts(css(".stop")).join(", ") == "{route}, Motor winding Open"
 }
 
 test "the focus goes to the verdict, which a second Enter doesn't skip, and then to the caller" {

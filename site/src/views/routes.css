@@ -2,6 +2,8 @@
 
 .route {
   --stop-width: 3.6rem;
+  position: relative;
+  isolation: isolate;
   display: grid;
   grid-template-columns: max-content repeat(var(--columns), minmax(var(--stop-width), 1fr));
   row-gap: 0.25rem;
@@ -12,6 +14,7 @@
 
 .stops {
   align-items: end;
+  padding-top: 0.25rem;
   color: var(--muted-foreground);
   font-size: 0.78rem;
   line-height: 1.25;
@@ -19,6 +22,17 @@
 }
 
 .stop b { display: block; color: var(--foreground) }
+.visit b { font-size: 0.7rem }
+
+.visit-band {
+  position: absolute;
+  inset: 0;
+  z-index: -1;
+  grid-column: var(--column) / span 1;
+  border: 1px dashed var(--ring);
+  border-radius: 8px;
+  background: var(--selected);
+}
 
 .lane { --line: var(--suspect); --ink: #2a1d00 }
 .lane.cause { --line: #c8372a; --ink: white; font-weight: 700 }
@@ -49,10 +63,22 @@
 @media (max-width: 40rem) {
   .name { gap: 0.25rem; max-width: 5.5rem; padding-right: 0.25rem; font-size: 0.72rem; line-height: 1.1 }
 
-  /* Four checks, which is the coach's longest route, fit without scrolling sideways. */
+  /* Four checks fit without scrolling sideways. */
   .short { --stop-width: 2.55rem }
   .short .stops { justify-items: center; font-size: 0.68rem }
   .short .stop { width: min-content }
   .short .lane:not(.stopped) .track { background-size: 100% 5px }
   .short .lane:not(.stopped) .track b, .short .finish { justify-self: end }
+
+  /* So do six checks and a visit, which is the coach's longest route, with their names on end. */
+  .crowded { --stop-width: 1.6rem }
+  .crowded .stops { line-height: 1.1; text-align: start }
+
+  .crowded :is(.stop, .finish) {
+    width: auto;
+    padding-inline: 0.25rem;
+    white-space: nowrap;
+    writing-mode: vertical-rl;
+    rotate: 180deg;
+  }
 }

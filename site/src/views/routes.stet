@@ -3,6 +3,7 @@ import widgets/tabs
 import ../rules/cases { Case }
 import ../rules/faults { Fault }
 import ../rules/steps { Step, steps_of, worked_example }
+import ../rules/visits { Visit, visit_of }
 
 table Walker | label: Str {
   trainee    | "Your route"
@@ -31,31 +32,52 @@ pub view Routes(case: Case) {
   </section>
 }
 
-view Route(case: Case) {
-  steps = steps_of(case)
+// One column of the chart.
+type Stop = check(Step) | visit(Visit)
 
-  <div class="route" class.short={steps.size <= 4} style.--columns={steps.size + 1}>
+fn stops_of(case: Case) -> List<Stop> {
+  var stops = steps_of(case).map(step => Stop.check(step))
+  if case.booked_after is some(made) and visit_of(case) is some(visit) {
+    stops.insert(made, :visit(visit))
+  }
+
+  stops
+}
+
+view Route(case: Case) {
+  stops = stops_of(case)
+
+  <div
+    class="route"
+    class.short={stops.size <= 7}
+    class.crowded={stops.size <= 7 and (stops.size > 4 or case.booked_after is not none)}
+    style.--columns={stops.size + 1}
+  >
+    if case.booked_after is some(made) { <div class="visit-band" style.--column={made + 2}></div> }
     <div class="stops">
       <span></span>
-      for step in steps {
-        <span class="stop">{step.check.label}<b>{step.reading.label}</b></span>
+      for at, stop in stops key at {
+        match stop {
+          :check(step) => <span class="stop">{step.check.label}<b>{step.reading.label}</b></span>
+          :visit(visit) => <span class="stop visit">"Visit"<b>{visit.judgment()}</b></span>
+        }
       }
       <span class="finish">"At the end"</span>
     </div>
     for fault in case.symptom.suspects() {
-      <Lane fault={fault} steps={steps} is_cause={fault == case.fault}/>
+      <Lane fault={fault} stops={stops} is_cause={fault == case.fault}/>
     }
   </div>
 }
 
-view Lane(fault: Fault, steps: List<Step>, is_cause: Bool) {
-  stopped_at = steps.find_where(step => step.ruled_out().has(fault))
+view Lane(fault: Fault, stops: List<Stop>, is_cause: Bool) {
+  stopped_at = stops.find_where(stop => stop is :check(step) and step.ruled_out().has(fault))
 
   <div class="lane" class.cause={is_cause} class.stopped={stopped_at is not none}>
     <span class="name"><span class="part-number">{fault.number()}</span>{fault.part}</span>
-    <span class="track" style.--length={(stopped_at else steps.size) + 1}>
-      if stopped_at is some(at) {
-        <b role="img" aria-label="Ruled out by {steps[at].check.label}">"✕"</b>
+    <span class="track" style.--length={(stopped_at else stops.size) + 1}>
+      if stopped_at is some(at) and stops[at] is :check(step) {
+        <b role="img" aria-label="Ruled out by {step.check.label}">"✕"</b>
       } else {
         <b>
           if is_cause { "The fault" } else { "Still fit" }
