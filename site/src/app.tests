@@ -132,7 +132,7 @@ test "a thousand cases are kept and added up" {
   send(tab, :filter)
   tab.click("Take the next call")
   tab.click("Progress")
-  expect tab.texts(css(".figures dd")) == ["1001", "250", "500", "500 of 1251", "40"]
+  expect tab.texts(css(".figures dd")) == ["1001", "250", "500", "500 of 1251", "40", "0", "0"]
 }
 
 test "a part isn't sent for a case that another tab has dealt unseen" {
@@ -150,7 +150,7 @@ test "misreading a settled case is wrong, but isn't premature" {
   send(tab, :pump)
   expect tab.texts(css(".judgment > .eyebrow")) == ["Misread"]
   tab.click("Progress")
-  expect tab.texts(css(".figures dd")) == ["1", "1", "0", "0 of 1", "50"]
+  expect tab.texts(css(".figures dd")) == ["1", "1", "0", "0 of 1", "50", "0", "0"]
 }
 
 test "a choice doesn't carry over to a later case that has the same complaint" {
@@ -211,4 +211,25 @@ test "a case that was saved with no reason isn't given one" {
   expect tab.is_visible("Case 4 · Omar Bell") and tab.count(css("#purpose")) == 0
   for control in ["Progress", "Case 2"] { tab.click(control) }
   expect tab.is_visible("Case 2: Noisy") and tab.count(css("#purpose")) == 0
+}
+
+// The page saved this before there were callers, and the figures are those that it showed.
+const drill_without_callers = `{"history":[{"case":{"symptom":"no_turn","fault":"motor",`
+  + `"purpose":"practice","checks":["turn_drum","motor_ohms","winding_ohms"],"was_coached":false,`
+  + `"crossed_off":[]},"named":"motor"},{"case":{"symptom":"poor_wash","fault":"board",`
+  + `"purpose":"practice","checks":["spin_test"],"was_coached":false,"crossed_off":[]},`
+  + `"named":"inlet_hose"}],"open":{"symptom":"no_fill","fault":"door_lock","purpose":"practice",`
+  + `"checks":["motor_volts"],"was_coached":false,"crossed_off":["inlet_hose"]},"has_coach":false}`
+
+test "a drill that was saved with no callers is judged as before, and has every check on offer" {
+  tab = open_saved(drill_without_callers)
+  expect tab.count(role(:alert)) == 0 and tab.texts(css("#ability b")) == ["has a meter"]
+  expect tab.count(css(".check:not(.beyond)")) == 21 and not tab.is_visible("Book a technician")
+  tab.click("Valve coil")
+  expect tab.texts(css(".made .reading")) == ["900 Ω", "0 V"]
+  tab.click("Progress")
+  expect tab.texts(css(".figures dd")) == ["2", "1", "1", "0 of 4", "80", "0", "0"]
+  expect tab.texts(css(".standing-mastered b, .standing-misjudged b")) == ["Motor", "Control board"]
+  expect tab.texts(css("tbody td")).chunks(7).map(row => row[4..].join("|"))
+    == ["Misread||100", "Proved||73"]
 }

@@ -4,10 +4,19 @@ import extra/data_table { column }
 import widgets/dialog
 import ../rules/diagnoses { Diagnosis }
 import ../rules/steps { average_points, steps_of }
+import ../rules/visits { visit_of }
 import ../session
 import ./debrief { Report }
 
-pub data Entry { number: Int, complaint: Text, fault: Text, sent: Text, verdict: Text, score: Int? }
+pub data Entry {
+  number: Int,
+  complaint: Text,
+  fault: Text,
+  sent: Text,
+  verdict: Text,
+  visit: Text?,
+  score: Int?,
+}
 
 pub Entry is fields.Fields
 
@@ -18,6 +27,7 @@ fn entry_for(number: Int, past: Diagnosis) -> Entry {
     fault: past.case.fault.part,
     sent: past.named.part,
     verdict: past.verdict().label,
+    visit: visit_of(past.case)?.judgment(),
     score: average_points(steps_of(past.case)),
   }
 }
@@ -41,6 +51,7 @@ pub view CaseLog() {
     column("fault", "Fault"),
     column("sent", "You sent"),
     column("verdict", "Verdict"),
+    column("visit", "Visit"),
     column("score", "Check score"),
   ]
   live table =

@@ -6,14 +6,17 @@ import ../rules/samples { guessed, naming, solved }
 with test_tabs
 
 test "past cases are listed from the latest, without the one that's open" {
-  tab = open_case(Case(:leak, :bearings), history: four_cases())
+  tab = open_case(Case(:leak, :bearings), history: four_cases() + three_motor_calls())
   tab.click("Progress")
   cells = tab.texts(css("tbody td"))
-  expect cells.chunks(6).map(row => row.join("|")) == [
-    "Case 4|Never finishes|Heater|Drain pump|Wrong guess|",
-    "Case 3|Won't drain|Drain pump|Drain pump|Lucky guess|100",
-    "Case 2|Won't drain|Control board|Control board|Proved|16",
-    "Case 1|Won't drain|Pump filter|Pump filter|Proved|50",
+  expect cells.chunks(7).map(row => row.join("|")) == [
+    "Case 7|Drum won't turn|Motor brushes|Motor brushes|Lucky guess||100",
+    "Case 6|Drum won't turn|Motor|Motor|Proved|Unjustified|100",
+    "Case 5|Drum won't turn|Motor|Motor|Proved|Justified|79",
+    "Case 4|Never finishes|Heater|Drain pump|Wrong guess||",
+    "Case 3|Won't drain|Drain pump|Drain pump|Lucky guess||100",
+    "Case 2|Won't drain|Control board|Control board|Proved||16",
+    "Case 1|Won't drain|Pump filter|Pump filter|Proved||50",
   ]
 }
 

@@ -60,7 +60,23 @@ view Instructions() {
       </p>
       <p>
         <b>"Master each fault"</b>
-        "Prove it with the coach off and no check wasted. You may use this manual at any time."
+        "Prove it with the coach off, no check wasted and no unjustified visit. You may use this "
+        "manual at any time."
+      </p>
+      <p>
+        <b>"Know your caller"</b>
+        "One who can look and listen does the checks under “Ask the caller”. One who can run tests "
+        "also does the service tests, and one who has a meter does all 21."
+      </p>
+      <p>
+        <b>"Book a technician"</b>
+        "A visit puts every check on offer for the rest of the case, and can't be undone. It's "
+        "neither a check nor help, and has no score."
+      </p>
+      <p>
+        <b>"Justify the visit"</b>
+        "It's justified if the caller's checks could tell none of the faults that still fit from "
+        "all the others. Once only one fits, it's unjustified."
       </p>
     </div>
   </section>

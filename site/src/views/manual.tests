@@ -36,11 +36,21 @@ test "the manual says how each check is made, and what's normal" {
   tab = open_case(checked(:no_drain, :pump, []))
   tab.click("Manual")
   cells = tab.texts(css("#check-table td"))
-  expect cells.size == 21 * 3
-  expect cells.chunks(3).map(row => row[2]).join(", ")
+  expect cells.size == 21 * 4
+  expect cells.chunks(4).map(row => row[2]).join(", ")
     == "Clicks, Smooth, Firm, None, Clean, Rinsed, Gushes, Fills, Empties, Hums, Spins, Warms, Half, "
       + "68 °F, 120 V, 900 Ω, 120 V, 5 Ω, 2 Ω, 900 Ω, 14 Ω"
-  expect cells[18..21] == ["Hose in a bucket", "Unhook the inlet hose and open the tap.", "Gushes"]
+  expect cells[24..27] == ["Hose in a bucket", "Unhook the inlet hose and open the tap.", "Gushes"]
+  expect cells.chunks(4).map(row => row[3]).chunks(7).map(group => Set.of(group))
+    == ["can look and listen", "can run tests", "has a meter"].map(it => Set.of(["{it}"]))
+}
+
+test "the manual explains callers and visits" {
+  tab = open_case(checked(:no_drain, :pump, []))
+  tab.click("Manual")
+  expect tab.texts(css(".instructions b"))[3..]
+    == ["Know your caller", "Book a technician", "Justify the visit"]
+  expect tab.has_text(css(".instructions"), "no check wasted and no unjustified visit")
 }
 
 // Each has a part, how its description begins, its complaints and its readings. If a description

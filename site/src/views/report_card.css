@@ -1,6 +1,6 @@
 .figures {
   display: grid;
-  grid-template-columns: repeat(auto-fit, minmax(7rem, 1fr));
+  grid-template-columns: repeat(auto-fit, minmax(max(7rem, 18%), 1fr));
   gap: 0.75rem;
   margin: 0;
   padding: 1rem;

@@ -2,6 +2,7 @@
 import ../rules/faults { Fault }
 import ../rules/progress { Standing, favorite, misjudged, standing_of }
 import ../rules/steps { average_points, count_wasted, steps_of }
+import ../rules/visits { visit_of }
 import ../session
 import ./case_log { CaseLog }
 import ./desk { Desk }
@@ -32,6 +33,7 @@ pub view ReportCard() {
 
 view Figures() {
   live made = session.history.flat_map(past => steps_of(past.case))
+  live booked = session.history.filter_map(past => visit_of(past.case))
 
   <dl class="figures">
     <div><dt>"Cases"</dt><dd>{session.history.size}</dd></div>
@@ -48,6 +50,10 @@ view Figures() {
       <dd>
         if average_points(@made) is some(points) { {points} } else { "–" }
       </dd>
+    </div>
+    <div><dt>"Technician visits"</dt><dd>{@booked.size}</dd></div>
+    <div>
+      <dt>"Unjustified visits"</dt><dd>{@booked.count(visit => not visit.is_justified())}</dd>
     </div>
   </dl>
 }

@@ -1,14 +1,14 @@
 import test_tabs { css, open_tab }
-import ../page_helpers { four_cases, open_case }
+import ../page_helpers { four_cases, open_case, three_motor_calls }
 import ../rules/cases { Case }
-import ../rules/samples { guessed, solved }
+import ../rules/samples { guessed, solved, visited }
 
 with test_tabs
 
 test "the figures and lists add up the cases that have been judged" {
   tab = open_case(Case(:leak, :bearings), history: four_cases())
   tab.click("Progress")
-  expect tab.texts(css(".figures dd")) == ["4", "1", "2", "2 of 5", "40"]
+  expect tab.texts(css(".figures dd")) == ["4", "1", "2", "2 of 5", "40", "0", "0"]
   expect tab.texts(css("#favorite b")) == ["the drain pump"]
   expect tab.texts(css("#coming-back b")) == ["the drain pump and the heater"]
   expect tab.texts(css(".standing h3"))
@@ -18,6 +18,20 @@ test "the figures and lists add up the cases that have been judged" {
   expect tab.texts(css(".pin.tone-mastered")) == ["6"]
   expect tab.texts(css(".pin.tone-proved")) == ["19"]
   expect tab.texts(css(".pin.tone-broken")) == ["7", "15"]
+}
+
+test "visits are counted in past cases, and not in the one that's open" {
+  tab = open_case(visited(Case(:leak, :bearings, caller: :looks), []), history: three_motor_calls())
+  tab.click("Progress")
+  expect tab.texts(css(".figures :is(dt, dd)")).chunks(2).map(it => it.join(": ")) == [
+    "Cases: 3",
+    "Wrong parts sent: 0",
+    "Premature guesses: 1",
+    "Wasted checks: 0 of 9",
+    "Average check score: 93",
+    "Technician visits: 2",
+    "Unjustified visits: 1",
+  ]
 }
 
 test "the count in the heading is of mastered faults alone" {
@@ -32,7 +46,7 @@ test "a newcomer's report is empty, and visiting it leaves her case as it was" {
   tab = open_tab("/")
   tab.click("Spin test")
   tab.click("Progress")
-  expect tab.texts(css(".figures dd")) == ["0", "0", "0", "0 of 0", "–"]
+  expect tab.texts(css(".figures dd")) == ["0", "0", "0", "0 of 0", "–", "0", "0"]
   expect tab.count(css("#favorite b, #coming-back b")) == 0
   tab.click("Drill")
   expect tab.count(css(".made")) == 1
