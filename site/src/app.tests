@@ -1,5 +1,6 @@
 import test_tabs { css, open_tab, role }
 import ./page_helpers { four_cases, open_case, open_saved, saved_drill, send }
+import ./rules/callers { Caller }
 import ./rules/cases { Case }
 import ./rules/checks { Check }
 import ./rules/diagnoses { Diagnosis }
@@ -58,10 +59,10 @@ test "a reload keeps the very first case, and then its readings" {
   dealt = tab.stored(:local, "drill")
   tab.reload()
   expect dealt is not none and tab.stored(:local, "drill") == dealt
-  tab.click("Spin test")
-  before = tab.texts(css(".suspect, .check"))
+  tab.click("Door click")
+  before = tab.texts(css("#ability, .suspect, .check"))
   tab.reload()
-  expect tab.texts(css(".suspect, .check")) == before and tab.count(css(".made")) == 1
+  expect tab.texts(css("#ability, .suspect, .check")) == before and tab.count(css(".made")) == 1
 }
 
 test "two tabs work on the same case, and a choice doesn't carry over to the next" {
@@ -122,7 +123,8 @@ test "every screen fits a small phone, even after every check" {
 
 test "random presses never break the page" {
   set_time_limit(120s)
-  open_case(Case(:leak, :filter), history: four_cases()).run_random_steps(150)
+  case = Case(:leak, :filter, caller: each(Caller.has_meter, Caller.looks))
+  open_case(case, history: four_cases()).run_random_steps(150)
 }
 
 test "a thousand cases are kept and added up" {
@@ -169,6 +171,28 @@ test "starting over doesn't always deal the same case" {
   })
 
   expect Set.of(dealt).size > 1
+}
+
+test "a new drill and a next call may each have any caller, who outlasts a reload" {
+  set_time_limit(120s)
+  is_first = each(true, false)
+  tab = open_tab("/")
+  shown = List.filled_by(15, _ => {
+    if is_first {
+      tab.store(:local, "drill", none)
+    } else {
+      tab.click(css("li:first-child > .suspect"))
+      tab.click(css(".dispatch button"))
+      tab.click("Take the next call")
+    }
+
+    ability = tab.texts(css("#ability b"))
+    tab.reload()
+    expect tab.texts(css("#ability b")) == ability
+    ability.join("")
+  })
+
+  expect Set.of(shown) == Set.of(["can look and listen", "can run tests", "has a meter"])
 }
 
 // The page saved this when "Never finishes" listed eight suspects, and called it mastery.

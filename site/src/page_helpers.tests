@@ -45,7 +45,10 @@ pub fn three_motor_calls() -> List<Diagnosis> {
   [
     naming(:motor, visited(checked(:no_turn, :motor, [:turn_drum], caller: :looks), measured)),
     naming(:motor, visited(checked(:no_turn, :motor, [:lock_click], caller: :looks), measured)),
-    naming(:brushes, checked(:no_turn, :brushes, [:lock_click, :turn_drum, :spin_test], caller: :runs_tests)),
+    naming(
+      :brushes,
+      checked(:no_turn, :brushes, [:lock_click, :turn_drum, :spin_test], caller: :runs_tests),
+    ),
   ]
 }
 

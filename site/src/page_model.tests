@@ -4,6 +4,7 @@ import json
 import random { Rng }
 import test_tabs { BrowserTab, css }
 import ./page_helpers { long_history, open_case, open_saved, send }
+import ./rules/callers { Caller }
 import ./rules/cases { Case }
 import ./rules/checks { Check, reading_of }
 import ./rules/diagnoses { Diagnosis }
@@ -13,17 +14,23 @@ import ./rules/faults { Fault, Symptom, can_cause }
 with test_tabs
 
 // A number picks one of the complaint's suspects.
-type Move = make(Check) | switch_coach | ask_for_hint | cross_off(Int) | choose(Int) | reload
+type Move = make(Check) | book | switch_coach | ask_for_hint | cross_off(Int) | choose(Int) | reload
+
+// What was known when a technician was booked.
+type Visit { fitting: List<Fault>, provable: List<Fault> }
 
 type Model {
   symptom: Symptom,
   fault: Fault,
   has_coach: Bool,
+  caller: Caller = :has_meter,
   made: List<Check> = [],
   crossed_off: Set<Fault> = Set(),
   chosen: Fault? = none,
   was_helped: Bool = false,
   has_wasted: Bool = false,
+  scores: List<Int> = [],
+  visit: Visit? = none,
 }
 
 fn causes_of(symptom: Symptom) -> List<Fault> { Fault.all.filter(it => can_cause(symptom, it)) }
@@ -37,8 +44,51 @@ fn Model.fitting(self) -> List<Fault> {
     .filter(it => @made.all(check => reading_of(check, it) == reading_of(check, @fault)))
 }
 
+table checks_done_by(caller: Caller) -> Int {
+  :looks      => 7
+  :runs_tests => 14
+  :has_meter  => 21
+}
+
+fn Model.on_offer(self) -> List<Check> {
+  if @visit is none { Check.all[..checks_done_by(@caller)] } else { Check.all }
+}
+
+fn Model.can_book(self) -> Bool { @on_offer().size < 21 }
+
+// The faults that would be left alone, were each hidden and every check on offer made.
+fn Model.provable(self) -> List<Fault> {
+  @fitting()
+    .filter(fault => Model { ..self, fault, made: @made + @on_offer() }.fitting() == [fault])
+}
+
+fn Model.book(edit self) {
+  @visit = Visit { fitting: @fitting(), provable: @provable() }
+}
+
+fn Model.judgment(self) -> Text? {
+  if (try @visit).provable.is_empty() { "Justified" } else { "Unjustified" }
+}
+
+// How many pairs of the faults that still fit this check tells apart.
+fn Model.splits(self, check: Check) -> Int {
+  fit = @fitting()
+  fit.sum(one => fit.count(other => reading_of(check, one) != reading_of(check, other)))
+}
+
+fn Model.best(self) -> Check {
+  @on_offer().min_by(check => -@splits(check)) else panic("no check is on offer")
+}
+
+fn Model.advice(self) -> Move {
+  if @provable().is_empty() { :book } else { :make(@best()) }
+}
+
 fn Model.record(edit self, check: Check) {
   if @made.has(check) { return }
+  @scores.push(
+    if @splits(check) == 0 { 0 } else { (100 * @splits(check)).ceil_div(@splits(@best())) }
+  )
   fit_before = @fitting().size
   @made.push(check)
   if @fitting().size == fit_before { @has_wasted = true }
@@ -53,17 +103,25 @@ fn past_of(saved: Diagnosis) -> Past {
     symptom: case.symptom,
     fault: case.fault,
     has_coach: false,
+    caller: case.caller,
     was_helped: case.was_coached,
   }
 
-  for check in case.checks { model.record(check) }
+  for at in 0..=case.checks.size {
+    if case.booked_after == at { model.book() }
+    if case.checks.get(at) is some(check) { model.record(check) }
+  }
+
   Past { model, sent: saved.named }
 }
 
 fn Past.is_proved(self) -> Bool { @model.fitting() == [@sent] }
 
 fn Past.is_mastery(self) -> Bool {
-  @is_proved() and not @model.was_helped and not @model.has_wasted
+  @is_proved()
+    and not @model.was_helped
+    and not @model.has_wasted
+    and @model.judgment() != "Unjustified"
 }
 
 // Each fault's latest case, with the one that was longest ago first.
@@ -81,8 +139,13 @@ fn Model.play(edit self, tab: BrowserTab, move: Move) {
   match move {
     :make(check) => {
       tab.click(check.label)
+      if not @on_offer().has(check) { return }
       if @has_coach { @was_helped = true }
       @record(check)
+    }
+    :book => if @can_book() {
+      tab.click("Book a technician")
+      @book()
     }
     :switch_coach => {
       tab.click("Coach")
@@ -91,6 +154,9 @@ fn Model.play(edit self, tab: BrowserTab, move: Move) {
     }
     :ask_for_hint => if @has_coach and @fitting().size > 1 {
       tab.click("Where next?")
+      expect tab.is_focused(
+        if @advice() is :make(check) { check.label } else { "Book a technician" }
+      )
       @was_helped = true
     }
     :cross_off(pick) => if not @has_coach {
@@ -158,13 +224,22 @@ fn expect_readings(tab: BrowserTab, model: Model) {
   expect tab.is_visible(css(".display.abnormal")) == not reading.is_normal
 }
 
+fn expect_offer(tab: BrowserTab, model: Model) {
+  expect tab.count(css(".check:not(.beyond)")) == model.on_offer().size
+  expect tab.is_visible("Book a technician") == model.can_book()
+  expect tab.texts(css("#booking.badge")).first() == model.judgment().map(it => "Visit: {it}")
+}
+
 fn expect_coach(tab: BrowserTab, model: Model) {
   expect tab.is_checked("Coach") == model.has_coach
   expect tab.has_text(css("main"), "Ruled out ") == (model.has_coach and model.made.size > 0)
   note = match (model.has_coach, model.was_helped) {
     (true, _) => "Point at a check or choose a suspect for a forecast. To master a fault, switch this off first."
     (false, true) => "The coach has helped on this case, so it can be proved but not mastered."
-    (false, false) => "You're on your own. Prove the fault, with no check wasted, to master it."
+    _ if model.caller == :has_meter =>
+      "You're on your own. Prove the fault, with no check wasted, to master it."
+    else =>
+      "You're on your own. To master the fault, prove it with no wasted check or unjustified visit."
   }
 
   expect tab.texts(css("#coach-note")) == [note]
@@ -189,15 +264,36 @@ fn expect_verdict(tab: BrowserTab, model: Model, sent: Fault) {
   expect tab.texts(css(".steps h3"))
     == model.made.map(check => "{check.label}: {reading_of(check, model.fault).label}")
 
+  expect tab.texts(css(".steps .score")).map(it => it.cut_last(' ').1?.to_int())
+    == model.scores.map(it => some(it))
+  expect_visit(tab, model)
+
   consequence = match (is_right, is_settled, model.was_helped, model.has_wasted) {
     (false, _, _, _) => "The caller gets the wrong spare, and this fault will be back."
     (_, false, _, _) => "A right guess isn't mastery, so this fault will be back."
     (_, _, true, _) => "To master this fault, prove it without the coach."
     (_, _, _, true) => "To master this fault, prove it without wasting a check."
-    else => "That's mastery: no coach, and no check wasted."
+    _ if model.visit is none => "That's mastery: no coach, and no check wasted."
+    _ if model.judgment() == "Justified" =>
+      "That's mastery: no coach, no check wasted, and a justified visit."
+    else => ""
   }
 
-  expect tab.texts(css("#consequence")) == [consequence]
+  is_in_the_way = is_right and is_settled and model.judgment() == "Unjustified"
+  opening = if is_in_the_way { "The unjustified visit stood in the way of mastery." } else { "" }
+  expect tab.texts(css("#consequence")) == ["{opening} {consequence}".trim()]
+}
+
+fn expect_visit(tab: BrowserTab, model: Model) {
+  said = tab.texts(css("#visit")).join("").replace(" and ", ", ")
+  nouns = model.visit?.provable.map(it => it.noun()).join(", ") else ""
+  expect said == match model.visit {
+    none => ""
+    some(visit) if visit.fitting.size == 1 => "Visit: Unjustified. The fault was already proved."
+    _ if nouns.is_empty() =>
+      "Visit: Justified. The caller could have proved none of the faults that still fit."
+    else => "Visit: Unjustified. The caller could still have proved {nouns}."
+  }
 }
 
 fn expect_mastery(tab: BrowserTab, pasts: [Past]) {
@@ -211,13 +307,15 @@ fn play_moves(tab: BrowserTab, edit model: Model, moves: [Move]) {
     model.play(tab, move)
     expect_suspects(tab, model)
     expect_readings(tab, model)
+    expect_offer(tab, model)
     expect_coach(tab, model)
   }
 }
 
 fn play_case(take model: Model, moves: [Move], sent: Fault, cases_before: Int = 0) {
   history = long_history(cases_before)
-  tab = open_case(Case(model.symptom, model.fault), history: history, has_coach: model.has_coach)
+  case = Case(model.symptom, model.fault, caller: model.caller)
+  tab = open_case(case, history: history, has_coach: model.has_coach)
   play_moves(tab, edit model, moves)
   send(tab, sent)
   expect_verdict(tab, model, sent)
@@ -226,12 +324,13 @@ fn play_case(take model: Model, moves: [Move], sent: Fault, cases_before: Int = 
 }
 
 fn random_move(edit rng: Rng) -> Move {
-  match rng.below(10) {
+  match rng.below(11) {
     0..=3 => :make(Check.all[rng.below(Check.all.size)])
     4 => :switch_coach
     5 => :ask_for_hint
     6 | 7 => :cross_off(rng.below(Fault.all.size))
     8 => :choose(rng.below(Fault.all.size))
+    9 => :book
     else => :reload
   }
 }
@@ -239,13 +338,14 @@ fn random_move(edit rng: Rng) -> Move {
 // The seeds are fixed, since a page is too slow for the usual hundreds of generated runs.
 test "random moves leave the page agreeing with the model" {
   set_time_limit(120s)
-  seed = each(0..16)
+  seed = each(0..24)
   var rng = random.new(seed)
   symptom = Symptom.all[seed % Symptom.all.size]
   model = Model {
     symptom,
     fault: pick_cause(symptom, rng.below(Fault.all.size)),
     has_coach: rng.chance(0.5),
+    caller: Caller.all[seed % Caller.all.size],
   }
 
   moves = List.filled_by(8, _ => random_move(edit rng))
@@ -270,6 +370,22 @@ test "every case can be mastered on the page" {
     expect tab.is_visible("1 of 19 mastered")
     tab.close()
   }
+}
+
+test "taking the model's advice is mastery on the page, and is the coach's route there" {
+  set_time_limit(120s)
+  caller = each(Caller.looks, Caller.runs_tests)
+  fault = Fault.all[each(0..Fault.all.size)]
+  symptom = Symptom.all.last_where(it => can_cause(it, fault)) else panic("it causes nothing")
+  var model = Model { symptom, fault, caller, has_coach: false }
+  tab = open_case(Case(symptom, fault, caller: caller), has_coach: false)
+  while model.fitting().size > 1 { model.play(tab, model.advice()) }
+  send(tab, fault)
+  expect_verdict(tab, model, fault)
+  expect tab.is_visible("1 of 19 mastered")
+  taken = tab.texts(css(".stop"))
+  tab.click("The coach's route")
+  expect tab.texts(css(".stop")) == taken
 }
 
 test "an unaided proof is mastery, unless a check was wasted" {
@@ -304,6 +420,20 @@ test "late in a drill, a case is judged as a first one is" {
 
   model = Model { symptom: :no_drain, fault: :filter, has_coach: true }
   play_case(model, moves, :filter, cases_before: each(30, 1000))
+}
+
+test "late in a drill, a visit is judged as a first one is" {
+  set_time_limit(120s)
+  first = each(Check.turn_drum, Check.lock_click)
+  moves: List<Move> = [
+    :make(:motor_ohms),
+    :make(first),
+    :book,
+    :make(:motor_ohms),
+    :make(:winding_ohms),
+  ]
+  model = Model { symptom: :no_turn, fault: :motor, has_coach: false, caller: :looks }
+  play_case(model, moves, :motor, cases_before: each(30, 1000))
 }
 
 fn waiting(pasts: [Past]) -> List<Fault> {
@@ -350,6 +480,11 @@ fn expect_progress(tab: BrowserTab, pasts: [Past]) {
     "{pasts.count(past => past.model.fitting().size > 1)}",
   ]
 
+  expect tab.texts(css(".figures dd"))[5..] == [
+    "{pasts.count(past => past.model.visit is not none)}",
+    "{pasts.count(past => past.model.judgment() == "Unjustified")}",
+  ]
+
   mastered = latest_cases(pasts).filter(past => past.is_mastery()).map(past => past.model.fault)
   expect tab.texts(css(".standing-mastered b")) == parts(Fault.all.filter(it => mastered.has(it)))
   expect tab.texts(css(".pin.tone-broken"))
@@ -358,18 +493,28 @@ fn expect_progress(tab: BrowserTab, pasts: [Past]) {
   last = pasts[pasts.size - 1]
   expect tab.texts(css("tbody tr:first-child td"))[..4]
     == ["Case {pasts.size}", last.model.symptom.label, last.model.fault.part, last.sent.part]
+  expect tab.texts(css("tbody tr:first-child td"))[5] == (last.model.judgment() else "")
 }
 
-// She makes a move at random, and then either proves the case or guesses.
+// She makes a move at random, and then either guesses or proves the case, with a visit if the next
+// check takes one.
 fn play_dealt_case(tab: BrowserTab, edit rng: Rng) -> Past {
   drill = json.decode<Drill>(tab.stored(:local, "drill") else "")
   dealt = drill.open else panic("no case is open")
-  var model = Model { symptom: dealt.symptom, fault: dealt.fault, has_coach: drill.has_coach }
+  var model = Model {
+    symptom: dealt.symptom,
+    fault: dealt.fault,
+    has_coach: drill.has_coach,
+    caller: dealt.caller,
+  }
+
   play_moves(tab, edit model, [random_move(edit rng)])
   is_careful = rng.chance(0.5)
   for check in Check.all {
     is_useful = model.fitting().any(it => reading_of(check, it) != reading_of(check, model.fault))
-    if is_careful and is_useful { model.play(tab, :make(check)) }
+    if not is_careful or not is_useful { continue }
+    if not model.on_offer().has(check) { model.play(tab, :book) }
+    model.play(tab, :make(check))
   }
 
   sent = model.fitting()[rng.below(model.fitting().size)]

@@ -204,7 +204,7 @@ test "tabs that all hear of a clearing end up on the one case that's saved" {
   tabs[0].store(:local, "drill", none)
   complaint = stored_drill(tabs[0])?.open?.symptom.complaint else "nothing is saved"
   for tab in tabs { expect tab.texts(css("q")) == [complaint] }
-  tabs[1].click("Spin test")
+  tabs[1].click("Door click")
   for tab in tabs { expect tab.count(css(".made")) == 1 }
 }
 
@@ -214,7 +214,7 @@ test "a first case that can't be saved keeps its complaint" {
   tab.set_storage_full(true)
   tab.visit("/")
   complaint = tab.texts(css("q"))
-  for made, check in ["Spin test", "Pump sound", "Fill test"] {
+  for made, check in ["Door click", "Water marks", "Soap drawer"] {
     tab.click(check)
     expect tab.texts(css("q")) == complaint and tab.count(css(".made")) == made + 1
   }
@@ -224,7 +224,7 @@ test "a first case that can't be saved keeps its complaint" {
 test "a drill that can't be read is left alone until the first press, and is then set aside" {
   tab = open_saved("not JSON")
   expect tab.stored(:local, "drill") == "not JSON"
-  tab.click("Spin test")
-  expect stored_drill(tab)?.open?.checks == [:spin_test]
+  tab.click("Door click")
+  expect stored_drill(tab)?.open?.checks == [:lock_click]
   expect tab.stored(:local, "drill.unread") == "not JSON"
 }

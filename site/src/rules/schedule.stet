@@ -1,5 +1,6 @@
 // Chooses the next case from the trainee's history.
 import random
+import ./callers { Caller }
 import ./cases { Case }
 import ./diagnoses { Diagnosis }
 import ./faults { Fault, Symptom, can_cause }
@@ -37,6 +38,12 @@ type Kind = review | lookalike | practice
 fn kind_of(seed: Int) -> Kind {
   var rng = random.stream(seed, 0)
   Kind.all[rng.below(Kind.all.size)]
+}
+
+// This has a stream to itself, so the caller says nothing of the kind of case or of its fault.
+fn caller_of(seed: Int) -> Caller {
+  var rng = random.stream(seed, 2)
+  Caller.all[rng.below(Caller.all.size)]
 }
 
 // A review or a lookalike with nothing to do is practice.
@@ -157,6 +164,7 @@ pub fn deal(history: [Diagnosis], seed: Int) -> Case {
   claim result.checks.is_empty() and result.crossed_off.is_empty() and not result.was_coached
   claim result.purpose == purpose_for(kind_of(seed), history)
   claim has_true_reason(result, history)
+  claim result.caller == caller_of(seed) and result.booked_after is none
 
   // Neither of the last two answers is the next one.
   claim if history.size >= 2 { result.fault != history[history.size - 2].case.fault }
@@ -168,5 +176,5 @@ pub fn deal(history: [Diagnosis], seed: Int) -> Case {
   weights = choices.map(((symptom, fault)) => worth(symptom, fault, history))
   var rng = random.stream(seed, 1)
   (symptom, fault) = choices[holder_of(rng.below(weights.sum()), weights)]
-  Case(symptom, fault, purpose: purpose)
+  Case(symptom, fault, purpose: purpose, caller: caller_of(seed))
 }

@@ -140,6 +140,35 @@ test "a trainee who has proved every case gets only practice" {
   expect deal_many(history).all(case => case.purpose == :practice)
 }
 
+// Each count may be off by four standard deviations.
+fn has_each_caller_equally(dealt: [Case]) -> Bool {
+  dealt.size >= 100
+    and Caller.all.all(
+      caller => (3 * dealt.count(case => case.caller == caller) - dealt.size).pow(2)
+        <= 32 * dealt.size
+    )
+}
+
+test "each caller comes a third of the time, among reviews, lookalikes and practice alike" {
+  dealt = deal_many(after_a_wrong_pump())
+  for purpose in [Purpose.review(:filter), :lookalike(:pump), :practice] {
+    expect has_each_caller_equally(dealt.filter(case => case.purpose == purpose))
+  }
+}
+
+test "each caller comes a third of the time in a first case, whatever its complaint or its fault" {
+  set_time_limit(120s)
+  dealt = List.filled_by(4500, seed => deal([], seed))
+  expect has_each_caller_equally(dealt)
+  for it in Symptom.all {
+    expect has_each_caller_equally(dealt.filter(case => case.symptom == it))
+  }
+
+  for it in Fault.all {
+    expect has_each_caller_equally(dealt.filter(case => case.fault == it))
+  }
+}
+
 // The drill of someone who proves about half of her cases, and guesses the rest.
 fn mixed_history(size: Int, seed: Int) -> List<Diagnosis> {
   var rng = random.new(seed), history = List<Diagnosis>()

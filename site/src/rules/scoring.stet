@@ -35,8 +35,8 @@ fn power(check: Check, suspects: [Fault]) -> Int {
   readings.sum(reading => readings.count(other => other != reading))
 }
 
-// The check that rules out the most, of those that `reach` can make. Of equals it's the first, which
-// puts a question to the caller before a test, and a test before the meter.
+// The check that rules out the most, of those that `reach` can make. Of equals it's the first,
+// which puts a question to the caller before a test, and a test before the meter.
 pub fn best_check(suspects: [Fault], reach: Caller) -> Check {
   require suspects.size <= Fault.all.size
   claim never panics
@@ -69,15 +69,18 @@ pub fn points_for(check: Check, suspects: [Fault], reach: Caller) -> Int {
   (full_marks * own).ceil_div(power(best_check(suspects, reach), suspects))
 }
 
-// While a check on offer tells two suspects apart, the best one gets full marks. With a meter, that's
-// whenever two faults fit.
+// While a check on offer tells two suspects apart, the best one gets full marks. With a meter,
+// that's whenever two faults fit.
 pub proof fn a_hint_is_never_wasted(suspects: [Fault], reach: Caller, one: Fault, other: Fault) {
   require suspects.size <= Fault.all.size
   require suspects.has(one) and suspects.has(other) and one != other
-  require reach == :has_meter or any check: Check { reach.can_make(check) and check.tells_apart(one, other) }
+  require reach == :has_meter
+    or any check: Check { reach.can_make(check) and check.tells_apart(one, other) }
   claim points_for(best_check(suspects, reach), suspects, reach) == 100
 
   // Some check tells the two apart, so it scores, and the best one does too.
   checks.faults_can_be_told_apart(one, other)
-  prove any check: Check { reach.can_make(check) and points_for(check, suspects, reach) > 0 }
+  prove any check: Check {
+    reach.can_make(check) and points_for(check, suspects, reach) > 0
+  }
 }

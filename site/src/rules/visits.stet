@@ -35,7 +35,9 @@ pub fn Visit.is_justified(self) -> Bool {
   provable(@before, @caller).is_empty()
 }
 
-pub fn Visit.judgment(self) -> Text { if @is_justified() { "Justified" } else { "Unjustified" } }
+pub fn Visit.judgment(self) -> Text {
+  if @is_justified() { "Justified" } else { "Unjustified" }
+}
 
 pub fn visit_of(case: Case) -> Visit? {
   claim (result is none) == (case.booked_after is none)

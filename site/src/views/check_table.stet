@@ -1,4 +1,5 @@
-// The manual's list of checks, with how each is made, who can make it and what a healthy machine reads.
+// The manual's list of checks, with how each is made, who can make it and what a healthy machine
+// reads.
 import fields { Fields }
 import extra/data_table { column }
 import ../rules/callers { Caller }

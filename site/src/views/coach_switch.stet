@@ -18,8 +18,8 @@ pub view CoachSwitch(caller: Caller, was_coached: Bool) {
 }
 
 table note(has_coach: Bool, was_coached: Bool, caller: Caller) -> Str {
-  true  | _ | _    => "Point at a check or choose a suspect for a forecast. To master a fault, switch this off first."
+  true  | _     | _          => "Point at a check or choose a suspect for a forecast. To master a fault, switch this off first."
   false | false | :has_meter => "You're on your own. Prove the fault, with no check wasted, to master it."
-  false | false | _ => "You're on your own. To master the fault, prove it with no wasted check or unjustified visit."
-  false | true | _ => "The coach has helped on this case, so it can be proved but not mastered."
+  false | false | _          => "You're on your own. To master the fault, prove it with no wasted check or unjustified visit."
+  false | true  | _          => "The coach has helped on this case, so it can be proved but not mastered."
 }

@@ -44,7 +44,7 @@ test "the count in the heading is of mastered faults alone" {
 
 test "a newcomer's report is empty, and visiting it leaves her case as it was" {
   tab = open_tab("/")
-  tab.click("Spin test")
+  tab.click("Door click")
   tab.click("Progress")
   expect tab.texts(css(".figures dd")) == ["0", "0", "0", "0 of 0", "–", "0", "0"]
   expect tab.count(css("#favorite b, #coming-back b")) == 0

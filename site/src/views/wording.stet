@@ -48,7 +48,8 @@ pub fn explanation(diagnosis: Diagnosis) -> Text {
 // What the diagnosis means for the trainee's progress.
 pub fn consequence(diagnosis: Diagnosis) -> Text {
   match standing_after(diagnosis) {
-    :mastered if diagnosis.case.booked_after is none => "That's mastery: no coach, and no check wasted."
+    :mastered if diagnosis.case.booked_after is none =>
+      "That's mastery: no coach, and no check wasted."
     :mastered => "That's mastery: no coach, no check wasted, and a justified visit."
     :proved => obstacles(diagnosis.case).join(" ")
     _ if diagnosis.verdict() == :lucky => "A right guess isn't mastery, so this fault will be back."
@@ -59,7 +60,10 @@ pub fn consequence(diagnosis: Diagnosis) -> Text {
 // What kept a proof from being mastery. An unjustified visit is named whatever else did.
 fn obstacles(case: Case) -> List<Text> {
   var said = List<Text>()
-  if has_unjustified_visit(case) { said.push("The unjustified visit stood in the way of mastery.") }
+  if has_unjustified_visit(case) {
+    said.push("The unjustified visit stood in the way of mastery.")
+  }
+
   if case.was_coached {
     said.push("To master this fault, prove it without the coach.")
   } else if count_wasted(steps_of(case)) > 0 {
@@ -71,7 +75,10 @@ fn obstacles(case: Case) -> List<Text> {
 
 // This is only said afterward, since it names faults that still fit.
 pub fn why_judged(visit: Visit) -> Text {
-  if visit.is_justified() { return "The caller could have proved none of the faults that still fit." }
+  if visit.is_justified() {
+    return "The caller could have proved none of the faults that still fit."
+  }
+
   if visit.before.size == 1 { return "The fault was already proved." }
   "The caller could still have proved {list_parts(provable(visit.before, visit.caller))}."
 }
