@@ -1,9 +1,11 @@
 // What the coach would do next.
+import ./callers { Caller }
 import ./cases { Case }
 import ./checks { Check, reading_of }
 import ./diagnoses { is_settled }
+import ./faults { Fault }
 import ./scoring { best_check, points_for }
-import ./visits { Visit }
+import ./visits { Visit, are_twins }
 
 pub type Advice = make(Check) | book_visit
 
@@ -27,5 +29,27 @@ pub fn advice_for(case: Case) -> Advice? {
   if suspects.all(other => other == case.fault) { return none }
   visit = Visit { caller: case.caller, before: suspects }
   if case.can_book() and visit.is_justified() { return :book_visit }
+  proof the_best_check_is_of_use(suspects, case.reach())
   :make(best_check(suspects, case.reach()))
+}
+
+// Unless a visit would be justified, some suspect has no twin, so a check on offer tells it from
+// the rest.
+proof fn the_best_check_is_of_use(suspects: [Fault], reach: Caller) {
+  require suspects.size <= Fault.all.size
+  require any one in suspects {
+    any other in suspects { one != other and not are_twins(one, other, reach) }
+  }
+
+  claim points_for(best_check(suspects, reach), suspects, reach) == 100
+
+  prove every one in suspects {
+    every other in suspects {
+      if one != other and not are_twins(one, other, reach) {
+        points_for(best_check(suspects, reach), suspects, reach) == 100
+      }
+    }
+  } by {
+    scoring.a_hint_is_never_wasted(suspects, reach, one, other)
+  }
 }

@@ -46,6 +46,7 @@ pub fn best_check(suspects: [Fault], reach: Caller) -> Check {
   }
 
   offered = Check.all.filter(check => reach.can_make(check))
+  prove every check: Check { offered.has(check) == reach.can_make(check) }
   offered.min_by(check => -power(check, suspects)) else panic("no check is on offer")
 }
 

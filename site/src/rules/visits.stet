@@ -6,15 +6,18 @@ import ./evidence { fitting }
 import ./faults { Fault, can_cause }
 import ./mechanism { Washer }
 
+// Two faults that read the same on all that the caller can do.
+pub spec fn are_twins(one: Fault, other: Fault, caller: Caller) -> Bool {
+  one != other and every check: Check {
+    if caller.can_make(check) { reading_of(check, one) == reading_of(check, other) }
+  }
+}
+
 // The suspects that the caller's checks could tell from all the others.
 pub fn provable(suspects: [Fault], caller: Caller) -> List<Fault> {
   claim every fault: Fault {
     result.has(fault)
-      == (suspects.has(fault) and every other in suspects {
-        other == fault or any check: Check {
-          caller.can_make(check) and reading_of(check, fault) != reading_of(check, other)
-        }
-      })
+      == (suspects.has(fault) and every other in suspects { not are_twins(fault, other, caller) })
   }
 
   suspects.filter(fault => suspects.all(other => other == fault or can_tell(caller, fault, other)))
@@ -29,10 +32,15 @@ fn can_tell(caller: Caller, one: Fault, other: Fault) -> Bool {
 pub data Visit { caller: Caller, before: List<Fault> }
 
 pub fn Visit.is_justified(self) -> Bool {
-  claim result == provable(@before, @caller).is_empty()
+  claim result == every fault in @before {
+    any other in @before { are_twins(fault, other, @caller) }
+  }
+
   claim if @before.size == 1 { not result }
 
-  provable(@before, @caller).is_empty()
+  found = provable(@before, @caller)
+  prove if found.size > 0 { found.has(found[0]) }
+  found.is_empty()
 }
 
 pub fn Visit.judgment(self) -> Text {
@@ -72,5 +80,19 @@ pub proof fn a_justified_visit_was_needed(case: Case) {
         }
       }
     }
+  }
+
+  visit = visit_of(case) else return
+  if not visit.is_justified() { return }
+  prove visit.before.has(case.fault)
+  twin = visit.before.first_where(other => are_twins(case.fault, other, case.caller)) else never
+  faults.complaints_follow_the_mechanism(case.symptom, twin)
+  prove every check: Check {
+    if case.caller.can_make(check) {
+      Washer { broken: twin }.reads(check) == Washer { broken: case.fault }.reads(check)
+    }
+  } by {
+    checks.readings_follow_the_mechanism(check, twin)
+    checks.readings_follow_the_mechanism(check, case.fault)
   }
 }
