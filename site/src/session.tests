@@ -1,6 +1,6 @@
 // A tab is stale when another has saved a drill that it hasn't yet heard of.
 import json
-import test_tabs { BrowserTab, css, open_blank_tab, open_tab }
+import test_tabs { BrowserTab, css, open_blank_tab, open_tab, role }
 import ./page_helpers { four_cases, long_history, open_case, open_saved, saved_drill, send }
 import ./rules/cases { Case }
 import ./rules/faults { Symptom }
@@ -10,6 +10,7 @@ import ./rules/scoring { points_for }
 with test_tabs
 
 // Every control that changes the open case, each with a setting of the coach in which it shows.
+// Booking takes another caller, so it has tests of its own.
 fn each_control() -> (Str, Bool) {
   each(
     ("Pump sound", true),
@@ -75,13 +76,14 @@ test "a tab that has fallen behind books no visit" {
       checked(:no_turn, :motor, [:lock_click], caller: :looks),
       Case(:no_turn, :motor, caller: :runs_tests),
       visited(case, [:spin_test]),
+      Case(:leak, :filter),
     )
   )
 
   tab = open_case(case)
   store_unheard(tab, elsewhere)
   tab.click("Book a technician")
-  expect stored_drill(tab) == json.decode<Drill>(elsewhere)
+  expect stored_drill(tab) == json.decode<Drill>(elsewhere) and tab.count(role(:alert)) == 0
 }
 
 test "a visit that another tab books puts every check on offer here, and withdraws a hint" {
