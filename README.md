@@ -41,14 +41,29 @@ so reload any tab that still has one.
 - **A check that's beyond the caller** keeps its forecast. Pressing it does nothing, so it isn't help
   even with the coach on.
 - **"Book a technician"** puts all 21 checks on offer for the rest of the case. It can be pressed
-  once, can't be undone, and isn't offered when the caller has a meter. A visit is neither a check
-  nor help, so the coach can still be switched off for free after one.
+  once, can't be undone, and isn't offered when the caller has a meter and no snag. A visit is
+  neither a check nor help, so the coach can still be switched off for free after one.
 - **A visit is judged** on the faults that still fit when it's booked. It's justified if the caller's
   checks could tell none of them from all the others. So it's unjustified when only one fits. The
   judgment is shown at once, and the faults behind it only in the debrief.
 - **The coach** advises a visit as soon as one would be justified, and otherwise the best check on
   offer. Before a visit is booked, only a hint says how it would be judged.
 - **A part sent while two faults fit is premature,** even if the caller could do no more.
+
+## Snags
+
+- **Half of all new cases have a snag,** which is one of the caller's own checks that they can't do on
+  this call. That's drawn with even chances, whatever else is true of the case. A case that was saved
+  before there were snags has none.
+- **Which check it is** is drawn with equal chances from those that the caller could otherwise do, and
+  that wouldn't be wasted as the first check for the complaint. So it says nothing more of the hidden
+  fault, or of why the case was dealt. It never changes during a case.
+- **It counts as beyond the caller.** It keeps its forecast, and pressing it does nothing. Scores,
+  comments, the coach and the judgment of a visit all leave it out of the caller's checks.
+- **A technician can do it,** so with a snag you can book one even for a caller who has a meter.
+- **The page names it** beside what the caller can do, for the whole case. Its check is marked "Snag on
+  this call" until a technician is booked. A debrief names it too, and the coach's route there has the
+  same snag.
 
 ## Where the brief was silent
 
