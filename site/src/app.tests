@@ -257,3 +257,25 @@ test "a drill that was saved with no callers is judged as before, and has every 
   expect tab.texts(css("tbody td")).chunks(7).map(row => row[4..].join("|"))
     == ["Misread||100", "Proved||73"]
 }
+
+// The page saved this before there were snags, and the figures are those that it showed.
+const drill_without_snags = `{"history":[{"case":{"symptom":"no_drain","fault":"filter",`
+  + `"purpose":"practice","caller":"looks","checks":["water_marks","open_filter"],"booked_after":1,`
+  + `"was_coached":false,"crossed_off":[]},"named":"filter"},{"case":{"symptom":"no_turn",`
+  + `"fault":"motor","purpose":"practice","caller":"looks","checks":["turn_drum","motor_ohms",`
+  + `"winding_ohms"],"booked_after":1,"was_coached":false,"crossed_off":[]},"named":"motor"}],`
+  + `"open":{"symptom":"no_turn","fault":"belt","purpose":"practice","caller":"runs_tests",`
+  + `"checks":["lock_click"],"was_coached":false,"crossed_off":[]},"has_coach":false}`
+
+test "a drill that was saved with no snags has none, and is judged as before" {
+  tab = open_saved(drill_without_snags)
+  expect tab.count(role(:alert)) == 0 and tab.count(css(".check:not(.beyond)")) == 14
+  expect not tab.has_text(css("main"), "Snag")
+  tab.click("Progress")
+  expect tab.texts(css(".figures dd")) == ["2", "0", "0", "0 of 5", "87", "2", "1"]
+  expect tab.texts(css(".standing-mastered b, .standing-proved b")) == ["Motor", "Pump filter"]
+  expect tab.texts(css("tbody td")).chunks(7).map(row => row[4..].join("|"))
+    == ["Proved|Justified|79", "Proved|Unjustified|100"]
+  tab.click("Case 1")
+  expect tab.is_visible("Case 1: Won't drain") and not tab.has_text(role(:dialog), "Snag")
+}
