@@ -1,5 +1,5 @@
 // What the coach would do next.
-import ./callers { Caller }
+import ./callers { Reach }
 import ./cases { Case }
 import ./checks { Check, reading_of }
 import ./diagnoses { is_settled }
@@ -13,7 +13,8 @@ pub type Advice = make(Check) | book_visit
 pub fn advice_for(case: Case) -> Advice? {
   claim (result is none) == is_settled(case)
   claim (result == :book_visit)
-    == (case.can_book() and Visit { caller: case.caller, before: case.suspects() }.is_justified())
+    == (case.can_book()
+      and Visit { reach: case.own_reach(), before: case.suspects() }.is_justified())
 
   // She can always follow it, and is never marked down for that.
   claim if result is some(:make(check)) {
@@ -27,7 +28,7 @@ pub fn advice_for(case: Case) -> Advice? {
 
   suspects = case.suspects()
   if suspects.all(other => other == case.fault) { return none }
-  visit = Visit { caller: case.caller, before: suspects }
+  visit = Visit { reach: case.own_reach(), before: suspects }
   if case.can_book() and visit.is_justified() { return :book_visit }
   proof the_best_check_is_of_use(suspects, case.reach())
   :make(best_check(suspects, case.reach()))
@@ -35,7 +36,7 @@ pub fn advice_for(case: Case) -> Advice? {
 
 // Unless a visit would be justified, some suspect has no twin, so a check on offer tells it from
 // the rest.
-proof fn the_best_check_is_of_use(suspects: [Fault], reach: Caller) {
+proof fn the_best_check_is_of_use(suspects: [Fault], reach: Reach) {
   require suspects.size <= Fault.all.size
   require any one in suspects {
     any other in suspects { one != other and not are_twins(one, other, reach) }

@@ -36,3 +36,23 @@ test "the coach's route masters every case with full marks, and books a visit fo
     expect average_points(steps_of(example)) == 100
   }
 }
+
+test "the coach's route goes around the snag, or books a visit for it" {
+  (case, route, booked_after) = each<(Case, List<Check>, Int?)>(
+    (Case(:no_turn, :belt, caller: :looks, snag: :turn_drum), [:motor_volts, :turn_drum], 0),
+    (
+      Case(:no_turn, :belt, caller: :runs_tests, snag: :turn_drum),
+      [:lock_click, :spin_test, :turn_drum],
+      2,
+    ),
+    (
+      Case(:no_turn, :speed_sensor, snag: :motor_volts),
+      [:lock_click, :motor_ohms, :turn_drum],
+      none,
+    ),
+  )
+
+  example = worked_example(case)
+  expect example.checks == route and example.booked_after == booked_after
+  expect example.snag == case.snag
+}

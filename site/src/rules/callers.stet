@@ -18,6 +18,14 @@ pub fn Caller.can_make(self, check: Check) -> Bool {
   }
 }
 
+// The checks that are within reach on one call: a caller's own, less any that has hit a snag.
+pub data Reach { caller: Caller, snag: Check? = none }
+
+// A technician brings a meter, and meets no snag.
+pub const full_reach = Reach { caller: :has_meter }
+
+pub fn Reach.can_make(self, check: Check) -> Bool { @caller.can_make(check) and @snag != check }
+
 test "the callers do the first 7, the first 14 and all 21 of the checks" {
   for (caller, size) in [(Caller.looks, 7), (Caller.runs_tests, 14), (Caller.has_meter, 21)] {
     expect Check.all.filter(check => caller.can_make(check)) == Check.all[..size]

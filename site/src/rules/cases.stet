@@ -1,6 +1,6 @@
-// One call: a complaint, the fault behind it, the caller, and what has been done so far.
+// One call: a complaint, the fault behind it, the caller, any snag, and what has been done so far.
 import json { Json }
-import ./callers { Caller }
+import ./callers { Caller, Reach, full_reach }
 import ./checks { Check, reading_of }
 import ./evidence { Finding, fitting }
 import ./faults { Fault, Symptom, can_cause }
@@ -14,6 +14,8 @@ pub type Case {
   pub readonly purpose: Purpose = :practice,
   // Every check was on offer in a case that was saved with none.
   pub readonly caller: Caller = :has_meter,
+  // One of the caller's own checks, which they can't do on this call.
+  pub readonly snag: Check? = none,
   pub readonly checks: List<Check> = [],
   // How many checks had been made when a technician was booked.
   pub readonly booked_after: Int? = none,
@@ -27,16 +29,20 @@ pub type Case {
   claim every later in 0..@checks.size {
     every earlier in 0..later { @checks[earlier] != @checks[later] }
   }
-  claim if @booked_after is some(made) { 0 <= made <= @checks.size and @caller != :has_meter }
+  claim if @snag is some(check) { @caller.can_make(check) }
+  claim if @booked_after is some(made) {
+    0 <= made <= @checks.size and (@caller != :has_meter or @snag is not none)
+  }
 
-  // No reading comes from a check that's beyond the caller, unless a technician was booked first.
+  // No reading comes from a check that's snagged or beyond the caller, unless a technician was
+  // booked first.
   claim every at, check in @checks {
-    @caller.can_make(check) or (@booked_after is some(made) and made <= at)
+    (@caller.can_make(check) and @snag != check) or (@booked_after is some(made) and made <= at)
   }
   claim every method {
     @fault == old @fault and @symptom == old @symptom and @purpose == old @purpose
   }
-  claim every method { @caller == old @caller }
+  claim every method { @caller == old @caller and @snag == old @snag }
   claim every method {
     @booked_after == old @booked_after
       or (old @booked_after is none and @booked_after == old @checks.size)
@@ -52,30 +58,39 @@ pub fn Case.new(
   fault: Fault,
   purpose: Purpose = :practice,
   caller: Caller = :has_meter,
+  snag: Check? = none,
 ) -> Case {
   require can_cause(symptom, fault) and purpose.is_served_by(symptom, fault)
+  require if snag is some(check) { caller.can_make(check) }
   claim result.symptom == symptom and result.fault == fault and result.purpose == purpose
   claim result.checks.is_empty() and result.crossed_off.is_empty() and not result.was_coached
-  claim result.caller == caller and result.booked_after is none
+  claim result.caller == caller and result.snag == snag and result.booked_after is none
 
-  Case { symptom, fault, purpose, caller }
+  Case { symptom, fault, purpose, caller, snag }
 }
 
-// Whose checks were on offer once this many had been made. A technician brings a meter.
-pub fn Case.reach_after(self, made: Int) -> Caller {
-  if @booked_after is some(booked) and booked <= made { :has_meter } else { @caller }
+// What the caller can do on this call, without a technician.
+pub fn Case.own_reach(self) -> Reach { Reach { caller: @caller, snag: @snag } }
+
+// Which checks were on offer once this many had been made.
+pub fn Case.reach_after(self, made: Int) -> Reach {
+  if @booked_after is some(booked) and booked <= made { full_reach } else { @own_reach() }
 }
 
-// Whose checks are on offer now.
-pub fn Case.reach(self) -> Caller { @reach_after(@checks.size) }
+// Which checks are on offer now.
+pub fn Case.reach(self) -> Reach { @reach_after(@checks.size) }
 
 pub fn Case.offers(self, check: Check) -> Bool {
-  claim result == (@caller.can_make(check) or @booked_after is not none)
+  claim result == ((@caller.can_make(check) and @snag != check) or @booked_after is not none)
 
   @reach().can_make(check)
 }
 
-pub fn Case.can_book(self) -> Bool { @caller != :has_meter and @booked_after is none }
+pub fn Case.can_book(self) -> Bool {
+  claim result == any check: Check { not @offers(check) }
+
+  @reach() != full_reach
+}
 
 pub fn Case.book_visit(edit self) {
   claim @booked_after == if old @can_book() { some(@checks.size) } else { old @booked_after }

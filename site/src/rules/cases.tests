@@ -42,7 +42,7 @@ test "a check that's beyond the caller isn't made until a technician is booked" 
     == [:spin_test]
 }
 
-test "a technician is booked once, and never for a caller who has a meter" {
+test "a technician is booked once, and never for a caller who has a meter and no snag" {
   case = visited(checked(:no_turn, :motor, [:turn_drum], caller: :looks), [:motor_ohms])
   expect case.booked_after == 1 and visited(case, []) == case
   expect visited(Case(:no_turn, :motor), []).booked_after is none
@@ -64,4 +64,26 @@ test "a saved case with a reading or a visit that can't have happened isn't load
 
   expect json.try_decode<Case>(saved.replace("looks", "has_meter")) is none
   expect json.try_decode<Case>(saved.replace("motor_ohms", "bucket").replace("0", "2")) is none
+}
+
+test "a snagged check isn't made until a technician is booked, whoever is calling" (
+  caller: Caller,
+) {
+  case = checked(:no_turn, :belt, [:turn_drum, :lock_click], caller: caller, snag: :turn_drum)
+  expect case.checks == [:lock_click] and case.can_book()
+  booked = visited(case, [:turn_drum])
+  expect booked.checks == [:lock_click, :turn_drum] and booked.booked_after == 1
+  expect booked.snag == :turn_drum and not booked.can_book()
+}
+
+test "a saved case whose snag isn't the caller's, or gave a reading too soon, isn't loaded" {
+  saved = `{"symptom":"no_turn","fault":"belt","caller":"looks","snag":"turn_drum","checks":["turn_drum"],"booked_after":0}`
+  expect json.try_decode<Case>(saved)
+    == visited(Case(:no_turn, :belt, caller: :looks, snag: :turn_drum), [:turn_drum])
+  expect json.try_decode<Case>(saved.replace("looks", "has_meter"))?.snag == :turn_drum
+  for made in ["1", "null"] {
+    expect json.try_decode<Case>(saved.replace("0", made)) is none
+  }
+
+  expect json.try_decode<Case>(saved.replace(`:"turn_drum"`, `:"spin_test"`)) is none
 }

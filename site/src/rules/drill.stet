@@ -22,8 +22,9 @@ pub type Drill {
     if old @open is none and @open is some(case) { has_true_reason(case, @history) }
   }
 
-// A case keeps its fault, its complaint, its purpose, its caller, its checks and any visit in their
-// order, and any mark of help. It can only end by being judged, and is never rewritten after that.
+// A case keeps its fault, its complaint, its purpose, its caller, its snag, its checks and any
+// visit in their order, and any mark of help. It can only end by being judged, and is never
+// rewritten after that.
 spec fn keeps_its_word(was: Drill, now: Drill) -> Bool {
   before = was.open else return now.history == was.history
   after = now.open else return any named: Fault {
@@ -31,8 +32,8 @@ spec fn keeps_its_word(was: Drill, now: Drill) -> Bool {
   }
 
   now.history == was.history
-    and (after.fault, after.symptom, after.purpose, after.caller)
-      == (before.fault, before.symptom, before.purpose, before.caller)
+    and (after.fault, after.symptom, after.purpose, after.caller, after.snag)
+      == (before.fault, before.symptom, before.purpose, before.caller, before.snag)
     and before.checks.size <= after.checks.size
     and after.checks[..before.checks.size] == before.checks
     and (after.booked_after == before.booked_after

@@ -81,3 +81,10 @@ test "with the coach on, neither a visit nor a check that needs one is help" {
   drill.make(:spin_test)
   expect drill.case().checks == [:spin_test] and not drill.case().was_coached
 }
+
+test "with the coach on, pressing the snagged check isn't help" {
+  case = Case(:no_turn, :belt, snag: :turn_drum)
+  var drill = Drill { open: case }
+  drill.make(:turn_drum)
+  expect drill.open == case
+}

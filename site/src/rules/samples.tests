@@ -6,8 +6,14 @@ import ./diagnoses { Diagnosis }
 import ./faults { Fault, Symptom }
 import ./steps { worked_example }
 
-pub fn checked(symptom: Symptom, fault: Fault, made: [Check], caller: Caller = :has_meter) -> Case {
-  var case = Case(symptom, fault, caller: caller)
+pub fn checked(
+  symptom: Symptom,
+  fault: Fault,
+  made: [Check],
+  caller: Caller = :has_meter,
+  snag: Check? = none,
+) -> Case {
+  var case = Case(symptom, fault, caller: caller, snag: snag)
   for check in made { case.make(check) }
   case
 }

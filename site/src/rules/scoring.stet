@@ -1,6 +1,6 @@
 // Scores a check by how many suspects it rules out, averaged over whichever of them might be the
 // fault. So a long shot that happens to come off earns no more than one that doesn't.
-import ./callers { Caller }
+import ./callers { Reach, full_reach }
 import ./checks { Check, reading_of }
 import ./faults { Fault }
 
@@ -37,7 +37,7 @@ fn power(check: Check, suspects: [Fault]) -> Int {
 
 // The check that rules out the most, of those that `reach` can make. Of equals it's the first,
 // which puts a question to the caller before a test, and a test before the meter.
-pub fn best_check(suspects: [Fault], reach: Caller) -> Check {
+pub fn best_check(suspects: [Fault], reach: Reach) -> Check {
   require suspects.size <= Fault.all.size
   claim never panics
   claim reach.can_make(result)
@@ -51,7 +51,7 @@ pub fn best_check(suspects: [Fault], reach: Caller) -> Check {
 }
 
 // The check's power as a percentage of that of the best one on offer, rounded up.
-pub fn points_for(check: Check, suspects: [Fault], reach: Caller) -> Int {
+pub fn points_for(check: Check, suspects: [Fault], reach: Reach) -> Int {
   require suspects.size <= Fault.all.size and reach.can_make(check)
   claim never panics
   claim 0 <= result <= 100
@@ -70,12 +70,12 @@ pub fn points_for(check: Check, suspects: [Fault], reach: Caller) -> Int {
   (full_marks * own).ceil_div(power(best_check(suspects, reach), suspects))
 }
 
-// While a check on offer tells two suspects apart, the best one gets full marks. With a meter,
-// that's whenever two faults fit.
-pub proof fn a_hint_is_never_wasted(suspects: [Fault], reach: Caller, one: Fault, other: Fault) {
+// While a check on offer tells two suspects apart, the best one gets full marks. With every
+// check on offer, that's whenever two faults fit.
+pub proof fn a_hint_is_never_wasted(suspects: [Fault], reach: Reach, one: Fault, other: Fault) {
   require suspects.size <= Fault.all.size
   require suspects.has(one) and suspects.has(other) and one != other
-  require reach == :has_meter
+  require reach == full_reach
     or any check: Check { reach.can_make(check) and check.tells_apart(one, other) }
   claim points_for(best_check(suspects, reach), suspects, reach) == 100
 

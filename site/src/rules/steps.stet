@@ -1,19 +1,19 @@
 // Replays a case one check at a time, to say what each achieved.
 import ./advice { advice_for }
-import ./callers { Caller }
+import ./callers { Reach, full_reach }
 import ./cases { Case }
 import ./checks { Check, Reading, reading_of }
 import ./evidence { fitting }
 import ./faults { Fault }
 import ./scoring { Rating, points_for, rating_of }
 
-// `before` has the faults that still fit when the check was chosen, and `reach` says whose checks
+// `before` has the faults that still fit when the check was chosen, and `reach` says which checks
 // were then on offer.
 pub type Step {
   pub readonly key check: Check,
   pub readonly reading: Reading,
   pub readonly before: List<Fault>,
-  pub readonly reach: Caller,
+  pub readonly reach: Reach,
 }
   claim any fault in @before { reading_of(@check, fault) == @reading }
   claim @before.size <= Fault.all.size
@@ -51,10 +51,14 @@ pub fn steps_of(case: Case) -> List<Step> {
   // A check is judged on what was known when it was chosen.
   claim every at, step in result { step.before == fitting(case.symptom, case.findings()[..at]) }
 
-  // It's set against the caller's checks, unless a technician was booked before it.
+  // It's set against the caller's checks less the snag, unless a technician was booked before it.
   claim every at, step in result {
     step.reach
-      == if case.booked_after is some(made) and made <= at { :has_meter } else { case.caller }
+      == if case.booked_after is some(made) and made <= at {
+        full_reach
+      } else {
+        Reach { caller: case.caller, snag: case.snag }
+      }
   }
 
   findings = case.findings()
@@ -80,7 +84,7 @@ pub fn average_points(steps: [Step]) -> Int? {
 
 // The same case, as it goes for someone who always follows the coach.
 pub fn worked_example(case: Case) -> Case {
-  var example = Case(case.symptom, case.fault, caller: case.caller)
+  var example = Case(case.symptom, case.fault, caller: case.caller, snag: case.snag)
   while advice_for(example) is some(advice) {
     match advice {
       :make(check) => example.make(check)

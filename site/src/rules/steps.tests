@@ -61,3 +61,11 @@ test "each suspect is ruled out by one step, or still fits" (
   accounted = steps_of(case).flat_map(step => step.ruled_out()) + case.suspects()
   expect accounted.sorted_by(fault => fault.number()) == suspects
 }
+
+// Water marks has a power of 16 here, and the caller's other checks have 8 at most.
+test "the snagged check is left out of the best on offer until a visit" {
+  case = Case(:no_drain, :filter, caller: :looks, snag: :water_marks)
+  asked = checked(:no_drain, :filter, [:open_filter], caller: :looks, snag: :water_marks)
+  expect steps_of(asked)[0].points() == 100 and steps_of(visited(asked, []))[0].points() == 100
+  expect steps_of(visited(case, [:open_filter]))[0].points() == 50
+}

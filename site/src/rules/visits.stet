@@ -1,44 +1,44 @@
 // Judges a technician's visit by whether the caller could have done without one.
-import ./callers { Caller }
+import ./callers { Reach }
 import ./cases { Case }
 import ./checks { Check, reading_of }
 import ./evidence { fitting }
 import ./faults { Fault, can_cause }
 import ./mechanism { Washer }
 
-// Two faults that read the same on all that the caller can do.
-pub spec fn are_twins(one: Fault, other: Fault, caller: Caller) -> Bool {
+// Two faults that read the same on all that the caller can do on this call.
+pub spec fn are_twins(one: Fault, other: Fault, reach: Reach) -> Bool {
   one != other and every check: Check {
-    if caller.can_make(check) { reading_of(check, one) == reading_of(check, other) }
+    if reach.can_make(check) { reading_of(check, one) == reading_of(check, other) }
   }
 }
 
 // The suspects that the caller's checks could tell from all the others.
-pub fn provable(suspects: [Fault], caller: Caller) -> List<Fault> {
+pub fn provable(suspects: [Fault], reach: Reach) -> List<Fault> {
   claim every fault: Fault {
     result.has(fault)
-      == (suspects.has(fault) and every other in suspects { not are_twins(fault, other, caller) })
+      == (suspects.has(fault) and every other in suspects { not are_twins(fault, other, reach) })
   }
 
-  suspects.filter(fault => suspects.all(other => other == fault or can_tell(caller, fault, other)))
+  suspects.filter(fault => suspects.all(other => other == fault or can_tell(reach, fault, other)))
 }
 
-fn can_tell(caller: Caller, one: Fault, other: Fault) -> Bool {
-  Check.all.any(check => caller.can_make(check) and check.tells_apart(one, other))
+fn can_tell(reach: Reach, one: Fault, other: Fault) -> Bool {
+  Check.all.any(check => reach.can_make(check) and check.tells_apart(one, other))
 }
 
 // `before` has the faults that still fit when it was booked. The hidden fault is left out of this,
 // so a visit can't be judged by it.
-pub data Visit { caller: Caller, before: List<Fault> }
+pub data Visit { reach: Reach, before: List<Fault> }
 
 pub fn Visit.is_justified(self) -> Bool {
   claim result == every fault in @before {
-    any other in @before { are_twins(fault, other, @caller) }
+    any other in @before { are_twins(fault, other, @reach) }
   }
 
   claim if @before.size == 1 { not result }
 
-  found = provable(@before, @caller)
+  found = provable(@before, @reach)
   prove if found.size > 0 { found.has(found[0]) }
   found.is_empty()
 }
@@ -52,7 +52,7 @@ pub fn visit_of(case: Case) -> Visit? {
 
   // Nothing that's found after the booking counts.
   claim if result is some(visit) and case.booked_after is some(made) {
-    visit.caller == case.caller and every other: Fault {
+    visit.reach == Reach { caller: case.caller, snag: case.snag } and every other: Fault {
       visit.before.has(other)
         == (can_cause(case.symptom, other) and every at in 0..made {
           reading_of(case.checks[at], other) == reading_of(case.checks[at], case.fault)
@@ -61,7 +61,7 @@ pub fn visit_of(case: Case) -> Visit? {
   }
 
   made = try case.booked_after
-  Visit { caller: case.caller, before: fitting(case.symptom, case.findings()[..made]) }
+  Visit { reach: case.own_reach(), before: fitting(case.symptom, case.findings()[..made]) }
 }
 
 pub fn has_unjustified_visit(case: Case) -> Bool {
@@ -70,12 +70,12 @@ pub fn has_unjustified_visit(case: Case) -> Bool {
 
 // A visit is never called justified when the caller could have proved the hidden fault. By the
 // model of the machine, some other fault would have brought the same call and read the same on all
-// that the caller can do.
+// that the caller can do on this call.
 pub proof fn a_justified_visit_was_needed(case: Case) {
   claim if visit_of(case) is some(visit) and visit.is_justified() {
     any other: Fault {
       other != case.fault and Washer { broken: other }.shows(case.symptom) and every check: Check {
-        if case.caller.can_make(check) {
+        if case.caller.can_make(check) and case.snag != check {
           Washer { broken: other }.reads(check) == Washer { broken: case.fault }.reads(check)
         }
       }
@@ -85,10 +85,11 @@ pub proof fn a_justified_visit_was_needed(case: Case) {
   visit = visit_of(case) else return
   if not visit.is_justified() { return }
   prove visit.before.has(case.fault)
-  twin = visit.before.first_where(other => are_twins(case.fault, other, case.caller)) else never
+  twin =
+    visit.before.first_where(other => are_twins(case.fault, other, case.own_reach())) else never
   faults.complaints_follow_the_mechanism(case.symptom, twin)
   prove every check: Check {
-    if case.caller.can_make(check) {
+    if case.caller.can_make(check) and case.snag != check {
       Washer { broken: twin }.reads(check) == Washer { broken: case.fault }.reads(check)
     }
   } by {

@@ -1,7 +1,7 @@
 // The screen for a case that's open. Its parts are given the findings, and never the fault.
 import icons { Icon }
 import ../rules/advice { Advice, advice_for }
-import ../rules/callers { Caller }
+import ../rules/callers { Reach }
 import ../rules/cases { Case }
 import ../rules/checks { Check }
 import ../rules/evidence { Finding }
@@ -22,8 +22,8 @@ pub view Call(case: Case, number: Int) {
   var chosen: Fault? = none
   var pointed_at: Check? = none
 
-  // What she had found when she last asked for a hint, and whose checks were on offer.
-  var asked_after: (List<Finding>, Caller)? = none
+  // What she had found when she last asked for a hint, and which checks were on offer.
+  var asked_after: (List<Finding>, Reach)? = none
 
   live steps = steps_of(case)
   live latest = @steps.last()

@@ -1,6 +1,6 @@
 // Every check. One that has been made shows its reading, and one that isn't on offer says why.
 import icons { Icon }
-import ../rules/callers { Caller }
+import ../rules/callers { Reach }
 import ../rules/checks { Check, Method, Reading, reading_of }
 import ../rules/evidence { Finding }
 import ../rules/faults { Fault }
@@ -10,7 +10,7 @@ type Means = pointer | focus
 // The checks that the `supposed` fault would upset say how. `children` go in the heading's row.
 pub view CheckMenu(
   findings: List<Finding>,
-  reach: Caller,
+  reach: Reach,
   supposed: Fault?,
   considered: Check?,
   is_visit_advised: Bool,

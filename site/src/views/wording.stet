@@ -80,7 +80,7 @@ pub fn why_judged(visit: Visit) -> Text {
   }
 
   if visit.before.size == 1 { return "The fault was already proved." }
-  "The caller could still have proved {list_parts(provable(visit.before, visit.caller))}."
+  "The caller could still have proved {list_parts(provable(visit.before, visit.reach))}."
 }
 
 // This is only said afterward, since it would narrow the suspects.
