@@ -3,22 +3,30 @@ import test_tabs { BoundingBox, css }
 import ./page_helpers { open_case, send }
 import ./rules/callers { Caller }
 import ./rules/cases { Case }
+import ./rules/checks { Check }
 import ./rules/samples { checked }
 
 with test_tabs
 
 test "a laptop shows 15 forecasts, every check and any booking button without scrolling" {
-  (caller, buttons) = each((Caller.looks, 1), (Caller.has_meter, 0))
-  tab = open_case(Case(:stalls, :brushes, caller: caller))
+  (caller, snag, buttons) = each<(Caller, Check?, Int)>(
+    (:looks, none, 1),
+    (:has_meter, none, 0),
+    (:looks, :open_filter, 1),
+    (:has_meter, :heater_ohms, 1),
+  )
+
+  tab = open_case(Case(:stalls, :brushes, caller: caller, snag: snag))
   tab.resize(1366, 768)
   tab.focus("Fill test")
-  boxes = tab.bounding_boxes(css(".forecast, .check, #booking"))
-  expect boxes.size == 15 + 21 + buttons
+  boxes = tab.bounding_boxes(css(".forecast, .check, #booking, .readout"))
+  expect boxes.size == 15 + 21 + buttons + 1
   expect boxes.all(box => box.y >= 0.0 and box.y + box.height <= 768.0)
 }
 
 test "the marks on the checks fit, and booking a technician moves none of them" {
-  tab = open_case(Case(:stalls, :brushes, caller: :looks), has_coach: each(false, true))
+  case = Case(:stalls, :brushes, caller: :looks, snag: each<Check?>(none, :open_filter))
+  tab = open_case(case, has_coach: each(false, true))
   tab.resize(each(320, 375, 641, 961, 1366), 768)
   expect not tab.overflows_horizontally(css("html, .check, #booking"))
   tab.focus("Book a technician")

@@ -33,6 +33,7 @@ test "no press reaches a case that another tab has changed unseen" {
   elsewhere = each(
     saved_drill(Case(:leak, :filter), history: four_cases(), has_coach: is_coach_on),
     saved_drill(Case(:no_drain, :filter), has_coach: is_coach_on),
+    saved_drill(Case(:no_drain, :pump, snag: :water_marks), has_coach: is_coach_on),
     saved_drill(checked(:no_drain, :pump, [:bucket]), has_coach: false),
   )
 
@@ -119,6 +120,16 @@ test "a hint isn't carried into a fresh drill that has the same complaint" {
   tab.store(:local, "drill", saved_drill(Case(:no_drain, :filter), has_coach: false))
   expect tab.has_text(css("#coach-note"), "You're on your own.")
   expect tab.count(css(".considered")) == 0
+}
+
+test "a hint isn't carried into a case that differs only in its snag" {
+  tab = open_case(Case(:no_drain, :pump))
+  tab.click("Where next?")
+  tab.focus("Coach")
+  var other = Case(:no_drain, :pump, snag: :water_marks)
+  other.mark_coached()
+  tab.store(:local, "drill", saved_drill(other))
+  expect tab.count(css(".snagged")) == 1 and tab.count(css(".considered")) == 0
 }
 
 test "a hint is withdrawn once another tab has settled the case" {

@@ -1,8 +1,10 @@
+import json
 import test_tabs { BrowserTab, css }
-import ../page_helpers { long_history, open_case }
+import ../page_helpers { long_history, open_case, send }
 import ../rules/callers { Caller }
 import ../rules/cases { Case }
 import ../rules/checks { Check }
+import ../rules/drill { Drill }
 import ../rules/samples { checked }
 
 with test_tabs
@@ -34,6 +36,39 @@ test "a check that's beyond the caller has its forecast, and pressing it changes
   expect tab.count(css(".made")) == 0 and tab.is_visible("No reading") and tab.is_visible(book)
   tab.click("Coach")
   expect tab.has_text(css("#coach-note"), "You're on your own.")
+}
+
+test "the page names the snag, and marks its check apart from those the caller could never do" {
+  (caller, never_offered) = each((Caller.looks, 14), (Caller.runs_tests, 7), (Caller.has_meter, 0))
+  tab = open_case(Case(:no_turn, :belt, caller: caller, snag: :turn_drum), has_coach: false)
+  expect tab.texts(css("#ability + #snag")) == ["Snag: can't do Turn the drum on this call"]
+  expect tab.texts(css(".snagged")) == ["Turn the drum Snag on this call"]
+  expect tab.count(css(".check"), showing: "Needs a technician") == never_offered
+  expect tab.is_visible(book) and tab.has_text(css("#coach-note"), "or unjustified visit.")
+}
+
+test "the snagged check has its forecast, and pressing it changes nothing" {
+  tab = open_case(Case(:no_turn, :belt, snag: :turn_drum))
+  saved = tab.stored(:local, "drill")
+  for control in ["Drive belt", "Turn the drum"] { tab.click(control) }
+  expect tab.texts(css(".snagged .sign")) == ["No drag?"]
+  expect tab.texts(css(".forecast")).map(it => it.replace("If so: ", ""))
+    == ["No drag", "Smooth", "Smooth", "Smooth", "Smooth", "Smooth"]
+  expect tab.count(css(".made")) == 0 and tab.is_visible("No reading")
+  expect json.decode<Drill>(tab.stored(:local, "drill") else "")
+    == json.decode<Drill>(saved else "")
+}
+
+test "the snag outlasts a reload, the coach's switch and a visit, which lifts only its mark" {
+  tab = open_case(Case(:no_turn, :motor, snag: :winding_ohms))
+  for (control, marked) in [("Coach", 1), ("Coach", 1), ("Motor circuit", 1), (book, 0)] {
+    tab.click(control)
+    tab.reload()
+    expect tab.texts(css("#snag b")) == ["Motor winding"] and tab.count(css(".snagged")) == marked
+  }
+
+  tab.click("Motor winding")
+  expect tab.is_visible("Visit: Justified") and tab.texts(css("#reading-winding_ohms")) == ["Open"]
 }
 
 test "a visit is judged at once, puts every check on offer, and outlasts a reload" {
@@ -99,6 +134,24 @@ test "the hints lead each caller to a proof, by a visit where one is justified" 
   tab = open_case(Case(:no_turn, :motor, caller: caller), history: long_history(each(0, 1000)))
   expect follow_hints(tab).join(", ") == route
   expect tab.has_text(css("#average"), "averaging 100 out of 100.")
+}
+
+test "the hints go around a snag or book a visit for it, and are the coach's route in the debrief" {
+  (case, route) = each<(Case, Str)>(
+    (Case(:no_turn, :belt, caller: :looks, snag: :turn_drum), "Visit, Motor supply, Turn the drum"),
+    (
+      Case(:no_turn, :belt, caller: :runs_tests, snag: :turn_drum),
+      "Door click, Spin test, Visit, Turn the drum",
+    ),
+    (Case(:no_turn, :speed_sensor, snag: :motor_volts), "Door click, Motor circuit, Turn the drum"),
+  )
+
+  tab = open_case(case)
+  expect follow_hints(tab).join(", ").replace(book, "Visit") == route
+  send(tab, case.fault)
+  taken = tab.texts(css(".stop"))
+  tab.click("The coach's route")
+  expect tab.texts(css(".stop")) == taken
 }
 
 test "a hint to book a technician counts as help" {

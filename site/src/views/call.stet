@@ -1,7 +1,7 @@
 // The screen for a case that's open. Its parts are given the findings, and never the fault.
 import icons { Icon }
 import ../rules/advice { Advice, advice_for }
-import ../rules/callers { Reach }
+import ../rules/callers { Reach, full_reach }
 import ../rules/cases { Case }
 import ../rules/checks { Check }
 import ../rules/evidence { Finding }
@@ -27,6 +27,7 @@ pub view Call(case: Case, number: Int) {
 
   live steps = steps_of(case)
   live latest = @steps.last()
+  live allows_visit = case.own_reach() != full_reach
 
   // Without the coach, the page shows only what the trainee has crossed off herself.
   live left = if session.has_coach {
@@ -62,6 +63,7 @@ pub view Call(case: Case, number: Int) {
       <Complaint
         symptom={case.symptom}
         caller={case.caller}
+        snag={case.snag}
         number={number}
         autofocus={number > 1 and case.checks.is_empty()}
       />
@@ -75,7 +77,7 @@ pub view Call(case: Case, number: Int) {
       />
       <Readout latest={@latest} shows_count={session.has_coach}/>
     }
-    <CoachSwitch caller={case.caller} was_coached={case.was_coached}/>
+    <CoachSwitch allows_visit={@allows_visit} was_coached={case.was_coached}/>
     <Suspects symptom={case.symptom} left={@left} considered={@considered} chosen={edit @chosen}/>
     <CheckMenu
       findings={case.findings()}
@@ -86,7 +88,7 @@ pub view Call(case: Case, number: Int) {
       on.point={@pointed_at = value}
       on.make={session.make_check(value)}
     >
-      if case.caller != :has_meter {
+      if @allows_visit {
         <Booking visit={visit_of(case)} is_advised={@hint == :book_visit}/>
       }
       if session.has_coach {

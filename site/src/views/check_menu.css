@@ -46,6 +46,9 @@
   white-space: nowrap;
 }
 
+.check.snagged { border-style: solid; border-color: var(--destructive) }
+.snagged small { color: var(--destructive); font-weight: 700 }
+
 .check.considered { border-color: var(--ring); background: var(--selected) }
 
 .check.made {

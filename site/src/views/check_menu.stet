@@ -42,7 +42,7 @@ pub view CheckMenu(
               check={check}
               reading={findings.first_where(it => it.check == check)?.reading}
               expected={supposed.map(fault => reading_of(check, fault))}
-              is_offered={reach.can_make(check)}
+              reach={reach}
               class.considered={considered == check}
               on.click={on.make(check)}
               on.pointerenter={point(:pointer, check)}
@@ -82,11 +82,12 @@ view MethodIcon(method: Method) {
 
 // A check that has been made isn't `disabled`, since the keyboard would then lose its place. Nor is
 // one that needs a technician, which still gives its forecast.
-view CheckButton(check: Check, reading: Reading?, expected: Reading?, is_offered: Bool, ...button) {
+view CheckButton(check: Check, reading: Reading?, expected: Reading?, reach: Reach, ...button) {
   <button
     class="plain check"
     class.made={reading is not none}
-    class.beyond={not is_offered}
+    class.beyond={not reach.can_make(check)}
+    class.snagged={reach.snag == check}
     id="check-{check.name}"
     aria-label={check.label}
     aria-describedby="reading-{check.name} need-{check.name} how"
@@ -100,7 +101,9 @@ view CheckButton(check: Check, reading: Reading?, expected: Reading?, is_offered
         <i class="sign">"{sign.label}?"</i>
       }
     </span>
-    if not is_offered {
+    if reach.snag == check {
+      <small id="need-{check.name}"><Icon name={icons.triangle_alert}/>"Snag on this call"</small>
+    } else if not reach.can_make(check) {
       <small id="need-{check.name}"><Icon name={icons.lock}/>"Needs a technician"</small>
     }
   </button>

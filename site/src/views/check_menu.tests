@@ -28,6 +28,7 @@ test "pointing at a check moves no control, and its forecasts fit their tiles" {
       Case(:no_fill, :board),
       Case(:leak, :filter),
       Case(:wet_load, :pump, caller: :looks),
+      Case(:wet_load, :pump, snag: :open_filter),
     )
   )
   tab.resize(each(320, 370, 641, 961), 800)

@@ -1,8 +1,7 @@
 // Turns the coach on and off, and says what that means for this case.
-import ../rules/callers { Caller }
 import ../session
 
-pub view CoachSwitch(caller: Caller, was_coached: Bool) {
+pub view CoachSwitch(allows_visit: Bool, was_coached: Bool) {
   <div class="coach">
     <label>
       <input
@@ -13,13 +12,13 @@ pub view CoachSwitch(caller: Caller, was_coached: Bool) {
       />
       "Coach"
     </label>
-    <p id="coach-note">{note(session.has_coach, was_coached, caller)}</p>
+    <p id="coach-note">{note(session.has_coach, was_coached, allows_visit)}</p>
   </div>
 }
 
-table note(has_coach: Bool, was_coached: Bool, caller: Caller) -> Str {
-  true  | _     | _          => "Point at a check or choose a suspect for a forecast. To master a fault, switch this off first."
-  false | false | :has_meter => "You're on your own. Prove the fault, with no check wasted, to master it."
-  false | false | _          => "You're on your own. To master the fault, prove it with no wasted check or unjustified visit."
-  false | true  | _          => "The coach has helped on this case, so it can be proved but not mastered."
+table note(has_coach: Bool, was_coached: Bool, allows_visit: Bool) -> Str {
+  true  | _     | _     => "Point at a check or choose a suspect for a forecast. To master a fault, switch this off first."
+  false | false | false => "You're on your own. Prove the fault, with no check wasted, to master it."
+  false | false | true  => "You're on your own. To master the fault, prove it with no wasted check or unjustified visit."
+  false | true  | _     => "The coach has helped on this case, so it can be proved but not mastered."
 }

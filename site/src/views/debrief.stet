@@ -20,6 +20,7 @@ pub view Debrief(diagnosis: Diagnosis) {
       <Complaint
         symptom={diagnosis.case.symptom}
         caller={diagnosis.case.caller}
+        snag={diagnosis.case.snag}
         number={session.case_number}
       />
       <Machine tones={revealed(diagnosis.case)} symptom={diagnosis.case.symptom}/>

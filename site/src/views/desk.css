@@ -33,8 +33,9 @@
   scroll-margin-top: 10rem;
 }
 
-.caller #ability { font-size: 0.9rem; line-height: 1.2 }
+.caller :is(#ability, #snag) { font-size: 0.9rem; line-height: 1.2 }
 .caller #ability b { color: var(--suspect) }
+.caller #snag b { color: var(--broken) }
 .caller q { grid-column: 1 / -1; font: italic 1.45rem / 1.2 var(--font-quote); text-wrap: balance }
 
 @media (max-width: 60rem) {

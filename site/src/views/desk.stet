@@ -1,6 +1,7 @@
 // The frame that the screens share: a dark bench for the machine, and paperwork beside it.
 import avatar { Avatar }
 import ../rules/callers { Caller }
+import ../rules/checks { Check }
 import ../rules/faults { Symptom }
 
 const names: List<Text> = [
@@ -15,7 +16,7 @@ pub view Desk(bench: view(), children: view()) {
   </div>
 }
 
-pub view Complaint(symptom: Symptom, caller: Caller, number: Int, ...section) {
+pub view Complaint(symptom: Symptom, caller: Caller, snag: Check?, number: Int, ...section) {
   name = names[(number - 1) % names.size]
 
   <section class="caller" tabindex="-1" aria-label="The complaint" ...>
@@ -23,6 +24,9 @@ pub view Complaint(symptom: Symptom, caller: Caller, number: Int, ...section) {
     <div>
       <p class="eyebrow">"Case {number} · {name}"</p>
       <p id="ability">"This caller "<b>{caller.ability}</b></p>
+      if snag is some(check) {
+        <p id="snag">"Snag: can't do "<b>{check.label}</b>" on this call"</p>
+      }
     </div>
     <q>{symptom.complaint}</q>
   </section>
