@@ -2,6 +2,7 @@
 import test_tabs { BrowserTab, css }
 import ./page_helpers { open_case, send }
 import ./rules/cases { Case }
+import ./rules/checks { Check }
 
 with test_tabs
 
@@ -93,4 +94,60 @@ test "an unjustified visit is named beside whatever else stood in the way" {
     "Visit: Unjustified. The caller could still have proved the air tube, the pump filter, the drain pump, the drain hose and the control board.",
     "The unjustified visit stood in the way of mastery. To master this fault, prove it without {also}.",
   ]
+}
+
+const filter_snag = "Snag: They couldn't do “Open the filter” on this call."
+
+test "a visit that a snag has justified leads to mastery, and every debrief names the snag" {
+  tab = open_case(Case(:no_drain, :filter, caller: :looks, snag: :open_filter), has_coach: false)
+  expect press(tab, "Open the filter") == "----"
+  expect press(tab, "Water marks") == "In front, Sharp · 100"
+  tab.click(book)
+  expect tab.is_visible("Visit: Justified")
+  expect press(tab, "Open the filter") == "Clogged, Sharp · 100"
+  send(tab, :filter)
+  expect tab.is_visible("That's mastery: no coach, no check wasted, and a justified visit.")
+  expect tab.texts(css("#snag b, #what-snagged")) == ["Open the filter", filter_snag]
+  for control in ["Take the next call", "Progress", "Case 1"] { tab.click(control) }
+  expect tab.texts(css("#what-snagged")) == [filter_snag]
+  tab.click("The coach's route")
+  expect tab.texts(css(".stop"))
+    == ["Water marks In front", "Visit Justified", "Open the filter Clogged"]
+}
+
+test "with no snag, that visit is unjustified" {
+  tab = open_case(Case(:no_drain, :filter, caller: :looks), has_coach: false)
+  for control in ["Water marks", book] { tab.click(control) }
+  expect tab.is_visible("Visit: Unjustified")
+  send(tab, :filter)
+  expect not tab.has_text(css("main"), "Snag")
+}
+
+test "a snag doesn't justify a visit while the caller could still prove other faults" {
+  tab = open_case(Case(:no_drain, :filter, caller: :looks, snag: :open_filter), has_coach: false)
+  tab.click(book)
+  expect tab.is_visible("Visit: Unjustified")
+  expect press(tab, "Open the filter") == "Clogged, Narrow · 50"
+  send(tab, :filter)
+  expect verdict(tab) == [
+    "Proved",
+    "Visit: Unjustified. The caller could still have proved the drain pump, the drain hose and the control board.",
+    "The unjustified visit stood in the way of mastery.",
+  ]
+}
+
+test "a snag on the best check raises the score of the next best" {
+  (snag, score) = each<(Check?, Str)>((:water_marks, "Sharp · 100"), (none, "Narrow · 50"))
+  tab = open_case(Case(:no_drain, :filter, caller: :looks, snag: snag), has_coach: false)
+  expect press(tab, "Open the filter") == "Clogged, {score}"
+  send(tab, :filter)
+  expect verdict(tab) == ["Proved", "That's mastery: no coach, and no check wasted."]
+}
+
+test "a comment doesn't name the snagged check as a better one" {
+  (snag, better) = each<(Check?, Str)>((:lock_click, "Soap drawer"), (none, "Door click"))
+  tab = open_case(Case(:no_turn, :belt, caller: :runs_tests, snag: snag), has_coach: false)
+  expect press(tab, "Turn the drum") == "No drag, Fair · 63"
+  send(tab, :belt)
+  expect tab.texts(css(".comment"))[0].ends_with("“{better}” rules out more.")
 }

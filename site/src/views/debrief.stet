@@ -79,6 +79,9 @@ view Judgment(diagnosis: Diagnosis, children: view()) {
 
 view CallerAndVisit(case: Case) {
   <p id="who-called"><b>"Caller: "</b>"One who {case.caller.ability}."</p>
+  if case.snag is some(check) {
+    <p id="what-snagged"><b>"Snag: "</b>"They couldn't do “{check.label}” on this call."</p>
+  }
   if visit_of(case) is some(visit) {
     <p id="visit"><b>"Visit: {visit.judgment()}. "</b>{why_judged(visit)}</p>
   }

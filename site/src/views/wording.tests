@@ -36,3 +36,9 @@ test "the next step that a debrief suggests is a justified visit, or a check tha
   expect explanation(naming(:motor, Case(:no_turn, :motor, caller: :looks)))
     .ends_with("check was “Door click”.")
 }
+
+test "a debrief doesn't suggest the snagged check, unless a technician was there" {
+  case = Case(:no_turn, :motor, snag: :motor_volts)
+  expect explanation(naming(:motor, case)).ends_with("check was “Door click”.")
+  expect explanation(naming(:motor, visited(case, []))).ends_with("check was “Motor supply”.")
+}
