@@ -59,12 +59,13 @@ test "the suspects' numbers stay on the screen, and leave room for the words bes
   expect tab.bounding_boxes(css(".comment")).map(box => box.width >= 130.0) == [true, true]
 }
 
-// These have four checks, three and a visit, and six and a visit.
+// These have four checks, three and a visit, six and a visit, and seven and a visit.
 test "a phone shows the whole of the coach's longest route" {
   (case, size) = each(
     (Case(:stalls, :brushes), 4),
     (Case(:stalls, :door_lock, caller: :looks), 4),
     (Case(:stalls, :thermistor, caller: :looks), 7),
+    (Case(:stalls, :heater, caller: :looks, snag: :water_marks), 8),
   )
 
   tab = open_case(case)

@@ -70,9 +70,9 @@
   .short .lane:not(.stopped) .track { background-size: 100% 5px }
   .short .lane:not(.stopped) .track b, .short .finish { justify-self: end }
 
-  /* So do six checks and a visit, which is the coach's longest route, with their names on end. */
-  .crowded { --stop-width: 1.6rem }
-  .crowded .stops { line-height: 1.1; text-align: start }
+  /* So do seven checks and a visit, which is the coach's longest route, with their names on end. */
+  .crowded { --stop-width: 1.48rem }
+  .crowded .stops { line-height: 1; text-align: start }
 
   .crowded :is(.stop, .finish) {
     width: auto;

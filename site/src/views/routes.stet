@@ -49,8 +49,8 @@ view Route(case: Case) {
 
   <div
     class="route"
-    class.short={stops.size <= 7}
-    class.crowded={stops.size <= 7 and (stops.size > 4 or case.booked_after is not none)}
+    class.short={stops.size <= 8}
+    class.crowded={stops.size <= 8 and (stops.size > 4 or case.booked_after is not none)}
     style.--columns={stops.size + 1}
   >
     if case.booked_after is some(made) { <div class="visit-band" style.--column={made + 2}></div> }
