@@ -24,6 +24,7 @@ type Model {
   fault: Fault,
   has_coach: Bool,
   caller: Caller = :has_meter,
+  snag: Check? = none,
   made: List<Check> = [],
   crossed_off: Set<Fault> = Set(),
   chosen: Fault? = none,
@@ -51,7 +52,8 @@ table checks_done_by(caller: Caller) -> Int {
 }
 
 fn Model.on_offer(self) -> List<Check> {
-  if @visit is none { Check.all[..checks_done_by(@caller)] } else { Check.all }
+  if @visit is not none { return Check.all }
+  Check.all[..checks_done_by(@caller)].filter(check => check != @snag)
 }
 
 fn Model.can_book(self) -> Bool { @on_offer().size < 21 }
@@ -104,6 +106,7 @@ fn past_of(saved: Diagnosis) -> Past {
     fault: case.fault,
     has_coach: false,
     caller: case.caller,
+    snag: case.snag,
     was_helped: case.was_coached,
   }
 
@@ -226,6 +229,9 @@ fn expect_readings(tab: BrowserTab, model: Model) {
 
 fn expect_offer(tab: BrowserTab, model: Model) {
   expect tab.count(css(".check:not(.beyond)")) == model.on_offer().size
+  expect tab.texts(css("#snag b")).first() == model.snag?.label
+  expect tab.count(css(".snagged"))
+    == if model.snag is not none and model.visit is none { 1 } else { 0 }
   expect tab.is_visible("Book a technician") == model.can_book()
   expect tab.texts(css("#booking.badge")).first() == model.judgment().map(it => "Visit: {it}")
 }
@@ -236,7 +242,7 @@ fn expect_coach(tab: BrowserTab, model: Model) {
   note = match (model.has_coach, model.was_helped) {
     (true, _) => "Point at a check or choose a suspect for a forecast. To master a fault, switch this off first."
     (false, true) => "The coach has helped on this case, so it can be proved but not mastered."
-    _ if model.caller == :has_meter =>
+    _ if model.caller == :has_meter and model.snag is none =>
       "You're on your own. Prove the fault, with no check wasted, to master it."
     else =>
       "You're on your own. To master the fault, prove it with no wasted check or unjustified visit."
@@ -267,6 +273,8 @@ fn expect_verdict(tab: BrowserTab, model: Model, sent: Fault) {
   expect tab.texts(css(".steps .score")).map(it => it.cut_last(' ').1?.to_int())
     == model.scores.map(it => some(it))
   expect_visit(tab, model)
+  expect tab.texts(css("#what-snagged")).first()
+    == model.snag.map(it => "Snag: They couldn't do “{it.label}” on this call.")
 
   consequence = match (is_right, is_settled, model.was_helped, model.has_wasted) {
     (false, _, _, _) => "The caller gets the wrong spare, and this fault will be back."
@@ -314,7 +322,7 @@ fn play_moves(tab: BrowserTab, edit model: Model, moves: [Move]) {
 
 fn play_case(take model: Model, moves: [Move], sent: Fault, cases_before: Int = 0) {
   history = long_history(cases_before)
-  case = Case(model.symptom, model.fault, caller: model.caller)
+  case = Case(model.symptom, model.fault, caller: model.caller, snag: model.snag)
   tab = open_case(case, history: history, has_coach: model.has_coach)
   play_moves(tab, edit model, moves)
   send(tab, sent)
@@ -352,6 +360,27 @@ test "random moves leave the page agreeing with the model" {
   play_case(model, moves, pick_cause(symptom, rng.below(Fault.all.size)))
 }
 
+// The snag is on the check that the coach would have opened with, and is pressed early and late.
+test "random moves around a snag leave the page agreeing with the model" {
+  set_time_limit(120s)
+  seed = each(0..24)
+  var rng = random.new(100 + seed)
+  symptom = Symptom.all[seed % Symptom.all.size]
+  var model = Model {
+    symptom,
+    fault: pick_cause(symptom, rng.below(Fault.all.size)),
+    has_coach: rng.chance(0.5),
+    caller: Caller.all[seed % Caller.all.size],
+  }
+
+  snag = model.best()
+  model.snag = snag
+  var moves = List.filled_by(7, _ => random_move(edit rng))
+  moves.insert(rng.below(3), :make(snag))
+  moves.push(:make(snag))
+  play_case(model, moves, pick_cause(symptom, rng.below(Fault.all.size)))
+}
+
 // Random moves seldom settle a case without waste, so this one makes each check that's of use.
 test "every case can be mastered on the page" {
   set_time_limit(120s)
@@ -374,11 +403,19 @@ test "every case can be mastered on the page" {
 
 test "taking the model's advice is mastery on the page, and is the coach's route there" {
   set_time_limit(120s)
-  caller = each(Caller.looks, Caller.runs_tests)
+  (caller, has_snag) = each(
+    (Caller.looks, false),
+    (Caller.runs_tests, false),
+    (Caller.looks, true),
+    (Caller.runs_tests, true),
+    (Caller.has_meter, true),
+  )
+
   fault = Fault.all[each(0..Fault.all.size)]
   symptom = Symptom.all.last_where(it => can_cause(it, fault)) else panic("it causes nothing")
   var model = Model { symptom, fault, caller, has_coach: false }
-  tab = open_case(Case(symptom, fault, caller: caller), has_coach: false)
+  if has_snag { model.snag = model.best() }
+  tab = open_case(Case(symptom, fault, caller: caller, snag: model.snag), has_coach: false)
   while model.fitting().size > 1 { model.play(tab, model.advice()) }
   send(tab, fault)
   expect_verdict(tab, model, fault)
@@ -506,6 +543,7 @@ fn play_dealt_case(tab: BrowserTab, edit rng: Rng) -> Past {
     fault: dealt.fault,
     has_coach: drill.has_coach,
     caller: dealt.caller,
+    snag: dealt.snag,
   }
 
   play_moves(tab, edit model, [random_move(edit rng)])
