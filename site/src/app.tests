@@ -1,6 +1,5 @@
 import test_tabs { css, open_tab, role }
-import ./page_helpers { four_cases, open_case, open_saved, saved_drill, send }
-import ./rules/callers { Caller }
+import ./page_helpers { four_cases, make_any_check, open_case, open_saved, saved_drill, send }
 import ./rules/cases { Case }
 import ./rules/checks { Check }
 import ./rules/diagnoses { Diagnosis }
@@ -59,10 +58,11 @@ test "a reload keeps the very first case, and then its readings" {
   dealt = tab.stored(:local, "drill")
   tab.reload()
   expect dealt is not none and tab.stored(:local, "drill") == dealt
-  tab.click("Door click")
-  before = tab.texts(css("#ability, .suspect, .check"))
+  _ = make_any_check(tab)
+  before = tab.texts(css("#ability, #snag, .suspect, .check"))
   tab.reload()
-  expect tab.texts(css("#ability, .suspect, .check")) == before and tab.count(css(".made")) == 1
+  expect tab.texts(css("#ability, #snag, .suspect, .check")) == before
+    and tab.count(css(".made")) == 1
 }
 
 test "two tabs work on the same case, and a choice doesn't carry over to the next" {
@@ -123,7 +123,12 @@ test "every screen fits a small phone, even after every check" {
 
 test "random presses never break the page" {
   set_time_limit(120s)
-  case = Case(:leak, :filter, caller: each(Caller.has_meter, Caller.looks))
+  case = each(
+    Case(:leak, :filter),
+    Case(:leak, :filter, caller: :looks),
+    Case(:leak, :filter, snag: :water_marks),
+  )
+
   open_case(case, history: four_cases()).run_random_steps(150)
 }
 
@@ -193,6 +198,28 @@ test "a new drill and a next call may each have any caller, who outlasts a reloa
   })
 
   expect Set.of(shown) == Set.of(["can look and listen", "can run tests", "has a meter"])
+}
+
+test "a new drill and a next call may each have a snag or none, which outlasts a reload" {
+  set_time_limit(120s)
+  is_first = each(true, false)
+  tab = open_tab("/")
+  shown = List.filled_by(15, _ => {
+    if is_first {
+      tab.store(:local, "drill", none)
+    } else {
+      tab.click(css("li:first-child > .suspect"))
+      tab.click(css(".dispatch button"))
+      tab.click("Take the next call")
+    }
+
+    snag = tab.texts(css("#snag b"))
+    tab.reload()
+    expect tab.texts(css(".snagged")) == snag.map(label => "{label} Snag on this call")
+    snag.join("")
+  })
+
+  expect shown.has("") and Set.of(shown).size >= 3
 }
 
 // The page saved this when "Never finishes" listed eight suspects, and called it mastery.

@@ -1,6 +1,6 @@
 // Opens the page on a drill that a test has chosen.
 import json
-import test_tabs { BrowserTab, open_blank_tab }
+import test_tabs { BrowserTab, css, open_blank_tab }
 import ./rules/cases { Case }
 import ./rules/checks { Check }
 import ./rules/diagnoses { Diagnosis }
@@ -25,6 +25,14 @@ pub fn open_case(case: Case, history: List<Diagnosis> = [], has_coach: Bool = tr
 pub fn send(tab: BrowserTab, part: Fault) {
   tab.click(part.part)
   tab.click("Send {part.noun()}")
+}
+
+// For a case that was dealt at random, whose caller and snag decide what's on offer. Returns the
+// label of the check that was made.
+pub fn make_any_check(tab: BrowserTab) -> Text {
+  label = tab.texts(css(".check:not(.beyond, .made)"))[0]
+  tab.click(label)
+  label
 }
 
 // A mastery, a wasteful proof, a lucky guess and a wrong one. Their checks score 50; 0, 50 and 0;

@@ -1,7 +1,9 @@
 // A tab is stale when another has saved a drill that it hasn't yet heard of.
 import json
 import test_tabs { BrowserTab, css, open_blank_tab, open_tab, role }
-import ./page_helpers { four_cases, long_history, open_case, open_saved, saved_drill, send }
+import ./page_helpers {
+  four_cases, long_history, make_any_check, open_case, open_saved, saved_drill, send,
+}
 import ./rules/cases { Case }
 import ./rules/faults { Symptom }
 import ./rules/samples { checked, visited }
@@ -217,7 +219,7 @@ test "tabs that all hear of a clearing end up on the one case that's saved" {
   tabs[0].store(:local, "drill", none)
   complaint = stored_drill(tabs[0])?.open?.symptom.complaint else "nothing is saved"
   for tab in tabs { expect tab.texts(css("q")) == [complaint] }
-  tabs[1].click("Door click")
+  _ = make_any_check(tabs[1])
   for tab in tabs { expect tab.count(css(".made")) == 1 }
 }
 
@@ -227,9 +229,9 @@ test "a first case that can't be saved keeps its complaint" {
   tab.set_storage_full(true)
   tab.visit("/")
   complaint = tab.texts(css("q"))
-  for made, check in ["Door click", "Water marks", "Soap drawer"] {
-    tab.click(check)
-    expect tab.texts(css("q")) == complaint and tab.count(css(".made")) == made + 1
+  for made in 1..=3 {
+    _ = make_any_check(tab)
+    expect tab.texts(css("q")) == complaint and tab.count(css(".made")) == made
   }
 }
 
@@ -237,7 +239,7 @@ test "a first case that can't be saved keeps its complaint" {
 test "a drill that can't be read is left alone until the first press, and is then set aside" {
   tab = open_saved("not JSON")
   expect tab.stored(:local, "drill") == "not JSON"
-  tab.click("Door click")
-  expect stored_drill(tab)?.open?.checks == [:lock_click]
+  label = make_any_check(tab)
+  expect stored_drill(tab)?.open?.checks == Check.all.filter(check => check.label == label)
   expect tab.stored(:local, "drill.unread") == "not JSON"
 }

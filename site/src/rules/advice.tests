@@ -2,6 +2,7 @@ import ./callers { Caller }
 import ./faults { Symptom }
 import ./progress { standing_after }
 import ./samples { checked, naming, visited }
+import ./snags { possible_snags }
 import ./steps { average_points, steps_of, worked_example }
 
 test "the coach's route depends on the caller" {
@@ -55,4 +56,18 @@ test "the coach's route goes around the snag, or books a visit for it" {
   example = worked_example(case)
   expect example.checks == route and example.booked_after == booked_after
   expect example.snag == case.snag
+}
+
+test "whatever the snag, the coach's route masters every case with full marks" {
+  set_time_limit(120s)
+  (caller, longest) = each<(Caller, Int)>((:looks, 7), (:runs_tests, 7), (:has_meter, 6))
+  symptom = Symptom.all[each(0..Symptom.all.size)]
+  for snag in possible_snags(symptom, caller) {
+    for fault in symptom.suspects() {
+      example = worked_example(Case(symptom, fault, caller: caller, snag: snag))
+      expect example.snag == snag and example.checks.size <= longest
+      expect standing_after(naming(fault, example)) == :mastered
+      expect average_points(steps_of(example)) == 100
+    }
+  }
 }

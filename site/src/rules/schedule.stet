@@ -6,6 +6,7 @@ import ./diagnoses { Diagnosis }
 import ./faults { Fault, Symptom, can_cause }
 import ./progress { Standing, favorite, last_met, misjudged, standing_of }
 import ./purposes { Purpose }
+import ./snags { snag_of }
 
 // A fault stays away for this many cases, so that it can't be named from memory.
 const rest_length = 2
@@ -166,6 +167,9 @@ pub fn deal(history: [Diagnosis], seed: Int) -> Case {
   claim has_true_reason(result, history)
   claim result.caller == caller_of(seed) and result.booked_after is none
 
+  // The snag goes by nothing that she can't see, but a draw of its own.
+  claim result.snag == snag_of(result.symptom, result.caller, seed)
+
   // Neither of the last two answers is the next one.
   claim if history.size >= 2 { result.fault != history[history.size - 2].case.fault }
   claim if history.last() is some(past) { result.fault != past.case.fault }
@@ -176,5 +180,6 @@ pub fn deal(history: [Diagnosis], seed: Int) -> Case {
   weights = choices.map(((symptom, fault)) => worth(symptom, fault, history))
   var rng = random.stream(seed, 1)
   (symptom, fault) = choices[holder_of(rng.below(weights.sum()), weights)]
-  Case(symptom, fault, purpose: purpose, caller: caller_of(seed))
+  caller = caller_of(seed)
+  Case(symptom, fault, purpose: purpose, caller: caller, snag: snag_of(symptom, caller, seed))
 }

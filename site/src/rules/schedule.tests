@@ -1,4 +1,5 @@
 import ./samples { after_a_wrong_pump, guessed, naming, solved }
+import ./snags { possible_snags }
 import ./steps { worked_example }
 
 // The first case of this kind that's dealt from this seed onward.
@@ -166,6 +167,92 @@ test "each caller comes a third of the time in a first case, whatever its compla
 
   for it in Fault.all {
     expect has_each_caller_equally(dealt.filter(case => case.fault == it))
+  }
+}
+
+// The count may be off by four standard deviations.
+fn has_snags_in_half(dealt: [Case]) -> Bool {
+  dealt.size >= 100
+    and (2 * dealt.count(case => case.snag is not none) - dealt.size).pow(2) <= 16 * dealt.size
+}
+
+test "half of all cases have a snag, for each caller and each kind of case" {
+  dealt = deal_many(after_a_wrong_pump())
+  expect has_snags_in_half(dealt)
+  for purpose in [Purpose.review(:filter), :lookalike(:pump), :practice] {
+    of_this_kind = dealt.filter(case => case.purpose == purpose)
+    expect has_snags_in_half(of_this_kind)
+    for it in Caller.all {
+      expect has_snags_in_half(of_this_kind.filter(case => case.caller == it))
+    }
+  }
+}
+
+test "half of all first cases have a snag, whatever the caller, the complaint or the fault" {
+  set_time_limit(120s)
+  dealt = List.filled_by(4500, seed => deal([], seed))
+  expect has_snags_in_half(dealt)
+  for it in Caller.all {
+    expect has_snags_in_half(dealt.filter(case => case.caller == it))
+  }
+
+  for it in Symptom.all {
+    expect has_snags_in_half(dealt.filter(case => case.symptom == it))
+  }
+
+  for it in Fault.all {
+    expect has_snags_in_half(dealt.filter(case => case.fault == it))
+  }
+}
+
+test "each complaint and caller meets every snag that it can have, which is three or more" {
+  set_time_limit(120s)
+  history = after_a_wrong_pump()
+  dealt = List.filled_by(12_000, seed => deal(history, seed))
+  for symptom in Symptom.all {
+    for caller in Caller.all {
+      met = dealt
+        .filter(it => it.symptom == symptom and it.caller == caller)
+        .filter_map(it => it.snag)
+      expect Set.of(met) == Set.of(possible_snags(symptom, caller)) and Set.of(met).size >= 3
+    }
+  }
+}
+
+// Pearson's test of whether the snags are spread evenly over their checks, in cases that share
+// something hidden. It allows the statistic five standard deviations.
+fn has_even_snags(dealt: [Case]) -> Bool {
+  var statistic = 0.0, freedom = 0.0
+  for symptom in Symptom.all {
+    for caller in Caller.all {
+      met = dealt
+        .filter(it => it.symptom == symptom and it.caller == caller)
+        .filter_map(it => it.snag)
+      if met.is_empty() { continue }
+      choices = possible_snags(symptom, caller)
+      expected = F64(met.size) / F64(choices.size)
+      for check in choices {
+        gap = F64(met.count(it => it == check)) - expected
+        statistic += gap * gap / expected
+      }
+
+      freedom += F64(choices.size - 1)
+    }
+  }
+
+  freedom > 0.0 and statistic <= freedom + 5.0 * (2.0 * freedom).sqrt()
+}
+
+test "which check is snagged says nothing of the hidden fault, or of why the case was dealt" {
+  set_time_limit(120s)
+  history = after_a_wrong_pump()
+  dealt = List.filled_by(12_000, seed => deal(history, seed))
+  for purpose in [Purpose.review(:filter), :lookalike(:pump), :practice] {
+    expect has_even_snags(dealt.filter(case => case.purpose == purpose))
+  }
+
+  for it in Fault.all.filter(fault => not is_resting(fault, history)) {
+    expect has_even_snags(dealt.filter(case => case.fault == it))
   }
 }
 

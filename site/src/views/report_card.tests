@@ -1,5 +1,5 @@
 import test_tabs { css, open_tab }
-import ../page_helpers { four_cases, open_case, three_motor_calls }
+import ../page_helpers { four_cases, make_any_check, open_case, three_motor_calls }
 import ../rules/cases { Case }
 import ../rules/samples { guessed, solved, visited }
 
@@ -44,7 +44,7 @@ test "the count in the heading is of mastered faults alone" {
 
 test "a newcomer's report is empty, and visiting it leaves her case as it was" {
   tab = open_tab("/")
-  tab.click("Door click")
+  _ = make_any_check(tab)
   tab.click("Progress")
   expect tab.texts(css(".figures dd")) == ["0", "0", "0", "0 of 0", "–", "0", "0"]
   expect tab.count(css("#favorite b, #coming-back b")) == 0
