@@ -78,6 +78,21 @@ view Instructions() {
         "It's justified if the caller's checks could tell none of the faults that still fit from "
         "all the others. Once only one fits, it's unjustified."
       </p>
+      <p>
+        <b>"Expect a snag"</b>
+        "On half of all calls, the caller can't do one of their own checks. It's named from the "
+        "start, and says nothing about the fault."
+      </p>
+      <p>
+        <b>"Find another way"</b>
+        "A snagged check keeps its forecast, but gives no reading. Scores, the coach and the "
+        "judgment of a visit all leave it out of the caller's checks."
+      </p>
+      <p>
+        <b>"If there's no other way"</b>
+        "A technician can do the snagged check, so you can book one even for a caller who has a "
+        "meter. That visit has to be justified too."
+      </p>
     </div>
   </section>
 }

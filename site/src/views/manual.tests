@@ -45,11 +45,17 @@ test "the manual says how each check is made, and what's normal" {
     == ["can look and listen", "can run tests", "has a meter"].map(it => Set.of(["{it}"]))
 }
 
-test "the manual explains callers and visits" {
+test "the manual explains callers, visits and snags" {
   tab = open_case(checked(:no_drain, :pump, []))
   tab.click("Manual")
-  expect tab.texts(css(".instructions b"))[3..]
-    == ["Know your caller", "Book a technician", "Justify the visit"]
+  expect tab.texts(css(".instructions b"))[3..] == [
+    "Know your caller",
+    "Book a technician",
+    "Justify the visit",
+    "Expect a snag",
+    "Find another way",
+    "If there's no other way",
+  ]
   expect tab.has_text(css(".instructions"), "no check wasted and no unjustified visit")
 }
 
