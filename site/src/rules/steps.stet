@@ -84,8 +84,12 @@ pub fn average_points(steps: [Step]) -> Int? {
 
 // The same case, as it goes for someone who always follows the coach.
 pub fn worked_example(case: Case) -> Case {
+  claim result.caller == case.caller and result.snag == case.snag
+
   var example = Case(case.symptom, case.fault, caller: case.caller, snag: case.snag)
   while advice_for(example) is some(advice) {
+    invariant example.caller == case.caller and example.snag == case.snag
+
     match advice {
       :make(check) => example.make(check)
       :book_visit => example.book_visit()
