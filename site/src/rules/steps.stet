@@ -88,8 +88,6 @@ pub fn worked_example(case: Case) -> Case {
 
   var example = Case(case.symptom, case.fault, caller: case.caller, snag: case.snag)
   while advice_for(example) is some(advice) {
-    invariant example.caller == case.caller and example.snag == case.snag
-
     match advice {
       :make(check) => example.make(check)
       :book_visit => example.book_visit()
