@@ -91,13 +91,14 @@ test "no screen gives away a fault that the readings haven't" {
 // Between them, the four cases have every purpose and two faults, which read alike on these checks.
 test "no screen shows why a case was dealt or what it hides, early in a drill or late" {
   set_time_limit(120s)
-  history = long_history(each(0, 1000)) + after_a_wrong_pump()
+  (cases_before, snag) = each<(Int, Check?)>((0, none), (1000, none), (0, :open_filter))
+  history = long_history(cases_before) + after_a_wrong_pump()
   controls = ["Where next?", "Pump sound", "Pump filter", "Coach", "Progress", "Manual"]
   cases = [
-    Case(:no_drain, :pump),
-    Case(:no_drain, :filter),
-    Case(:no_drain, :filter, purpose: :review(:filter)),
-    Case(:no_drain, :filter, purpose: :lookalike(:pump)),
+    Case(:no_drain, :pump, snag: snag),
+    Case(:no_drain, :filter, snag: snag),
+    Case(:no_drain, :filter, purpose: :review(:filter), snag: snag),
+    Case(:no_drain, :filter, purpose: :lookalike(:pump), snag: snag),
   ]
   looks = cases.map(case => {
     tab = open_case(case, history: history)
