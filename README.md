@@ -2,8 +2,8 @@
 
 A fault finding drill for appliance support staff. A caller's washing machine has one hidden fault,
 out of 19. You choose among 21 checks until only one fault fits, and then send the part. Most callers
-can't do every check, so you also decide whether to book a technician. The machine is invented and
-simplified, so don't repair a real one by it.
+can't do every check, and half of all calls have a snag, so you also decide whether to book a
+technician. The machine is invented and simplified, so don't repair a real one by it.
 
 It's a page with no server, written in Stet. **Stet's pages are experimental,** and this one has
 been tried only in Chromium.
@@ -29,8 +29,9 @@ been tried only in Chromium.
 Everything is saved in this browser. That includes the hidden fault, which anyone can find with the
 browser's tools, so this is practice and not an exam. There's no export. A browser that's killed can
 lose the last presses, and a drill that can't be read starts over, with its old text kept in storage
-as "drill.unread". A page from before there were callers drops every caller and visit when it saves,
-so reload any tab that still has one.
+as "drill.unread". A page from before there were snags drops every snag when it saves, and can't read
+a drill in which a caller with a meter had a visit. An older one drops every caller and visit too. So
+don't roll back, and reload any tab that still has an earlier page.
 
 ## Callers and visits
 
@@ -104,23 +105,26 @@ to panic. The other claims hold for every call that returns.
 |-|-|
 | The complaint and every reading agree with the one hidden fault, by the machine's tables. | cases.stet |
 | Those tables agree with a separate model of how the machine works, in mechanism.stet. Every reading is the model's, "normal" is what a healthy machine reads, and a complaint lists exactly the faults that would cause it. | checks.stet, faults.stet |
-| No move changes a case's fault, its caller or the reason that it was dealt for, moves or undoes a visit, ends a case except by judging it, or rewrites a past case. | cases.stet, drill.stet |
+| No move changes a case's fault, its caller, its snag or the reason that it was dealt for, moves or undoes a visit, ends a case except by judging it, or rewrites a past case. | cases.stet, drill.stet |
 | The faults that still fit are exactly those that are listed for the complaint and give every reading, and the hidden one is always among them. | cases.stet |
 | While another fault fits, a check that you haven't made tells it from the hidden one. It's on offer, or you can book a technician, who puts every check on offer. | cases.stet |
-| No reading comes from a check that's beyond the caller, unless a technician was booked before it. Pressing such a check changes nothing. Which checks each caller can do is only tested. | cases.stet, drill.stet |
-| A visit is judged on the faults that fit the readings before it, and is justified exactly when the caller's checks could tell none of them from all the others. | visits.stet |
-| A visit is justified only when, in the model of the machine, the caller could not have told the hidden fault from every other cause of the complaint. | visits.stet |
+| No reading comes from a check that's snagged or beyond the caller, unless a technician was booked before it. Pressing such a check changes nothing. Which checks each caller can do is only tested. | cases.stet, drill.stet |
+| A technician can be booked exactly when some check isn't on offer. | cases.stet |
+| A visit is judged on the faults that fit the readings before it, and is justified exactly when the caller's checks, less any snag, could tell none of them from all the others. | visits.stet |
+| A visit is justified only when, in the model of the machine, the caller could not have told the hidden fault from every other cause of the complaint on that call. | visits.stet |
 | Until the fault is proved, the coach has advice. It's a visit exactly when one can be booked and would be justified. Otherwise it's a check that's on offer, scores 100 and rules something out. How ties are broken is only tested. | advice.stet |
 | The part that's judged is the part that you sent, on the case as you left it. Pencil marks add no check and don't affect the verdict. | drill.stet, diagnoses.stet |
 | A diagnosis is proved exactly when it's right and nothing else fits, and premature exactly when more than one fault fits. | diagnoses.stet |
 | A case is proved only when no other fault in the model of the machine could give its complaint and all of its readings. | diagnoses.stet |
 | A fault is mastered exactly when its latest case was proved with no help, no wasted check and no unjustified visit. A right guess or a wrong part leaves it misjudged. | progress.stet |
 | Help is a hint, a check on offer that's pressed with the coach on, or switching the coach on after a check. Nothing else counts, and it can't be undone. | drill.stet |
-| A check's score is its share of that of the best check then on offer, rounded up, and is rated as above. A later visit doesn't change what was on offer. | scoring.stet, steps.stet |
+| A check's score is its share of that of the best check then on offer, rounded up, and is rated as above. That leaves out the snag until a visit, and a later visit doesn't change what was on offer. | scoring.stet, steps.stet |
 | A check is rated wasted exactly when it ruled out nothing. Then it had only one reading to give, so bad luck is never flagged. | steps.stet |
 | Your favorite is the part sent most often without proof in the last 12 cases, and of equals the one last sent so. You have none exactly when all of those cases were proved. | progress.stet |
 | Whatever your history, there's a next case to deal, and it hides neither of the last two faults. | schedule.stet |
 | A case's kind and its caller are drawn without looking at your history. A review is dealt exactly when it's drawn and a misjudged fault has had its rest, and a lookalike exactly when it's drawn and you have a favorite. The chances of the draws are only tested. | schedule.stet |
+| A case's snag is drawn from its complaint, its caller and the random seed alone, and whether it has one from the seed alone. It's a check that the caller could otherwise do, and that tells two causes of the complaint apart. The chances, and that they're independent of the other draws, are only tested. | snags.stet, schedule.stet |
+| The coach's route has the case's own caller and snag. | steps.stet |
 | The reason that a case is dealt with is true. A review hides the rested, misjudged fault that had waited longest, and a lookalike has a complaint of your favorite's with a different cause. | schedule.stet, drill.stet |
 | Whatever your history, every complaint has more than one fault in the draw for practice. That the draw reaches them is only tested. | schedule.stet |
 
@@ -136,25 +140,30 @@ hint when that's refused is only tested.
 - That mechanism.stet follows the faults' descriptions. It was written by hand, and adds a few facts
   of its own, such as where each leak comes out. A test holds the opening words of each description
   beside its complaints and readings.
-- Average scores, and that the coach's route masters each of the 70 cases with each caller. It takes
-  six checks at most, or four if the caller can run tests or has a meter.
+- Average scores, and that the coach's route masters each of the 70 cases with each caller and each
+  snag. With no snag it takes six checks at most, or four if the caller can run tests or has a meter.
+  With one it takes seven at most, or six if the caller has a meter.
 - That the three callers come equally often, whatever the kind of case, the complaint or the fault.
+- That half of all cases have a snag, whatever the caller, the kind of case, the complaint or the
+  fault. Each complaint and caller meets three or more, evenly whatever is hidden and why.
 - That the three kinds of case come equally often, the odds of each fault, and that a misjudged fault
   is back within 19 reviews. Reviews come by chance, so no number of cases is sure to bring it back.
 - All that the page shows, and that its controls call the right rules:
   - Every case is mastered on the page with a meter, and every fault with each of the other callers.
-    Random moves are compared with a plain model, which has its own scores, visits and advice.
+    So is every fault with each caller and a snag on the best first check. Random moves are compared
+    with a plain model, which has its own scores, snags, visits and advice.
   - Each kind of help, a waste, a guess and a visit are tried after 30 and 1,000 cases. Drills are
     played for 14 cases from 1, 15 and 1,000, beside a model of the reasons, the favorite, the visits
     and what's coming back.
   - For two of the complaints, faults that have read alike look alike on every screen. One pair is
     also tried late in a drill.
-  - A review, a lookalike and practice look alike on every screen until the part is sent.
+  - A review, a lookalike and practice look alike on every screen until the part is sent, with a
+    snag or without.
   - With the coach off, the controls look alike whether or not a visit would be justified.
   - Pointing at a check moves no control, and nor does booking a technician, at widths from 320 pixels.
-  - With 15 suspects, a laptop shows every suspect, every check and "Book a technician" at once. The
-    tiles, the pins and the coach's longest route fit a phone of 375 pixels, where a longer route
-    scrolls sideways.
+  - With 15 suspects and a snag, a laptop shows every suspect, every check and "Book a technician" at
+    once. The tiles, the pins and the coach's longest route fit a phone of 375 pixels, where a longer
+    route scrolls sideways.
   - Each control that changes the drill is pressed from a stale tab.
   - Other tests read back the lists, figures, chart and drawing, and try reloads, double clicks, full,
     cleared or damaged storage, drills saved by earlier pages, a small phone and a history of 1,000
