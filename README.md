@@ -99,41 +99,62 @@ don't roll back, and reload any tab that still has an earlier page.
 ## What's proved
 
 These are claims on the rules in site/src/rules. Dealing a case and scoring a check are proved never
-to panic. The other claims hold for every call that returns.
+to crash. The other claims say nothing of a press that crashes or hangs.
 
-| Rule | Where |
+Four things that these rules rely on are only tested:
+
+- **The page:** that each control calls the right rule and shows its answer. That includes the number
+  beside a check's rating, the averages and the count of mastered faults.
+- **Saving:** that a reload brings back the same drill, with the same hidden fault and snag.
+- **The callers:** which checks each of them can do.
+- **Chance:** the odds of each draw, and that one draw gives no clue to another. So it isn't proved
+  that a caller or a snag tells you nothing of the hidden fault, or of why the case was dealt.
+
+| A case | Where |
 |-|-|
 | The complaint and every reading agree with the one hidden fault, by the machine's tables. | cases.stet |
 | Those tables agree with a separate model of how the machine works, in mechanism.stet. Every reading is the model's, "normal" is what a healthy machine reads, and a complaint lists exactly the faults that would cause it. | checks.stet, faults.stet |
-| No move changes a case's fault, its caller, its snag or the reason that it was dealt for, moves or undoes a visit, ends a case except by judging it, or rewrites a past case. | cases.stet, drill.stet |
-| The faults that still fit are exactly those that are listed for the complaint and give every reading, and the hidden one is always among them. | cases.stet |
-| While another fault fits, a check that you haven't made tells it from the hidden one. It's on offer, or you can book a technician, who puts every check on offer. | cases.stet |
-| No reading comes from a check that's snagged or beyond the caller, unless a technician was booked before it. Pressing such a check changes nothing. Which checks each caller can do is only tested. | cases.stet, drill.stet |
-| A technician can be booked exactly when some check isn't on offer. | cases.stet |
-| A visit is judged on the faults that fit the readings before it, and is justified exactly when the caller's checks, less any snag, could tell none of them from all the others. | visits.stet |
-| A visit is justified only when, in the model of the machine, the caller could not have told the hidden fault from every other cause of the complaint on that call. | visits.stet |
-| Until the fault is proved, the coach has advice. It's a visit exactly when one can be booked and would be justified. Otherwise it's a check that's on offer, scores 100 and rules something out. How ties are broken is only tested. | advice.stet |
-| The part that's judged is the part that you sent, on the case as you left it. Pencil marks add no check and don't affect the verdict. | drill.stet, diagnoses.stet |
-| A diagnosis is proved exactly when it's right and nothing else fits, and premature exactly when more than one fault fits. | diagnoses.stet |
-| A case is proved only when no other fault in the model of the machine could give its complaint and all of its readings. | diagnoses.stet |
-| A fault is mastered exactly when its latest case was proved with no help, no wasted check and no unjustified visit. A right guess or a wrong part leaves it misjudged. | progress.stet |
-| Help is a hint, a check on offer that's pressed with the coach on, or switching the coach on after a check. Nothing else counts, and it can't be undone. | drill.stet |
-| A check's score is its share of that of the best check then on offer, rounded up, and is rated as above. That leaves out the snag until a visit, and a later visit doesn't change what was on offer. | scoring.stet, steps.stet |
-| A check is rated wasted exactly when it ruled out nothing. Then it had only one reading to give, so bad luck is never flagged. | steps.stet |
-| Your favorite is the part sent most often without proof in the last 12 cases, and of equals the one last sent so. You have none exactly when all of those cases were proved. | progress.stet |
-| Whatever your history, there's a next case to deal, and it hides neither of the last two faults. | schedule.stet |
-| A case's kind and its caller are drawn without looking at your history. A review is dealt exactly when it's drawn and a misjudged fault has had its rest, and a lookalike exactly when it's drawn and you have a favorite. The chances of the draws are only tested. | schedule.stet |
-| A case's snag is drawn from its complaint, its caller and the random seed alone, and whether it has one from the seed alone. It's a check that the caller could otherwise do, and that tells two causes of the complaint apart. The chances, and that they're independent of the other draws, are only tested. | snags.stet, schedule.stet |
-| The coach's route has the case's own caller and snag. | steps.stet |
-| The reason that a case is dealt with is true. A review hides the rested, misjudged fault that had waited longest, and a lookalike has a complaint of your favorite's with a different cause. | schedule.stet, drill.stet |
-| Whatever your history, every complaint has more than one fault in the draw for practice. That the draw reaches them is only tested. | schedule.stet |
+| A case keeps its fault, caller, snag and reason for being dealt. A visit can't be undone or moved. Short of starting over, a case ends only by being judged, and never changes afterward. | cases.stet, drill.stet |
+| The faults that still fit are exactly those that are listed for the complaint and give every reading. The hidden one is always among them. | cases.stet |
+| While another fault fits, a check that you haven't made tells it from the hidden one. That check is on offer, or will be if you book a technician. | cases.stet |
+| No reading comes from a check that's snagged or beyond the caller, unless a technician was booked before it. Pressing such a check changes nothing. | cases.stet, drill.stet |
 
-Three claims in site/src/app.stet cover every control, and rest on Stet's experimental model of a page.
-"Start over" acts only after you confirm it. Apart from that and the first case, nothing deals a new
-drill, and every save goes through the one function that looks for a stale tab. That it then ignores
-the press is only tested, as is that a first case is saved only when there's no drill to replace.
-One in views/call.stet says that "Where next?" always asks to be counted as help. That it gives no
-hint when that's refused is only tested.
+| Visits and the coach | Where |
+|-|-|
+| You can book a technician exactly when some check isn't on offer, and then every check is. | cases.stet |
+| A visit is judged on the faults that still fit when it was booked. It's justified exactly when the caller's checks, less any snag, could tell none of them from all the others. | visits.stet |
+| A visit is never justified if the caller could have proved the hidden fault on that call, by the model of the machine. | visits.stet |
+| Until the fault is proved, the coach has advice. It's a visit exactly when one can be booked and would be justified. Otherwise it's a check that's on offer, scores 100 and rules something out. How ties are broken is only tested. | advice.stet |
+| The coach's route in a debrief has the case's own caller and snag. That it has the same complaint and fault, follows the advice and ends in a proof is only tested. | steps.stet |
+
+| Scores and verdicts | Where |
+|-|-|
+| A check is scored and rated as above, against the best check that was on offer when you chose it. Scores are rounded up. A snagged check doesn't count as the best until a visit, and a visit changes no earlier score. | scoring.stet, steps.stet |
+| A check is rated wasted exactly when it ruled out nothing. Every suspect that was left would then have read the same, so bad luck is never flagged. | steps.stet |
+| The part that's judged is the part that you sent, on the case as you left it. Crossing off suspects yourself doesn't affect the verdict. | drill.stet, diagnoses.stet |
+| A diagnosis is proved exactly when it's right and nothing else fits, and premature exactly when more than one fault fits. | diagnoses.stet |
+| A diagnosis is never called proved while another fault in the model of the machine could give the same complaint and readings. | diagnoses.stet |
+| A fault is mastered exactly when its latest case was proved with no help, no wasted check and no unjustified visit. A right guess or a wrong part leaves it misjudged. | progress.stet |
+| Help is taking a hint, pressing a check that's on offer with the coach on, or switching the coach on after a check. Nothing else counts, and it can't be undone. | drill.stet |
+| Your favorite is the part that you sent most often without proof in the last 12 cases. In a tie, it's the one that you last sent without proof. You have none exactly when all of those cases were proved. | progress.stet |
+
+| The next case | Where |
+|-|-|
+| Whatever your history, there's a next case to deal, and it hides neither of the last two faults. | schedule.stet |
+| A case's kind and its caller are drawn without looking at your history. If a review is drawn, you get one exactly when a misjudged fault has had its rest. If a lookalike is drawn, you get one exactly when you have a favorite. Any other case is practice. | schedule.stet |
+| The reason that's saved with a case is true. A review hides the rested, misjudged fault that had waited longest. A lookalike has one of your favorite's complaints, and a different cause. | schedule.stet, drill.stet |
+| Whatever your history, practice has at least two faults to choose from for every complaint. That each of them does get dealt is only tested. | schedule.stet |
+| Whether a case has a snag depends only on the deal's random number, and which check it is depends only on that, the complaint and the caller. The same number also picks the fault, so see "Chance" above. | snags.stet, schedule.stet |
+| A snag is a check that the caller could otherwise do, and that wouldn't be wasted as the first for that complaint. | snags.stet, schedule.stet |
+
+Four more claims are on the page itself, and rest on Stet's experimental model of a page.
+
+| The page | Where |
+|-|-|
+| "Start over" acts only after you confirm it. | app.stet |
+| Only "Start over" and the page's first case deal a new drill. That a first case is never saved over a drill of yours is only tested. | app.stet |
+| Every other save goes through the code that looks for a tab that has fallen behind. That such a tab's press is then ignored is only tested. | app.stet |
+| "Where next?" always tries to record its hint as help. That it gives no hint when it can't is only tested. | views/call.stet |
 
 ## What's only tested
 
