@@ -1,9 +1,13 @@
 // A control is lit when it's `.considered`, and has the coach's mark when it holds a `.coach-mark`.
 import test_tabs { BrowserTab, css, wait }
-import ./page_helpers { open_case }
+import ./page_helpers { control_spots, open_case }
+import ./rules/advice { Advice, advice_for }
+import ./rules/callers { Caller }
 import ./rules/cases { Case }
-import ./rules/samples { checked }
 import ./rules/checks { Check }
+import ./rules/faults { Symptom }
+import ./rules/samples { checked }
+import ./views/shapes { probe_spot }
 
 with test_tabs
 
@@ -64,4 +68,67 @@ test "a hint to book a technician isn't hidden by a mouse that rests on a check"
   expect tab.texts(css("#how")) == ["This caller can prove none, so book a technician."]
   tab.press("enter")
   expect tab.is_visible("Visit: Justified") and marked(tab) == []
+}
+
+fn label_of(advice: Advice) -> Text {
+  if advice is :make(check) { check.label } else { book }
+}
+
+// Everything that follows a check: what's lit, the note, the forecasts and the probe.
+fn outlook(tab: BrowserTab) -> List<Text> {
+  probes = Check.all.filter(check => {
+    (x, y) = probe_spot(check)
+    tab.count(css(".probe[style*=' {x}px {y}px']")) == 1
+  })
+
+  tab.texts(css(".considered, #how, .forecast")) + probes.map(check => check.name)
+}
+
+// What a hint shows in a large window, with the mouse on no check.
+fn undisturbed_hint(case: Case) -> List<Text> {
+  tab = open_case(case)
+  tab.resize(1366, 1000)
+  tab.press_in("Where next?", "enter")
+  seen = outlook(tab)
+  tab.close()
+  seen
+}
+
+test "in any window, a hint shows the coach's advice alone, in view, and moves no control" {
+  set_time_limit(120s)
+  symptom = each(Symptom.stalls, Symptom.wet_load, Symptom.no_turn)
+  case = Case(symptom, :board, caller: Caller.all[each(0..Caller.all.size)])
+  advised = label_of(advice_for(case) else panic("it's settled"))
+  expected = undisturbed_hint(case)
+  tab = open_case(case)
+  for (width, height) in [
+    (1366, 650), (1280, 585), (1024, 700), (961, 400), (700, 500), (320, 568),
+  ] {
+    tab.resize(width, height)
+    tab.visit("/")
+    before = control_spots(tab)
+    click_for_hint(tab)
+    expect outlook(tab) == expected and marked(tab) == [advised]
+    expect is_in_view(tab, advised, height) and is_in_view(tab, css(".coach-mark"), height)
+    expect control_spots(tab) == before
+  }
+}
+
+test "wherever the mouse rests, a hint leads until she moves it or the focus, and keeps its mark" {
+  set_time_limit(120s)
+  case = each(Case(:stalls, :heater, caller: :looks), needing_a_visit())
+  moves_mouse = each(true, false)
+  advised = label_of(advice_for(case) else panic("it's settled"))
+  expected = undisturbed_hint(case)
+  tab = open_case(case)
+  for check in Check.all {
+    tab.hover(check.label)
+    tab.press_in("Where next?", "enter")
+    expect outlook(tab) == expected and marked(tab) == [advised]
+
+    // The mouse stays on its check, which is all that's pointed at once the focus has left.
+    if moves_mouse { tab.point_at(check.label, 9.0, 9.0) } else { tab.focus("Where next?") }
+    if not case.checks.has(check) { expect tab.texts(css("#how")) == [check.how] }
+    expect marked(tab) == [advised]
+  }
 }

@@ -35,6 +35,12 @@ pub fn make_any_check(tab: BrowserTab) -> Text {
   label
 }
 
+// Where each control is on the page, however far that has scrolled.
+pub fn control_spots(tab: BrowserTab) -> List<(F64, F64)> {
+  top = tab.bounding_box(css("main")).y
+  tab.bounding_boxes(css("main :is(button, input)")).map(box => (box.x, box.y - top))
+}
+
 // A mastery, a wasteful proof, a lucky guess and a wrong one. Their checks score 50; 0, 50 and 0;
 // 100; and nothing.
 pub fn four_cases() -> List<Diagnosis> {

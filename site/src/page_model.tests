@@ -28,6 +28,7 @@ type Model {
   made: List<Check> = [],
   crossed_off: Set<Fault> = Set(),
   chosen: Fault? = none,
+  hint: Text? = none,
   was_helped: Bool = false,
   has_wasted: Bool = false,
   scores: List<Int> = [],
@@ -144,11 +145,13 @@ fn Model.play(edit self, tab: BrowserTab, move: Move) {
       tab.click(check.label)
       if not @on_offer().has(check) { return }
       if @has_coach { @was_helped = true }
+      if not @made.has(check) { @hint = none }
       @record(check)
     }
     :book => if @can_book() {
       tab.click("Book a technician")
       @book()
+      @hint = none
     }
     :switch_coach => {
       tab.click("Coach")
@@ -157,9 +160,9 @@ fn Model.play(edit self, tab: BrowserTab, move: Move) {
     }
     :ask_for_hint => if @has_coach and @fitting().size > 1 {
       tab.click("Where next?")
-      expect tab.is_focused(
-        if @advice() is :make(check) { check.label } else { "Book a technician" }
-      )
+      advised = if @advice() is :make(check) { check.label } else { "Book a technician" }
+      expect tab.is_focused(advised)
+      @hint = advised
       @was_helped = true
     }
     :cross_off(pick) => if not @has_coach {
@@ -178,6 +181,7 @@ fn Model.play(edit self, tab: BrowserTab, move: Move) {
     :reload => {
       tab.reload()
       @chosen = none
+      @hint = none
     }
   }
 }
@@ -238,6 +242,9 @@ fn expect_offer(tab: BrowserTab, model: Model) {
 
 fn expect_coach(tab: BrowserTab, model: Model) {
   expect tab.is_checked("Coach") == model.has_coach
+  marked = css("button:has(.coach-mark)")
+  expect tab.count(marked) == if model.hint is none { 0 } else { 1 }
+  if model.hint is some(advised) { expect tab.name_of(marked) == advised }
   expect tab.has_text(css("main"), "Ruled out ") == (model.has_coach and model.made.size > 0)
   note = match (model.has_coach, model.was_helped) {
     (true, _) => "Point at a check or choose a suspect for a forecast. To master a fault, switch this off first."

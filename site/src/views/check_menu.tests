@@ -1,5 +1,5 @@
-import test_tabs { BrowserTab, css }
-import ../page_helpers { open_case }
+import test_tabs { css }
+import ../page_helpers { control_spots, open_case }
 import ../rules/cases { Case }
 
 with test_tabs
@@ -9,12 +9,6 @@ test "a tap on a small phone makes the check that was touched" {
   tab.resize(each(320, 340), 700)
   tab.tap("Turn the drum")
   expect tab.texts(css(".display small")) == ["Turn the drum"]
-}
-
-// Where each control is on the page, however far that has scrolled.
-fn control_spots(tab: BrowserTab) -> List<(F64, F64)> {
-  top = tab.bounding_box(css("main")).y
-  tab.bounding_boxes(css("main :is(button, input)")).map(box => (box.x, box.y - top))
 }
 
 // A finger or a pointer points at a check before it presses it, and a press can't be taken back.
