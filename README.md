@@ -22,6 +22,9 @@ been tried only in Chromium.
 - **The coach** crosses off suspects for you. Point at a check to see what each suspect would read,
   choose a suspect to see the checks that it would upset, or press "Where next?". With the coach
   off, you keep the list yourself. A check's forecast needs a pointer or a keyboard.
+- **A hint** puts a ring and a light bulb on the check or the booking that the coach advises. That
+  stays until the next check or visit, wherever you point. The note, the forecasts and the probe follow
+  the advice until you move the mouse or the focus, and then they follow your pointing again.
 - **Progress** has what you've mastered, your favorite diagnosis, the faults that are coming back,
   your visits and every past debrief. **Manual** has every fault, check and caller, and may be used at
   any time.
@@ -182,6 +185,8 @@ Four more claims are on the page itself, and rest on Stet's experimental model o
     snag or without.
   - With the coach off, the controls look alike whether or not a visit would be justified.
   - Pointing at a check moves no control, and nor does booking a technician, at widths from 320 pixels.
+  - A hint shows the coach's advice alone, in view and with no control moved, in six windows from 320
+    to 1,366 pixels wide. It does so with the mouse resting on each check, and keeps its mark after.
   - With 15 suspects and a snag, a laptop shows every suspect, every check and "Book a technician" at
     once. The tiles, the pins and the coach's longest route fit a phone of 375 pixels, where a longer
     route scrolls sideways.

@@ -7,7 +7,6 @@ import ./rules/cases { Case }
 import ./rules/checks { Check }
 import ./rules/faults { Symptom }
 import ./rules/samples { checked }
-import ./views/shapes { probe_spot }
 
 with test_tabs
 
@@ -25,7 +24,7 @@ fn is_in_view(tab: BrowserTab, target: Str, height: Int) -> Bool {
 // The browser only notices at a later frame that the page has scrolled under the mouse.
 fn click_for_hint(tab: BrowserTab) {
   tab.click("Where next?")
-  wait(1s)
+  wait(200ms)
 }
 
 test "a hint that scrolls the page lights its own check, and keeps its mark when the mouse moves" {
@@ -76,12 +75,7 @@ fn label_of(advice: Advice) -> Text {
 
 // Everything that follows a check: what's lit, the note, the forecasts and the probe.
 fn outlook(tab: BrowserTab) -> List<Text> {
-  probes = Check.all.filter(check => {
-    (x, y) = probe_spot(check)
-    tab.count(css(".probe[style*=' {x}px {y}px']")) == 1
-  })
-
-  tab.texts(css(".considered, #how, .forecast")) + probes.map(check => check.name)
+  tab.texts(css(".considered, #how, .forecast")) + [tab.attribute(css(".probe"), "style") else ""]
 }
 
 // What a hint shows in a large window, with the mouse on no check.
@@ -109,7 +103,7 @@ test "in any window, a hint shows the coach's advice alone, in view, and moves n
     before = control_spots(tab)
     click_for_hint(tab)
     expect outlook(tab) == expected and marked(tab) == [advised]
-    expect is_in_view(tab, advised, height) and is_in_view(tab, css(".coach-mark"), height)
+    expect is_in_view(tab, advised, height) and is_in_view(tab, css(".coach-mark svg"), height)
     expect control_spots(tab) == before
   }
 }

@@ -1,5 +1,6 @@
 .booking { display: grid; width: 10rem; height: 1.75rem }
 .booking > * { justify-content: center; height: auto; font-size: 0.8rem }
+.booking button { position: relative; scroll-margin: 0.5rem }
 .booking .badge { font-weight: 700 }
 .considered { background: var(--selected); box-shadow: 0 0 0 1px var(--ring) }
 

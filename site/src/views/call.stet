@@ -25,6 +25,9 @@ pub view Call(case: Case, number: Int) {
   // What she had found when she last asked for a hint, and which checks were on offer.
   var asked_after: (List<Finding>, Reach)? = none
 
+  // Whether she has moved neither the mouse nor the focus since then.
+  var is_at_rest = false
+
   live steps = steps_of(case)
   live latest = @steps.last()
   live allows_visit = case.own_reach() != full_reach
@@ -42,8 +45,15 @@ pub view Call(case: Case, number: Int) {
   live hint: Advice? = if @is_hinted { advice_for(case) } else { none }
   live hinted_check: Check? = if @hint is some(:make(check)) { check } else { none }
 
+  // A hint can scroll any check under a mouse that's at rest, and that isn't pointing at it.
+  live is_led = @is_hinted and @is_at_rest
+
   // The check that the trainee is thinking about, and hasn't made yet.
-  live considered = unmade(@pointed_at, case) else @hinted_check
+  live considered = if @is_led {
+    @hinted_check
+  } else {
+    unmade(@pointed_at, case) else @hinted_check
+  }
 
   fn give_hint() {
     // No press is let off from being counted as help.
@@ -51,6 +61,7 @@ pub view Call(case: Case, number: Int) {
 
     if not session.take_hint() { return }
     @asked_after = (case.findings(), case.reach())
+    @is_at_rest = true
     advice = advice_for(case) else return
     match advice {
       :make(check) => Window.focus("check-{check.name}")
@@ -58,7 +69,8 @@ pub view Call(case: Case, number: Int) {
     }
   }
 
-  <Desk>
+  // A browser may report a move of no distance after it scrolls.
+  <Desk on.pointermove={if event.dx != 0.0 or event.dy != 0.0 { @is_at_rest = false }}>
     view bench() {
       <Complaint
         symptom={case.symptom}
@@ -82,14 +94,20 @@ pub view Call(case: Case, number: Int) {
     <CheckMenu
       findings={case.findings()}
       reach={case.reach()}
-      is_visit_advised={@hint == :book_visit}
+      hint={@hint}
+      is_led={@is_led}
       supposed={if session.has_coach { @chosen } else { none }}
       considered={@considered}
       on.point={@pointed_at = value}
+      on.leave_hint={@is_at_rest = false}
       on.make={session.make_check(value)}
     >
       if @allows_visit {
-        <Booking visit={visit_of(case)} is_advised={@hint == :book_visit}/>
+        <Booking
+          visit={visit_of(case)}
+          is_advised={@hint == :book_visit}
+          on.leave_hint={@is_at_rest = false}
+        />
       }
       if session.has_coach {
         <button class="small end" disabled={case.suspects().size == 1} on.click={give_hint()}>

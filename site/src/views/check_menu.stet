@@ -1,20 +1,25 @@
 // Every check. One that has been made shows its reading, and one that isn't on offer says why.
 import icons { Icon }
+import ../rules/advice { Advice }
 import ../rules/callers { Reach }
 import ../rules/checks { Check, Method, Reading, reading_of }
 import ../rules/evidence { Finding }
 import ../rules/faults { Fault }
+import ./coach_mark { CoachMark }
 
 type Means = pointer | focus
 
 // The checks that the `supposed` fault would upset say how. `children` go in the heading's row.
+// `on.leave_hint` is called when the focus leaves the hint's check.
 pub view CheckMenu(
   findings: List<Finding>,
   reach: Reach,
   supposed: Fault?,
   considered: Check?,
-  is_visit_advised: Bool,
+  hint: Advice?,
+  is_led: Bool,
   on.point: Check?,
+  on.leave_hint,
   on.make: Check,
   children: view(),
 ) {
@@ -30,7 +35,7 @@ pub view CheckMenu(
   <section class="panel" aria-label="Checks">
     <header>
       <h2>"Checks"</h2>
-      <How considered={considered} is_visit_advised={is_visit_advised}/>
+      <How considered={considered} is_visit_advised={hint == :book_visit}/>
       children()
     </header>
     <div class="methods">
@@ -43,12 +48,18 @@ pub view CheckMenu(
               reading={findings.first_where(it => it.check == check)?.reading}
               expected={supposed.map(fault => reading_of(check, fault))}
               reach={reach}
+              is_advised={hint == :make(check)}
               class.considered={considered == check}
               on.click={on.make(check)}
               on.pointerenter={point(:pointer, check)}
+              // The move that ends a hint's lead may be within the check that the mouse rested on.
+              on.pointermove={if is_led { point(:pointer, check) }}
               on.pointerleave={point(:pointer, none)}
               on.focus={point(:focus, check)}
-              on.blur={point(:focus, none)}
+              on.blur={
+                point(:focus, none)
+                if hint == :make(check) { on.leave_hint() }
+              }
             />
           }
         </div>
@@ -82,7 +93,16 @@ view MethodIcon(method: Method) {
 
 // A check that has been made isn't `disabled`, since the keyboard would then lose its place. Nor is
 // one that needs a technician, which still gives its forecast.
-view CheckButton(check: Check, reading: Reading?, expected: Reading?, reach: Reach, ...button) {
+view CheckButton(
+  check: Check,
+  reading: Reading?,
+  expected: Reading?,
+  reach: Reach,
+  is_advised: Bool,
+  ...button,
+) {
+  mark_id: Literal = if is_advised { "coach-mark" } else { "" }
+
   <button
     class="plain check"
     class.made={reading is not none}
@@ -90,7 +110,7 @@ view CheckButton(check: Check, reading: Reading?, expected: Reading?, reach: Rea
     class.snagged={reach.snag == check}
     id="check-{check.name}"
     aria-label={check.label}
-    aria-describedby="reading-{check.name} need-{check.name} how"
+    aria-describedby="{mark_id} reading-{check.name} need-{check.name} how"
     ...
   >
     {check.label}
@@ -106,5 +126,6 @@ view CheckButton(check: Check, reading: Reading?, expected: Reading?, reach: Rea
     } else if not reach.can_make(check) {
       <small id="need-{check.name}"><Icon name={icons.lock}/>"Needs a technician"</small>
     }
+    if is_advised { <CoachMark/> }
   </button>
 }

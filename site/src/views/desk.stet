@@ -9,8 +9,8 @@ const names: List<Text> = [
   "Inés Haddad", "Jonas Park", "Ruth Mbeki", "Leo Tanaka", "Nora Quinn",
 ]
 
-pub view Desk(bench: view(), children: view()) {
-  <div class="desk">
+pub view Desk(bench: view(), children: view(), ...div) {
+  <div class="desk" ...>
     <div class="bench dark">bench()</div>
     <div class="paperwork">children()</div>
   </div>
