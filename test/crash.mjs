@@ -1,0 +1,47 @@
+#!/usr/bin/env node
+// Kills the browser two seconds after a press, and opens the page again.
+import assert from "node:assert/strict"
+import { setTimeout as sleep } from "node:timers/promises"
+import { withBrowser } from "./support/browser.mjs"
+
+const anyCheck = ".check:not(.beyond, .made)"
+const guess = [".suspect", ".dispatch button"]
+const erase = ["Progress", "Start over", "Erase", "Drill"]
+
+// What the page shows of the drill, and the drill as it's saved, which has the hidden fault.
+async function look(browser) {
+  const shown = await browser.texts(".mastery, .caller, .made, .out, .booking, .coach, .judgment")
+  const saved = await browser.run(() => {
+    return Object.entries(localStorage).filter(([key]) => /(^|\/)drill$/.test(key)).sort()
+  })
+
+  return { shown, saved }
+}
+
+async function expectToSurvive(browser, presses) {
+  for (const target of presses) await browser.press(target)
+  await sleep(2000)
+  const before = await look(browser)
+  await browser.kill()
+  await browser.start()
+  await browser.open()
+  await sleep(1500)
+  assert.deepEqual(await look(browser), before)
+}
+
+async function fourCasesAndACheck(browser) {
+  await browser.open()
+  for (let finished = 0; finished < 4; finished++) {
+    if (finished > 0) await sleep(10_000)
+    for (const target of [...guess, "Take the next call"]) await browser.press(target)
+  }
+
+  await expectToSurvive(browser, [anyCheck])
+  assert.match((await browser.texts(".caller"))[0], /Case 5 ·/)
+  await browser.press("Progress")
+  assert.equal((await browser.texts("tbody tr")).length, 4)
+  await expectToSurvive(browser, erase)
+  assert.match((await browser.texts(".caller"))[0], /Case 1 ·/)
+}
+
+await withBrowser(fourCasesAndACheck)
