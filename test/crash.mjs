@@ -44,4 +44,44 @@ async function fourCasesAndACheck(browser) {
   assert.match((await browser.texts(".caller"))[0], /Case 1 ·/)
 }
 
-await withBrowser(fourCasesAndACheck)
+// Every press that changes a drill, in an order that any case with a snag allows.
+const everyKindOfPress = [
+  ["Where next?"], [anyCheck], ["Book a technician"], ["Coach"], [".cross-off"], guess,
+  ["Take the next call"], erase,
+]
+
+// Pages before this one saved their drill where a crash could undo it.
+const earlierDrill = JSON.stringify({
+  history: [{ case: { symptom: "no_drain", fault: "filter" }, named: "pump" }],
+  open: { symptom: "stalls", fault: "heater", caller: "looks", snag: "water_marks" },
+})
+
+// A crash goes back to what's on the disk, so that's where the earlier text has to be.
+async function openOn(browser, text) {
+  await browser.plant(text)
+  await browser.quit()
+  await browser.start()
+  await browser.open()
+}
+
+async function killAfterEachPress(browser) {
+  await openOn(browser, earlierDrill)
+  for (const presses of everyKindOfPress) await expectToSurvive(browser, presses)
+}
+
+// The page saves as it opens, and that mustn't replace what the crash is about to give back.
+async function killSoonAfterOpening(browser) {
+  await browser.open()
+  await expectToSurvive(browser, [])
+  await openOn(browser, earlierDrill)
+  await expectToSurvive(browser, erase)
+  await openOn(browser, "not JSON")
+  await expectToSurvive(browser, [anyCheck])
+}
+
+const trials = [fourCasesAndACheck, killAfterEachPress, killSoonAfterOpening]
+for (const [at, end] of (await Promise.allSettled(trials.map(withBrowser))).entries()) {
+  if (end.status == "fulfilled") continue
+  console.error(`${trials[at].name}: ${end.reason.stack}`)
+  process.exitCode = 1
+}

@@ -1,4 +1,4 @@
-import test_tabs { css, open_tab, role }
+import test_tabs { css, open_blank_tab, open_tab, role }
 import ./page_helpers { four_cases, make_any_check, open_case, open_saved, saved_drill, send }
 import ./rules/cases { Case }
 import ./rules/checks { Check }
@@ -305,4 +305,32 @@ test "a drill that was saved with no snags has none, and is judged as before" {
     == ["Proved|Justified|79", "Proved|Unjustified|100"]
   tab.click("Case 1")
   expect tab.is_visible("Case 1: Won't drain") and not tab.has_text(role(:dialog), "Snag")
+}
+
+// The page saved this before a drill could outlast a crash.
+const drill_in_earlier_place = `{"history":[{"case":{"symptom":"no_drain","fault":"filter",`
+  + `"purpose":"practice","caller":"has_meter","checks":["open_filter"],"was_coached":false,`
+  + `"crossed_off":[]},"named":"filter"}],"open":{"symptom":"stalls","fault":"heater",`
+  + `"purpose":"practice","caller":"looks","snag":"water_marks","checks":["soap_drawer"],`
+  + `"was_coached":true,"crossed_off":[]},"has_coach":true}`
+
+test "a drill that an earlier page saved carries on whole, until she erases it" {
+  tab = open_blank_tab()
+  tab.store(:local, "drill", drill_in_earlier_place)
+
+  // While storage is full, there's nowhere else to put it.
+  tab.set_storage_full(each(false, true))
+  for _ in 0..2 {
+    tab.visit("/")
+    expect tab.is_visible("1 of 19 mastered") and tab.is_visible("Case 2 · Tom Reyes")
+    expect tab.texts(css("#snag b, .made .reading")) == ["Water marks", "Rinsed"]
+  }
+
+  tab.set_storage_full(false)
+  for control in ["Progress", "Start over", "Erase"] { tab.click(control) }
+  expect tab.stored(:local, "drill") != drill_in_earlier_place
+  for _ in 0..2 {
+    tab.reload()
+    expect tab.is_visible("0 of 19 mastered") and tab.is_visible("Case 1 · Ada Okafor")
+  }
 }
