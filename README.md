@@ -11,6 +11,7 @@ been tried only in Chromium.
     stet run --watch    # serves it, with Node 22.15 or later
     stet prove          # proves its claims
     stet test           # runs its tests, some of which need Chromium
+    stet test --scripts # also runs those in test/, which drive Chromium from Node
     stet release        # writes the site to site/dist
 
 ## How to use it
@@ -30,11 +31,24 @@ been tried only in Chromium.
   any time.
 
 Everything is saved in this browser. That includes the hidden fault, which anyone can find with the
-browser's tools, so this is practice and not an exam. There's no export. A browser that's killed can
-lose the last presses, and a drill that can't be read starts over, with its old text kept in storage
-as "drill.unread". A page from before there were snags drops every snag when it saves, and can't read
-a drill in which a caller with a meter had a visit. An older one drops every caller and visit too. So
-don't roll back, and reload any tab that still has an earlier page.
+browser's tools, so this is practice and not an exam. There's no export.
+
+## Saving
+
+- **A drill outlasts a killed browser.** Every press that was saved two seconds before is back a
+  moment after the page opens. In that moment the page may show an older call, or a new one.
+- **What can still be lost** is a press in the last two seconds before a kill, or in that moment after
+  it, and one of two presses that two tabs make at the same instant. So can whatever you do while the
+  page says that it can't save. Clearing the site's data loses everything. In a browser that refuses
+  the page IndexedDB, a kill can lose about a minute of work.
+- **A drill that can't be read** starts over. Its text is left as it was until your first press, and is
+  then kept in storage as "drill.unread".
+- **A drill that an earlier page saved** carries on whole. It's moved as this page first opens, from
+  the key "drill" in local storage to Stet's area `:unsent`, which is also copied to IndexedDB.
+- **Going back to an earlier page** shows a new, empty drill, since that page looks only in the old
+  place. It does the moved drill no harm, and that's back when this page is. But whatever was done on
+  the earlier page meanwhile isn't carried over. A tab that still has an earlier page behaves the same
+  way, so reload it.
 
 ## Callers and visits
 
@@ -108,7 +122,7 @@ Four things that these rules rely on are only tested:
 
 - **The page:** that each control calls the right rule and shows its answer. That includes the number
   beside a check's rating, the averages and the count of mastered faults.
-- **Saving:** that a reload brings back the same drill, with the same hidden fault and snag.
+- **Saving:** that a reload or a crash brings back the same drill, with the same hidden fault and snag.
 - **The callers:** which checks each of them can do.
 - **Chance:** the odds of each draw, and that one draw gives no clue to another. So it isn't proved
   that a caller or a snag tells you nothing of the hidden fault, or of why the case was dealt.
@@ -156,7 +170,7 @@ Four more claims are on the page itself, and rest on Stet's experimental model o
 |-|-|
 | "Start over" acts only after you confirm it. | app.stet |
 | Only "Start over" and the page's first case deal a new drill. That a first case is never saved over a drill of yours is only tested. | app.stet |
-| Every other save goes through the code that looks for a tab that has fallen behind. That such a tab's press is then ignored is only tested. | app.stet |
+| Apart from those, and moving what an earlier page saved, every save goes through the code that looks for a tab that has fallen behind. That such a tab's press is then ignored, and that the move loses nothing, is only tested. | app.stet |
 | "Where next?" always tries to record its hint as help. That it gives no hint when it can't is only tested. | views/call.stet |
 
 ## What's only tested
@@ -194,10 +208,11 @@ Four more claims are on the page itself, and rest on Stet's experimental model o
   - Other tests read back the lists, figures, chart and drawing, and try reloads, double clicks, full,
     cleared or damaged storage, drills saved by earlier pages, a small phone and a history of 1,000
     cases.
+- That a drill survives a crash. test/crash.mjs kills Chromium two seconds after each kind of press,
+  and with an earlier page's drill of 28,000 cases. A power cut hasn't been tried.
 
 The animations, the colors and where the parts sit in the drawing have no tests, and the page hasn't
-been tried with a screen reader. A browser has no lock on its storage, so if two tabs save within a
-few milliseconds, one press may be lost.
+been tried with a screen reader.
 
 ## The code
 

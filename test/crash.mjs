@@ -56,11 +56,16 @@ const earlierDrill = JSON.stringify({
   open: { symptom: "stalls", fault: "heater", caller: "looks", snag: "water_marks" },
 })
 
-// A crash goes back to what's on the disk, so that's where the earlier text has to be.
+// A crash goes back to what's on the disk, so that's where the earlier text has to be. A browser
+// can quit before a long one has got there.
 async function openOn(browser, text) {
-  await browser.plant(text)
-  await browser.quit()
-  await browser.start()
+  do {
+    await browser.plant(text)
+    await browser.quit()
+    await browser.start()
+    await browser.openBlank()
+  } while (await browser.run(() => localStorage.drill?.length) != text.length)
+
   await browser.open()
 }
 
@@ -79,7 +84,18 @@ async function killSoonAfterOpening(browser) {
   await expectToSurvive(browser, [anyCheck])
 }
 
-const trials = [fourCasesAndACheck, killAfterEachPress, killSoonAfterOpening]
+// This takes most of the 5 MB that a site may store, so there's no room for a second copy.
+async function longestDrill(browser) {
+  const { history: [past], open } = JSON.parse(earlierDrill)
+  Object.assign(past.case, { purpose: "practice", caller: "has_meter", checks: ["open_filter"] })
+  Object.assign(past.case, { was_coached: false, crossed_off: [] })
+  await openOn(browser, JSON.stringify({ history: Array(28_000).fill(past), open }))
+  await expectToSurvive(browser, [anyCheck])
+  assert.match((await browser.texts(".caller"))[0], /Case 28001 ·/)
+  assert.equal((await browser.texts(".made")).length, 1)
+}
+
+const trials = [fourCasesAndACheck, killAfterEachPress, killSoonAfterOpening, longestDrill]
 for (const [at, end] of (await Promise.allSettled(trials.map(withBrowser))).entries()) {
   if (end.status == "fulfilled") continue
   console.error(`${trials[at].name}: ${end.reason.stack}`)

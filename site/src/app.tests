@@ -1,5 +1,5 @@
-import test_tabs { css, open_blank_tab, open_tab, role }
-import ./page_helpers { four_cases, make_any_check, open_case, open_saved, saved_drill, send }
+import test_tabs { css, open_tab, role }
+import ./page_helpers { each_area, four_cases, make_any_check, open_case, open_saved, saved_drill, send, tab_holding }
 import ./rules/cases { Case }
 import ./rules/checks { Check }
 import ./rules/diagnoses { Diagnosis }
@@ -55,9 +55,9 @@ test "a part that had been ruled out is answered with the reading that did it" {
 
 test "a reload keeps the very first case, and then its readings" {
   tab = open_tab("/")
-  dealt = tab.stored(:local, "drill")
+  dealt = tab.stored(:unsent, "drill")
   tab.reload()
-  expect dealt is not none and tab.stored(:local, "drill") == dealt
+  expect dealt is not none and tab.stored(:unsent, "drill") == dealt
   _ = make_any_check(tab)
   before = tab.texts(css("#ability, #snag, .suspect, .check"))
   tab.reload()
@@ -79,7 +79,8 @@ test "two tabs work on the same case, and a choice doesn't carry over to the nex
 }
 
 test "a saved drill that breaks the rules is set aside, with a notice" {
-  tab = open_saved(each("not JSON", `{}`, `{"open":{"symptom":"leak","fault":"belt"}}`))
+  text = each("not JSON", `{}`, `{"open":{"symptom":"leak","fault":"belt"}}`)
+  tab = open_saved(text, area: each_area())
   expect tab.has_text(role(:alert), "couldn't be read") and tab.is_visible("Case 1 · Ada Okafor")
 }
 
@@ -146,7 +147,7 @@ test "a part isn't sent for a case that another tab has dealt unseen" {
   tab = open_case(Case(:no_drain, :pump))
   tab.click("Drain pump")
   history: List<Diagnosis> = four_cases()[..each(0, 4)]
-  tab.store(:local, "drill", saved_drill(Case(:leak, :filter), history: history), is_heard: false)
+  tab.store(:unsent, "drill", saved_drill(Case(:leak, :filter), history: history), is_heard: false)
   tab.click("Send the drain pump")
   expect tab.texts(css("q")) == ["There's a puddle on my floor after every wash."]
   expect tab.is_disabled("Send a part")
@@ -163,16 +164,16 @@ test "misreading a settled case is wrong, but isn't premature" {
 test "a choice doesn't carry over to a later case that has the same complaint" {
   tab = open_case(Case(:no_drain, :pump))
   tab.click("Drain pump")
-  tab.store(:local, "drill", saved_drill(Case(:no_drain, :filter), history: four_cases()))
+  tab.store(:unsent, "drill", saved_drill(Case(:no_drain, :filter), history: four_cases()))
   expect tab.is_visible("Case 5 · Priya Novak") and tab.is_disabled("Send a part")
 }
 
 test "starting over doesn't always deal the same case" {
   tab = open_tab("/")
   dealt = List.filled_by(4, _ => {
-    tab.store(:local, "drill", saved_drill(Case(:leak, :filter), history: four_cases()))
+    tab.store(:unsent, "drill", saved_drill(Case(:leak, :filter), history: four_cases()))
     for control in ["Progress", "Start over", "Erase"] { tab.click(control) }
-    tab.stored(:local, "drill")
+    tab.stored(:unsent, "drill")
   })
 
   expect Set.of(dealt).size > 1
@@ -184,7 +185,7 @@ test "a new drill and a next call may each have any caller, who outlasts a reloa
   tab = open_tab("/")
   shown = List.filled_by(15, _ => {
     if is_first {
-      tab.store(:local, "drill", none)
+      tab.store(:unsent, "drill", none)
     } else {
       tab.click(css("li:first-child > .suspect"))
       tab.click(css(".dispatch button"))
@@ -206,7 +207,7 @@ test "a new drill and a next call may each have a snag or none, which outlasts a
   tab = open_tab("/")
   shown = List.filled_by(15, _ => {
     if is_first {
-      tab.store(:local, "drill", none)
+      tab.store(:unsent, "drill", none)
     } else {
       tab.click(css("li:first-child > .suspect"))
       tab.click(css(".dispatch button"))
@@ -233,7 +234,8 @@ test "a case that was saved with fewer suspects is judged by them all, past or o
       `{"history":[],"open":` + first_edition_case + `,"has_coach":false}`
     } else {
       `{"history":[{"case":` + first_edition_case + `,"named":"motor"}],"has_coach":false}`
-    }
+    },
+    area: :local,
   )
 
   expect tab.count(role(:alert)) == 0
@@ -255,7 +257,8 @@ test "a case that was saved with no reason isn't given one" {
     `{"history":[{"case":{"symptom":"no_drain","fault":"filter"},"named":"pump"},`
       + `{"case":{"symptom":"noise","fault":"dampers","checks":["push_drum"]},"named":"dampers"},`
       + `{"case":{"symptom":"leak","fault":"door_seal","checks":["turn_drum"]},"named":"door_seal"}],`
-      + `"open":{"symptom":"leak","fault":"filter"}}`
+      + `"open":{"symptom":"leak","fault":"filter"}}`,
+    area: :local,
   )
 
   send(tab, :filter)
@@ -273,7 +276,7 @@ const drill_without_callers = `{"history":[{"case":{"symptom":"no_turn","fault":
   + `"checks":["motor_volts"],"was_coached":false,"crossed_off":["inlet_hose"]},"has_coach":false}`
 
 test "a drill that was saved with no callers is judged as before, and has every check on offer" {
-  tab = open_saved(drill_without_callers)
+  tab = open_saved(drill_without_callers, area: :local)
   expect tab.count(role(:alert)) == 0 and tab.texts(css("#ability b")) == ["has a meter"]
   expect tab.count(css(".check:not(.beyond)")) == 21 and not tab.is_visible("Book a technician")
   tab.click("Valve coil")
@@ -295,7 +298,7 @@ const drill_without_snags = `{"history":[{"case":{"symptom":"no_drain","fault":"
   + `"checks":["lock_click"],"was_coached":false,"crossed_off":[]},"has_coach":false}`
 
 test "a drill that was saved with no snags has none, and is judged as before" {
-  tab = open_saved(drill_without_snags)
+  tab = open_saved(drill_without_snags, area: :local)
   expect tab.count(role(:alert)) == 0 and tab.count(css(".check:not(.beyond)")) == 14
   expect not tab.has_text(css("main"), "Snag")
   tab.click("Progress")
@@ -315,8 +318,7 @@ const drill_in_earlier_place = `{"history":[{"case":{"symptom":"no_drain","fault
   + `"was_coached":true,"crossed_off":[]},"has_coach":true}`
 
 test "a drill that an earlier page saved carries on whole, until she erases it" {
-  tab = open_blank_tab()
-  tab.store(:local, "drill", drill_in_earlier_place)
+  tab = tab_holding(drill_in_earlier_place, :local)
 
   // While storage is full, there's nowhere else to put it.
   tab.set_storage_full(each(false, true))

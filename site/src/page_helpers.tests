@@ -1,6 +1,6 @@
 // Opens the page on a drill that a test has chosen.
 import json
-import test_tabs { BrowserTab, css, open_blank_tab }
+import test_tabs { BrowserTab, TabStorageArea, css, open_blank_tab, open_tab }
 import ./rules/cases { Case }
 import ./rules/checks { Check }
 import ./rules/diagnoses { Diagnosis }
@@ -11,9 +11,19 @@ pub fn saved_drill(case: Case, history: List<Diagnosis> = [], has_coach: Bool = 
   "\{\"history\":{json.encode(history)},\"open\":{json.encode(case)},\"has_coach\":{has_coach}}"
 }
 
-pub fn open_saved(text: Str) -> BrowserTab {
-  tab = open_blank_tab()
-  tab.store(:local, "drill", text)
+// Where this page saves its drill, and where earlier pages did.
+pub fn each_area() -> TabStorageArea { each(TabStorageArea.unsent, TabStorageArea.local) }
+
+// The page only reads the text when it's next loaded.
+pub fn tab_holding(text: Str?, area: TabStorageArea) -> BrowserTab {
+  // A test can't reach the area `:unsent` until the page has been opened.
+  tab = if area == :unsent { open_tab("/") } else { open_blank_tab() }
+  tab.store(area, "drill", text, is_heard: false)
+  tab
+}
+
+pub fn open_saved(text: Str, area: TabStorageArea = :unsent) -> BrowserTab {
+  tab = tab_holding(text, area)
   tab.visit("/")
   tab
 }

@@ -543,7 +543,7 @@ fn expect_progress(tab: BrowserTab, pasts: [Past]) {
 // She makes a move at random, and then either guesses or proves the case, with a visit if the next
 // check takes one.
 fn play_dealt_case(tab: BrowserTab, edit rng: Rng) -> Past {
-  drill = json.decode<Drill>(tab.stored(:local, "drill") else "")
+  drill = json.decode<Drill>(tab.stored(:unsent, "drill") else "")
   dealt = drill.open else panic("no case is open")
   var model = Model {
     symptom: dealt.symptom,

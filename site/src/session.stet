@@ -1,16 +1,19 @@
 // The drill as it's saved in this browser. Other files change it only by the functions here.
 import storage
+import ./earlier_drill
 import ./rules/checks { Check }
 import ./rules/drill { Drill }
 import ./rules/faults { Fault }
 
 // What she sees while nothing that can be read is saved.
-var first_drill = Drill(new_seed())
+var first_drill = drill_to_carry_on() else Drill(new_seed())
 
 // Whether this visit found a saved drill that it couldn't read.
 pub var was_unreadable = false
 
-live saved = storage.slot("drill", @first_drill)
+// Only this area outlasts a killed browser. What a crash took comes back a moment after the page
+// opens, in place of anything that was saved in that moment.
+live saved = storage.slot("drill", @first_drill, area: :unsent)
 
 pub live open_case = @saved.value.open
 pub live history = @saved.value.history
@@ -19,6 +22,12 @@ pub live case_number = @saved.value.case_number()
 
 fn new_seed() -> Int { Random.below(1_000_000_000) }
 
+// An earlier page's drill only counts while this page has saved none of its own.
+fn drill_to_carry_on() -> Drill? {
+  if Storage.get(:unsent, "drill") is not none { return none }
+  if earlier_drill.find() is :readable(drill) { drill } else { none }
+}
+
 // Without this, a reload before the first check would deal a different fault. Storage can be
 // cleared at any time, so each save leaves a first drill standing by that she hasn't seen.
 task save_first_case {
@@ -26,8 +35,15 @@ task save_first_case {
 
   if @saved.found is not none {
     @first_drill = Drill(new_seed())
-  } else if @saved.is_unreadable {
+
+    // The slot only sets aside what it found in its own area.
+    if @was_unreadable and not @saved.has_failed and earlier_drill.find() is :unreadable {
+      earlier_drill.move_to(:local, "drill.unread")
+    }
+  } else if @saved.is_unreadable or earlier_drill.find() is :unreadable {
     @was_unreadable = true
+  } else if drill_to_carry_on() is not none {
+    earlier_drill.move_to(:unsent, "drill")
   } else {
     // Unlike `set`, this keeps any drill that another tab has saved meanwhile.
     @saved.change(_ => {})
@@ -65,4 +81,7 @@ pub fn take_next_call() {
   change_shown_case(it => it.take_next_call(seed))
 }
 
-pub fn start_over() { @saved.set(Drill(new_seed())) }
+pub fn start_over() {
+  @saved.set(Drill(new_seed()))
+  if earlier_drill.find() is :readable(_) { earlier_drill.erase() }
+}

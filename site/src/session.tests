@@ -1,8 +1,9 @@
 // A tab is stale when another has saved a drill that it hasn't yet heard of.
 import json
-import test_tabs { BrowserTab, css, open_blank_tab, open_tab, role }
+import test_tabs { BrowserTab, css, open_tab, role }
 import ./page_helpers {
-  four_cases, long_history, make_any_check, open_case, open_saved, saved_drill, send,
+  each_area, four_cases, long_history, make_any_check, open_case, open_saved, saved_drill, send,
+  tab_holding,
 }
 import ./rules/cases { Case }
 import ./rules/faults { Symptom }
@@ -24,10 +25,12 @@ fn each_control() -> (Str, Bool) {
   )
 }
 
-fn store_unheard(tab: BrowserTab, drill: Str) { tab.store(:local, "drill", drill, is_heard: false) }
+fn store_unheard(tab: BrowserTab, drill: Str) {
+  tab.store(:unsent, "drill", drill, is_heard: false)
+}
 
 fn stored_drill(tab: BrowserTab) -> Drill? {
-  json.try_decode<Drill>(try tab.stored(:local, "drill"))
+  json.try_decode<Drill>(try tab.stored(:unsent, "drill"))
 }
 
 test "no press reaches a case that another tab has changed unseen" {
@@ -119,7 +122,7 @@ test "a hint isn't carried into a fresh drill that has the same complaint" {
   tab.click("Where next?")
   tab.focus("Coach")
   expect tab.texts(css(".considered")) == ["Water marks"]
-  tab.store(:local, "drill", saved_drill(Case(:no_drain, :filter), has_coach: false))
+  tab.store(:unsent, "drill", saved_drill(Case(:no_drain, :filter), has_coach: false))
   expect tab.has_text(css("#coach-note"), "You're on your own.")
   expect tab.count(css(".considered")) == 0
 }
@@ -130,7 +133,7 @@ test "a hint isn't carried into a case that differs only in its snag" {
   tab.focus("Coach")
   var other = Case(:no_drain, :pump, snag: :water_marks)
   other.mark_coached()
-  tab.store(:local, "drill", saved_drill(other))
+  tab.store(:unsent, "drill", saved_drill(other))
   expect tab.count(css(".snagged")) == 1 and tab.count(css(".considered")) == 0
 }
 
@@ -153,7 +156,7 @@ test "whatever another tab has checked, a hint that's still shown gets full mark
       // The first of these has no check, so there the hint still shows.
       var case = checked(:no_drain, fault, Check.all[max(0, made - 1)..made])
       case.mark_coached()
-      tab.store(:local, "drill", saved_drill(case))
+      tab.store(:unsent, "drill", saved_drill(case))
       shown = tab.texts(css(".considered"))
       hinted = Check.all.first_where(it => shown.has(it.label)) else continue
       expect points_for(hinted, case.suspects(), case.reach()) == 100
@@ -163,7 +166,7 @@ test "whatever another tab has checked, a hint that's still shown gets full mark
 
 test "the case on show after storage is cleared outlasts a reload" {
   tab = open_tab("/")
-  tab.store(:local, "drill", none)
+  tab.store(:unsent, "drill", none)
   shown = tab.texts(css("q"))
   expect stored_drill(tab) is not none
   tab.reload()
@@ -177,7 +180,7 @@ test "clearing storage doesn't bring back the case whose answer she has just see
     tab.click(css("li:first-child > .suspect"))
     tab.click(css(".dispatch button"))
     answer = tab.texts(css(".part-card h3"))
-    tab.store(:local, "drill", none)
+    tab.store(:unsent, "drill", none)
     answer
   })
 
@@ -191,9 +194,9 @@ fn restart(tab: BrowserTab, how: Restart) {
     :started_over => for control in ["Progress", "Start over", "Erase", "Drill"] {
       tab.click(control)
     }
-    :cleared => tab.store(:local, "drill", none)
+    :cleared => tab.store(:unsent, "drill", none)
     :cleared_unheard => {
-      tab.store(:local, "drill", none, is_heard: false)
+      tab.store(:unsent, "drill", none, is_heard: false)
       tab.click("Take the next call")
     }
   }
@@ -216,7 +219,7 @@ test "however a drill starts again, its case is newly dealt, and is saved before
 
 test "tabs that all hear of a clearing end up on the one case that's saved" {
   tabs = List.filled_by(3, _ => open_tab("/"))
-  tabs[0].store(:local, "drill", none)
+  tabs[0].store(:unsent, "drill", none)
   complaint = stored_drill(tabs[0])?.open?.symptom.complaint else "nothing is saved"
   for tab in tabs { expect tab.texts(css("q")) == [complaint] }
   _ = make_any_check(tabs[1])
@@ -224,8 +227,7 @@ test "tabs that all hear of a clearing end up on the one case that's saved" {
 }
 
 test "a first case that can't be saved keeps its complaint" {
-  tab = open_blank_tab()
-  if each(false, true) { tab.store(:local, "drill", "not JSON") }
+  tab = tab_holding(each<Str?>(none, "not JSON"), each_area())
   tab.set_storage_full(true)
   tab.visit("/")
   complaint = tab.texts(css("q"))
@@ -237,9 +239,33 @@ test "a first case that can't be saved keeps its complaint" {
 
 // Another version of the page may be able to read it.
 test "a drill that can't be read is left alone until the first press, and is then set aside" {
-  tab = open_saved("not JSON")
-  expect tab.stored(:local, "drill") == "not JSON"
+  area = each_area()
+  tab = open_saved("not JSON", area: area)
+  expect tab.stored(area, "drill") == "not JSON"
   label = make_any_check(tab)
   expect stored_drill(tab)?.open?.checks == Check.all.filter(check => check.label == label)
-  expect tab.stored(:local, "drill.unread") == "not JSON"
+  expect tab.stored(area, "drill.unread") == "not JSON" and tab.stored(:local, "drill") is none
+}
+
+test "an earlier page's drill is moved as the page opens, and every tab then works on it" {
+  text = saved_drill(Case(:no_drain, :pump), history: four_cases())
+  tabs = [open_saved(text, area: :local), open_tab("/")]
+  expect tabs[0].stored(:unsent, "drill") == text and tabs[0].stored(:local, "drill") is none
+  tabs[0].click("Pump sound")
+  tabs[1].click("Open the filter")
+  for tab in tabs {
+    expect tab.texts(css(".made .reading")) == ["Clean", "Rattles"]
+  }
+}
+
+// After a rollback, the earlier page finds no drill and saves a new one.
+test "what an earlier page saves afterward never takes the place of this page's drill" {
+  is_readable = each(true, false)
+  earlier = each(saved_drill(Case(:leak, :filter), history: four_cases()[..1]), "not JSON")
+  own = if is_readable { saved_drill(Case(:no_drain, :pump), history: four_cases()) } else { "?" }
+  tab = open_saved(own)
+  tab.store(:local, "drill", earlier)
+  tab.reload()
+  expect tab.has_text(css(".caller"), if is_readable { "Case 5 ·" } else { "Case 1 ·" })
+  expect tab.stored(:unsent, "drill") == own and tab.stored(:local, "drill") == earlier
 }

@@ -101,10 +101,14 @@ class Browser {
     await this.#waitFor(() => document.querySelector(".desk") != null)
   }
 
-  // Leaves the browser with nothing stored but this text, where earlier pages kept their drill.
-  async plant(text) {
+  async openBlank() {
     await this.send("Page.navigate", { url: `${origin}/blank` })
     await this.#waitFor(() => location.pathname == "/blank")
+  }
+
+  // Leaves the browser with nothing stored but this text, where earlier pages kept their drill.
+  async plant(text) {
+    await this.openBlank()
     await this.send("Storage.clearDataForOrigin", { origin, storageTypes: "indexeddb" })
     await this.run(text => { localStorage.clear(); localStorage.drill = text }, text)
   }

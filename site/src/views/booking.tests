@@ -49,13 +49,13 @@ test "the page names the snag, and marks its check apart from those the caller c
 
 test "the snagged check has its forecast, and pressing it changes nothing" {
   tab = open_case(Case(:no_turn, :belt, snag: :turn_drum))
-  saved = tab.stored(:local, "drill")
+  saved = tab.stored(:unsent, "drill")
   for control in ["Drive belt", "Turn the drum"] { tab.click(control) }
   expect tab.texts(css(".snagged .sign")) == ["No drag?"]
   expect tab.texts(css(".forecast")).map(it => it.replace("If so: ", ""))
     == ["No drag", "Smooth", "Smooth", "Smooth", "Smooth", "Smooth"]
   expect tab.count(css(".made")) == 0 and tab.is_visible("No reading")
-  expect json.decode<Drill>(tab.stored(:local, "drill") else "")
+  expect json.decode<Drill>(tab.stored(:unsent, "drill") else "")
     == json.decode<Drill>(saved else "")
 }
 

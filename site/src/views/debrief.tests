@@ -39,7 +39,7 @@ test "case 4 may be a review, a lookalike or practice, and its debrief says whic
   set_time_limit(120s)
   tab = open_tab("/")
   reasons = List.filled_by(18, _ => {
-    tab.store(:local, "drill", "\{\"history\":{json.encode(after_a_wrong_pump())}}")
+    tab.store(:unsent, "drill", "\{\"history\":{json.encode(after_a_wrong_pump())}}")
     tab.click("Take the next call")
     tab.click(css("li:first-child > .suspect"))
     tab.click(css(".dispatch button"))
