@@ -269,3 +269,21 @@ test "what an earlier page saves afterward never takes the place of this page's 
   expect tab.has_text(css(".caller"), if is_readable { "Case 5 ·" } else { "Case 1 ·" })
   expect tab.stored(:unsent, "drill") == own and tab.stored(:local, "drill") == earlier
 }
+
+fn call_on_show(tab: BrowserTab) -> List<Text> { tab.texts(css("q, #ability, #snag")) }
+
+test "the call that's dealt after an unreadable drill outlasts reloads" {
+  tab = open_saved("not JSON", area: :local)
+  call = call_on_show(tab)
+  for _ in 0..5 {
+    tab.reload()
+    expect call_on_show(tab) == call and tab.has_text(role(:alert), "couldn't be read")
+    expect tab.stored(:local, "drill") == "not JSON"
+  }
+
+  _ = make_any_check(tab)
+  reading = tab.texts(css(".made"))
+  tab.reload()
+  expect call_on_show(tab) == call and tab.texts(css(".made")) == reading
+  expect tab.stored(:local, "drill.unread") == "not JSON" and tab.count(role(:alert)) == 0
+}
