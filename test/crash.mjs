@@ -81,6 +81,7 @@ async function killSoonAfterOpening(browser) {
   await openOn(browser, earlierDrill)
   await expectToSurvive(browser, erase)
   await openOn(browser, "not JSON")
+  await expectToSurvive(browser, [])
   await expectToSurvive(browser, [anyCheck])
 }
 

@@ -287,3 +287,51 @@ test "the call that's dealt after an unreadable drill outlasts reloads" {
   expect call_on_show(tab) == call and tab.texts(css(".made")) == reading
   expect tab.stored(:local, "drill.unread") == "not JSON" and tab.count(role(:alert)) == 0
 }
+
+// Sends a part, and returns the call with its hidden fault.
+fn reveal_call(tab: BrowserTab) -> List<Text> {
+  tab.click(css("li:first-child > .suspect"))
+  tab.click(css(".dispatch button"))
+  call_on_show(tab) + tab.texts(css(".part-card h3"))
+}
+
+// Storage is full while she peeks, so the reload undoes that.
+fn peek_and_reload(tab: BrowserTab) -> List<Text> {
+  tab.set_storage_full(true)
+  call = reveal_call(tab)
+  tab.set_storage_full(false)
+  tab.reload()
+  call
+}
+
+test "whatever was saved, the call on show keeps its hidden fault, in every tab and after a reload" {
+  text = each<Str?>(none, "", "not JSON", `{}`, `{"open":{"symptom":"leak","fault":"belt"}}`)
+  area = each_area()
+  tab = tab_holding(text, area)
+  tab.visit("/")
+  if area == :unsent and each(false, true) {
+    // This time it happens while the page is open.
+    _ = make_any_check(tab)
+    tab.store(area, "drill", text)
+  }
+
+  call = peek_and_reload(tab)
+  other = open_tab("/")
+  expect peek_and_reload(other) == call and peek_and_reload(tab) == call
+  if text is not none { expect tab.stored(area, "drill") == text }
+  expect reveal_call(tab) == call and other.texts(css(".part-card h3")) == call[call.size - 1..]
+}
+
+// Two fresh drills are sometimes alike by chance, so this tries a few.
+test "a drill that goes bad again doesn't bring back the call whose answer she has seen" {
+  tab = open_saved("not JSON")
+  is_heard = each(true, false)
+  calls = List.filled_by(4, _ => {
+    call = reveal_call(tab)
+    tab.store(:unsent, "drill", "not JSON", is_heard: is_heard)
+    tab.reload()
+    call.join(" ")
+  })
+
+  expect Set.of(calls).size >= 3
+}
