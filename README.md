@@ -42,7 +42,8 @@ browser's tools, so this is practice and not an exam. There's no export.
   page says that it can't save. Clearing the site's data loses everything. In a browser that refuses
   the page IndexedDB, a kill can lose about a minute of work.
 - **A drill that can't be read** starts over. Its text is left as it was until your first press, and is
-  then kept in storage as "drill.unread".
+  then kept in storage as "drill.unread". The new call is saved beside it, so a reload or another tab
+  shows the same one.
 - **A drill that an earlier page saved** carries on whole. It's moved as this page first opens, from
   the key "drill" in local storage to Stet's area `:unsent`, which is also copied to IndexedDB.
 - **Going back to an earlier page** shows a new, empty drill, since that page looks only in the old

@@ -11,9 +11,15 @@ var first_drill = drill_to_carry_on() else Drill(new_seed())
 // Whether this visit found a saved drill that it couldn't read.
 pub var was_unreadable = false
 
+// An unreadable drill keeps its place until her first press, so the call that she's shown is saved
+// beside it.
+live stand_in = storage.slot<Drill?>("drill.stand_in", none, area: :unsent)
+
 // Only this area outlasts a killed browser. What a crash took comes back a moment after the page
 // opens, in place of anything that was saved in that moment.
-live saved = storage.slot("drill", @first_drill, area: :unsent)
+live saved = storage.slot("drill", @stand_in.value else @first_drill, area: :unsent)
+
+live is_call_unsaved = @saved.found is none and @stand_in.value is none
 
 pub live open_case = @saved.value.open
 pub live history = @saved.value.history
@@ -31,17 +37,21 @@ fn drill_to_carry_on() -> Drill? {
 // Without this, a reload before the first check would deal a different fault. Storage can be
 // cleared at any time, so each save leaves a first drill standing by that she hasn't seen.
 task save_first_case {
-  restart on @saved.found
+  restart on @saved.found, @is_call_unsaved
 
   if @saved.found is not none {
     @first_drill = Drill(new_seed())
+    if @saved.has_failed { return }
+    if @stand_in.value is not none { @stand_in.set(none) }
 
     // The slot only sets aside what it found in its own area.
-    if @was_unreadable and not @saved.has_failed and earlier_drill.find() is :unreadable {
+    if @was_unreadable and earlier_drill.find() is :unreadable {
       earlier_drill.move_to(:local, "drill.unread")
     }
   } else if @saved.is_unreadable or earlier_drill.find() is :unreadable {
     @was_unreadable = true
+    shown = @saved.value
+    if @is_call_unsaved { @stand_in.change(it => it = it else shown) }
   } else if drill_to_carry_on() is not none {
     earlier_drill.move_to(:unsent, "drill")
   } else {

@@ -310,9 +310,11 @@ test "whatever was saved, the call on show keeps its hidden fault, in every tab 
   tab = tab_holding(text, area)
   tab.visit("/")
   if area == :unsent and each(false, true) {
-    // This time it happens while the page is open.
+    // This time it happens while the page is open. A tab keeps the last drill that it could read
+    // until it's reloaded.
     _ = make_any_check(tab)
     tab.store(area, "drill", text)
+    if text is not none { tab.reload() }
   }
 
   call = peek_and_reload(tab)
@@ -320,6 +322,13 @@ test "whatever was saved, the call on show keeps its hidden fault, in every tab 
   expect peek_and_reload(other) == call and peek_and_reload(tab) == call
   if text is not none { expect tab.stored(area, "drill") == text }
   expect reveal_call(tab) == call and other.texts(css(".part-card h3")) == call[call.size - 1..]
+}
+
+test "a tab that still shows a drill that has gone bad leaves another tab's call alone" {
+  open_case(Case(:no_drain, :pump)).store(:unsent, "drill", "not JSON", is_heard: each(true, false))
+  tab = open_tab("/")
+  call = peek_and_reload(tab)
+  expect peek_and_reload(tab) == call
 }
 
 // Two fresh drills are sometimes alike by chance, so this tries a few.
@@ -334,4 +343,24 @@ test "a drill that goes bad again doesn't bring back the call whose answer she h
   })
 
   expect Set.of(calls).size >= 3
+}
+
+test "a call that couldn't be saved beside an unreadable drill isn't dealt twice either" {
+  tab = tab_holding("not JSON", each_area())
+  tab.set_storage_full(true)
+  tab.visit("/")
+  tab.set_storage_full(false)
+  calls = List.filled_by(4, _ => {
+    call = reveal_call(tab)
+    tab.store(:unsent, "drill", none)
+    call.join(" ")
+  })
+
+  expect Set.of(calls).size >= 3
+}
+
+test "clearing storage doesn't bring back an earlier page's drill that was moved on this visit" {
+  tab = open_saved(saved_drill(Case(:no_drain, :pump), history: four_cases()), area: :local)
+  tab.store(:unsent, "drill", none)
+  expect tab.is_visible("Case 1 · Ada Okafor") and stored_drill(tab) is not none
 }
