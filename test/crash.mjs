@@ -2,7 +2,7 @@
 // Kills the browser two seconds after a press, and opens the page again.
 import assert from "node:assert/strict"
 import { setTimeout as sleep } from "node:timers/promises"
-import { withBrowser } from "./support/browser.mjs"
+import { runTrials } from "./support/browser.mjs"
 
 const anyCheck = ".check:not(.beyond, .made)"
 const guess = [".suspect", ".dispatch button"]
@@ -96,9 +96,4 @@ async function longestDrill(browser) {
   assert.equal((await browser.texts(".made")).length, 1)
 }
 
-const trials = [fourCasesAndACheck, killAfterEachPress, killSoonAfterOpening, longestDrill]
-for (const [at, end] of (await Promise.allSettled(trials.map(withBrowser))).entries()) {
-  if (end.status == "fulfilled") continue
-  console.error(`${trials[at].name}: ${end.reason.stack}`)
-  process.exitCode = 1
-}
+await runTrials([fourCasesAndACheck, killAfterEachPress, killSoonAfterOpening, longestDrill])

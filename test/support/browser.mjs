@@ -28,7 +28,7 @@ await once(server.listen(0, "127.0.0.1").unref(), "listening")
 const origin = `http://127.0.0.1:${server.address().port}`
 
 // Runs `steps` in a browser that has never had the page.
-export async function withBrowser(steps) {
+async function withBrowser(steps) {
   const browser = new Browser()
   try {
     await browser.start()
@@ -36,6 +36,15 @@ export async function withBrowser(steps) {
   } finally {
     await browser.kill()
     rmSync(browser.profile, { recursive: true, maxRetries: 10 })
+  }
+}
+
+// Runs each trial in a browser of its own, side by side, and reports all that fail.
+export async function runTrials(trials) {
+  for (const [at, end] of (await Promise.allSettled(trials.map(withBrowser))).entries()) {
+    if (end.status == "fulfilled") continue
+    console.error(`${trials[at].name}: ${end.reason.stack}`)
+    process.exitCode = 1
   }
 }
 
@@ -111,6 +120,17 @@ class Browser {
     await this.openBlank()
     await this.send("Storage.clearDataForOrigin", { origin, storageTypes: "indexeddb" })
     await this.run(text => { localStorage.clear(); localStorage.drill = text }, text)
+  }
+
+  async openCase(open, history = []) {
+    await this.plant(JSON.stringify({ history, open }))
+    await this.open()
+  }
+
+  // Sets media features, such as "forced-colors", by their names.
+  async setMedia(values) {
+    const features = Object.entries(values).map(([name, value]) => ({ name, value }))
+    await this.send("Emulation.setEmulatedMedia", { features })
   }
 
   // Presses the control that has this name, or else the first match of this selector.
