@@ -45,6 +45,14 @@ function faintWords(selector) {
   }).map(text => text.data)
 }
 
+// The same for the icons of buttons, where WCAG asks for less.
+function faintIcons() {
+  return [...document.querySelectorAll("button:enabled svg")].filter(icon => {
+    const { x, y, width, height, bottom } = icon.getBoundingClientRect()
+    return width > 0 && bottom < innerHeight && contrastOf([x, y, width, height]) < 3
+  }).map(icon => icon.closest("button").ariaLabel)
+}
+
 // The suspects whose tiles stand out from the sheet that they're on.
 function filledTiles() {
   return [...document.querySelectorAll(".suspect")].filter(tile => {
@@ -80,6 +88,25 @@ async function chooseAndSend(browser) {
   assert.deepEqual(await browser.run(chartLines), ["-", "-", "---", "-", "---"])
 }
 
+// This chooses suspects with a forecast, ruled out and crossed off, and then visits each screen.
+async function everyScreen(browser) {
+  await browser.openCase({ ...pumpCall, snag: "lock_click" })
+  const tour = [
+    "Drain pump", "Where next?", "Air tube", "Water marks", "Book a technician", "Coach",
+    "Cross off the air tube", "Send the air tube", "The coach's route", "Progress", "Manual",
+  ]
+
+  const faint = []
+  for (const control of tour) {
+    await browser.press(control)
+    await photograph(browser)
+    const found = [...await browser.run(faintWords, "body *"), ...await browser.run(faintIcons)]
+    faint.push(...found.map(it => `${it}, after ${control}`))
+  }
+
+  assert.deepEqual(faint, [])
+}
+
 function inTheme(theme, trial) {
   const name = `${trial.name}, ${theme}`
   return Object.defineProperty(async browser => {
@@ -90,4 +117,5 @@ function inTheme(theme, trial) {
   }, "name", { value: name })
 }
 
-await runTrials(["light", "dark"].map(theme => inTheme(theme, chooseAndSend)))
+const trials = [chooseAndSend, everyScreen]
+await runTrials(["light", "dark"].flatMap(theme => trials.map(trial => inTheme(theme, trial))))
