@@ -211,8 +211,11 @@ Four more claims are on the page itself, and rest on Stet's experimental model o
     cases.
 - That a drill survives a crash. test/crash.mjs kills Chromium two seconds after each kind of press,
   and with an earlier page's drill of 28,000 cases. A power cut hasn't been tried.
+- High contrast mode. In both themes, test/high_contrast.mjs checks by the pixels that the words and
+  icons on a tour of the screens can be read, that the chosen suspect stands out, and that the chart
+  has its lines.
 
-The animations, the colors and where the parts sit in the drawing have no tests, and the page hasn't
+The animations, the ordinary colors and where the parts sit in the drawing have no tests, and the page hasn't
 been tried with a screen reader.
 
 ## The code

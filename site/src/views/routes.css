@@ -82,3 +82,10 @@
     rotate: 180deg;
   }
 }
+
+/* Forced colors would remove the lines, which are backgrounds. */
+@media (forced-colors: active) {
+  .track { --line: CanvasText; --ink: Canvas; forced-color-adjust: none }
+  .cause .track { --line: Highlight; --ink: HighlightText }
+  .stopped .track { --line: GrayText }
+}

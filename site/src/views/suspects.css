@@ -52,3 +52,24 @@
 }
 
 .cross-off:hover { background: #8882; color: var(--foreground) }
+
+/* The look exempts a pressed button from forced colors, so all of ours have to be replaced here. */
+@media (forced-colors: active) {
+  .suspects .suspect[aria-pressed="true"] {
+    border-color: Highlight;
+    outline-color: CanvasText;
+    background: Highlight;
+    box-shadow: none;
+    color: HighlightText;
+    transition: none;
+  }
+
+  [aria-pressed="true"] :is(.part-number, small, .forecast, .forecast.abnormal) {
+    background: none;
+    color: inherit;
+  }
+
+  /* This button lies over its tile, so it has to suit the tile's color. */
+  .suspects .cross-off { outline-color: CanvasText; background: none; color: ButtonText }
+  .suspect[aria-pressed="true"] + .cross-off { forced-color-adjust: none; color: HighlightText }
+}
