@@ -46,4 +46,44 @@ async function drumMovesEachTime(browser) {
   assert.deepEqual(await browser.texts(".made .reading"), ["No drag", "Still"])
 }
 
-await runTrials([drumMovesEachTime])
+// These are the checks that the drawing acts out, and one that it doesn't. In the eight orders, each
+// comes first once, and straight after each of the others once.
+const checks = [
+  "Turn the drum", "Push the drum", "Spin test", "Fill test", "Drain test", "Heat test",
+  "Level readout", "Door click",
+]
+const orders = checks.map((_, first) => [0, 1, 7, 2, 6, 3, 5, 4].map(at => checks[(first + at) % 8]))
+
+// Between them, these give every reading that's acted out, from every complaint's level of water.
+const calls = [
+  { symptom: "no_drain", fault: "air_tube" },
+  { symptom: "no_fill", fault: "level_sensor" },
+  { symptom: "no_turn", fault: "belt" },
+  { symptom: "wet_load", fault: "dampers" },
+  { symptom: "noise", fault: "bearings" },
+  { symptom: "leak", fault: "door_seal" },
+]
+
+async function eachReadingAsIfFirst(browser) {
+  for (const call of calls) {
+    const runs = []
+    for (const order of orders) runs.push(await filmChecks(browser, call, order))
+    assert.ok(runs.some(([first]) => moves(first, "water")))
+    for (const [run, order] of orders.entries()) {
+      for (const [at, check] of order.entries()) {
+        const [ifFirst] = runs[checks.indexOf(check)]
+        assert.deepEqual(runs[run][at], ifFirst, `${call.fault}: ${check} after ${order[at - 1]}`)
+      }
+    }
+  }
+}
+
+async function nothingMovesWithReducedMotion(browser) {
+  await browser.setMedia({ "prefers-reduced-motion": "reduce" })
+  for (const call of calls) {
+    const films = await filmChecks(browser, call, checks)
+    assert.ok(films.every(frames => !moves(frames, "drum") && !moves(frames, "water")))
+  }
+}
+
+await runTrials([drumMovesEachTime, eachReadingAsIfFirst, nothingMovesWithReducedMotion])
