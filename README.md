@@ -23,6 +23,7 @@ been tried only in Chromium.
 - **The coach** crosses off suspects for you. Point at a check to see what each suspect would read,
   choose a suspect to see the checks that it would upset, or press "Where next?". With the coach
   off, you keep the list yourself. A check's forecast needs a pointer or a keyboard.
+- **The drawing** acts out the latest reading, starting from the machine as the caller described it.
 - **A hint** puts a ring and a light bulb on the check or the booking that the coach advises. That
   stays until the next check or visit, wherever you point. The note, the forecasts and the probe follow
   the advice until you move the mouse or the focus, and then they follow your pointing again.
@@ -214,15 +215,19 @@ Four more claims are on the page itself, and rest on Stet's experimental model o
 - High contrast mode. In both themes, test/high_contrast.mjs checks by the pixels that the words and
   icons on a tour of the screens can be read, that the chosen suspect stands out, and that the chart
   has its lines.
+- That the drum and the water act out each reading as if its check came first, and stay still with
+  reduced motion. test/drawing.mjs films them. That each movement suits its reading is tested for four
+  of the drum's readings.
 
-The animations, the ordinary colors and where the parts sit in the drawing have no tests, and the page hasn't
-been tried with a screen reader.
+The other animations, the ordinary colors and where the parts sit in the drawing have no tests, and
+the page hasn't been tried with a screen reader.
 
 ## The code
 
 site/src/rules has the machine and the rules, with no vars or views. site/src/session.stet saves the
-one `Drill` value, and site/src/views draws it. rules/mechanism.stet and page_model.tests are models to
-check the code against, so keep them apart from it.
+one `Drill` value, earlier_drill.stet moves one that an earlier page saved, and site/src/views draws it.
+rules/mechanism.stet and page_model.tests are models to check the code against, so keep them apart
+from it.
 
 The page uses Stet's look, icons, avatar, tabs, dialog, tooltips and extra/data_table. It leaves out:
 

@@ -1,5 +1,7 @@
 import test_tabs { css, open_tab, role }
-import ./page_helpers { each_area, four_cases, make_any_check, open_case, open_saved, saved_drill, send, tab_holding }
+import ./page_helpers {
+  each_area, four_cases, make_any_check, open_case, open_saved, saved_drill, send, tab_holding,
+}
 import ./rules/cases { Case }
 import ./rules/checks { Check }
 import ./rules/diagnoses { Diagnosis }

@@ -37,14 +37,15 @@
 .puddle, .sound { display: none }
 .symptom-leak .puddle { display: inline; fill: #3fa9f5aa; stroke: none }
 .symptom-noise .sound { display: inline; stroke: #eef7fb; stroke-width: 2 }
-.symptom-no_drain { --air: 55% }
-.symptom-wet_load { --air: 82% }
+.machine { --air-at-first: 100%; --air: var(--air-at-first); --cold: #3fa9f555 }
+.symptom-no_drain { --air-at-first: 55% }
+.symptom-wet_load { --air-at-first: 82% }
 
 .water {
-  fill: #3fa9f555;
+  fill: var(--cold);
   stroke: none;
-  clip-path: inset(var(--air, 100%) 0 0 0);
-  transition: clip-path 1.2s, fill 1.2s;
+  clip-path: inset(var(--air) 0 0 0);
+  animation: flow 1.2s;
 }
 
 /* A service test's result then takes the complaint's place. */
@@ -63,6 +64,7 @@
 .reading-firm .drum, .reading-clunks .drum { animation: dip 0.4s }
 .reading-bounces .drum { animation: dip 0.4s 4 }
 
+@keyframes flow { from { fill: var(--cold); clip-path: inset(var(--air-at-first) 0 0 0) } }
 @keyframes turn { to { rotate: 1440deg } }
 @keyframes nudge { to { rotate: 120deg } }
 @keyframes dip { 50% { translate: 0 8px } }
@@ -72,6 +74,6 @@
 }
 
 @media (prefers-reduced-motion: reduce) {
-  .machine .cabinet .drum { animation: none }
-  .probe, .water { transition: none }
+  .machine .cabinet :is(.drum, .water) { animation: none }
+  .probe { transition: none }
 }

@@ -26,7 +26,8 @@ pub view Machine(
     role="img"
     aria-label="A cutaway drawing of the washing machine"
   >
-    <Cabinet/>
+    // Each reading gets a new one, since an animation only plays again on a new element.
+    <Cabinet key={reading}/>
     for part in Fault.all {
       tone = tones.get(part) else Tone.plain
       <path
