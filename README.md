@@ -25,8 +25,9 @@ been tried only in Chromium.
   off, you keep the list yourself. A check's forecast needs a pointer or a keyboard.
 - **The drawing** acts out the latest reading, starting from the machine as the caller described it.
 - **A hint** puts a ring and a light bulb on the check or the booking that the coach advises. That
-  stays until the next check or visit, wherever you point. The note, the forecasts and the probe follow
-  the advice until you move the mouse or the focus, and then they follow your pointing again.
+  stays until the next check or visit, wherever you point. A reload or another screen also drops it.
+  The note, the forecasts and the probe follow the advice until you move the mouse or the focus, and
+  then they follow your pointing again.
 - **Progress** has what you've mastered, your favorite diagnosis, the faults that are coming back,
   your visits and every past debrief. **Manual** has every fault, check and caller, and may be used at
   any time.
