@@ -1,6 +1,6 @@
 // A control is lit when it's `.considered`, and has the coach's mark when it holds a `.coach-mark`.
 import test_tabs { BrowserTab, css, wait }
-import ./page_helpers { control_spots, open_case }
+import ./page_helpers { control_spots, open_case, send }
 import ./rules/advice { Advice, advice_for }
 import ./rules/callers { Caller }
 import ./rules/cases { Case }
@@ -125,4 +125,40 @@ test "wherever the mouse rests, a hint leads until she moves it or the focus, an
     if not case.checks.has(check) { expect tab.texts(css("#how")) == [check.how] }
     expect marked(tab) == [advised]
   }
+}
+
+test "another screen drops a hint's mark, but the hint still counts as help" {
+  tab = open_case(Case(:no_drain, :pump, caller: :looks))
+  tab.click("Where next?")
+  expect marked(tab) == ["Water marks"]
+  for control in ["Manual", "Drill"] { tab.click(control) }
+  expect marked(tab) == [] and lit(tab) == []
+  tab.click("Where next?")
+  expect marked(tab) == ["Water marks"]
+
+  tab.click("Coach")
+  for (check, reading) in [("Water marks", "None"), ("Door click", "Clicks")] {
+    tab.click(check)
+    expect tab.texts(css(".display b, .result > *")) == [reading, "Sharp · 100"]
+  }
+
+  send(tab, :pump)
+  expect tab.texts(css(".judgment > .eyebrow, #consequence"))
+    == ["Proved", "To master this fault, prove it without the coach."]
+}
+
+test "a hint to book a technician keeps its mark while she points, until a check is really made" {
+  tab = open_case(checked(:no_turn, :motor, [:turn_drum], caller: :looks))
+  tab.click("Where next?")
+  expect marked(tab) == [book]
+  tab.hover("Spin test")
+  expect lit(tab) == [book, "Spin test Needs a technician"] and marked(tab) == [book]
+  expect tab.texts(css("#how, #note-speed_sensor"))
+    == ["If so: Gives up", "Bail out the drum and have it spin."]
+
+  tab.click("Spin test")
+  expect tab.texts(css(".made")) == ["Turn the drum Smooth"] and marked(tab) == [book]
+  tab.click("Door click")
+  expect tab.texts(css(".result .score, #tally")) == ["Sharp · 100", "3 of 6 still fit."]
+  expect marked(tab) == []
 }

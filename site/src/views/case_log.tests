@@ -29,6 +29,20 @@ test "a past case can be reopened" {
   expect tab.count(role(:dialog)) == 0
 }
 
+test "sorted by score, a case with no check comes last, and each link opens its own debrief" {
+  tab = open_case(Case(:leak, :bearings), history: four_cases())
+  tab.click("Progress")
+  for order in [[2, 1, 3, 4], [3, 1, 2, 4]] {
+    tab.click("Check score")
+    expect tab.texts(css("tbody td:first-child")) == order.map(number => "Case {number}")
+  }
+
+  tab.click("Case 2")
+  expect tab.texts(css(".past-case :is(.row, .judgment) h2"))
+    == ["Case 2: Won't drain", "It was the control board, and you proved it."]
+  expect not tab.is_visible("Take the next call")
+}
+
 test "a past case keeps the reason that it was dealt for" {
   tab = open_case(Case(:leak, :bearings), history: [
     guessed(:pump, :filter),

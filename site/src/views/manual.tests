@@ -1,5 +1,5 @@
 import test_tabs { css, wait }
-import ../page_helpers { open_case }
+import ../page_helpers { open_case, send }
 import ../rules/samples { checked }
 
 with test_tabs
@@ -30,6 +30,14 @@ test "the manual narrows to the call's suspects, but doesn't say which are ruled
   expect tab.count(css("tbody .part")) == 19
   tab.click("Only this call's suspects")
   expect tab.texts(css("tbody .part-number")) == ["5", "6", "7", "8", "19"]
+}
+
+test "between calls, the manual lists every fault, and doesn't offer to narrow them" {
+  tab = open_case(checked(:no_drain, :pump, []))
+  for control in ["Manual", "Only this call's suspects", "Drill"] { tab.click(control) }
+  send(tab, :pump)
+  tab.click("Manual")
+  expect tab.count(css("tbody .part")) == 19 and not tab.is_visible("Only this call's suspects")
 }
 
 test "the manual says how each check is made, and what's normal" {
