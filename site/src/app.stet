@@ -5,6 +5,7 @@ import widgets/tooltips
 import ./rules/drill { Drill }
 import ./rules/faults { Fault }
 import ./rules/progress { count_standing }
+import ./saving
 import ./session
 import ./views/call { Call }
 import ./views/debrief { Debrief }
@@ -15,13 +16,14 @@ claim before session.start_over() { dialog.confirm returned true }
 
 // Short of starting over, no control can save without asking whether its tab is up to date.
 claim never uses Storage.set except [
-  session.change_shown_case,
+  saving.change_shown_case,
   session.start_over,
-  session.save_first_case,
+  saving.save_first_case,
+  saving.retire_fallbacks,
 ]
 
 // Nor can a press deal a new drill, to save in place of hers.
-claim never uses Drill.new except [session.start_over, session.save_first_case, session.first_drill]
+claim never uses Drill.new except [session.start_over, saving.spare, saving.retire_fallbacks]
 
 table Screen | label: Str {
   drill      | "Drill"
