@@ -1,6 +1,5 @@
-// A control is lit when it's `.considered`, and has the coach's mark when it holds a `.coach-mark`.
 import test_tabs { BrowserTab, css, wait }
-import ./page_helpers { control_spots, open_case, send }
+import ./page_helpers { control_spots, lit, lit_controls, open_case, send }
 import ./rules/advice { Advice, advice_for }
 import ./rules/callers { Caller }
 import ./rules/cases { Case }
@@ -11,8 +10,6 @@ import ./rules/samples { checked }
 with test_tabs
 
 const book = "Book a technician"
-
-fn lit(tab: BrowserTab) -> List<Text> { tab.texts(css(".considered")) }
 
 fn marked(tab: BrowserTab) -> List<Text> { tab.texts(css("button:has(.coach-mark)")) }
 
@@ -75,7 +72,8 @@ fn label_of(advice: Advice) -> Text {
 
 // Everything that follows a check: what's lit, the note, the forecasts and the probe.
 fn outlook(tab: BrowserTab) -> List<Text> {
-  tab.texts(css(".considered, #how, .forecast")) + [tab.attribute(css(".probe"), "style") else ""]
+  tab.texts(css("{lit_controls}, #how, .forecast"))
+    + [tab.attribute(css(".probe"), "style") else ""]
 }
 
 // What a hint shows in a large window, with the mouse on no check.

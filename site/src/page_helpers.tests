@@ -45,6 +45,11 @@ pub fn make_any_check(tab: BrowserTab) -> Text {
   label
 }
 
+// The check that the note is about is lit, and so is the booking button when it's advised.
+pub const lit_controls = ".considered, #booking.advised"
+
+pub fn lit(tab: BrowserTab) -> List<Text> { tab.texts(css(lit_controls)) }
+
 // Where each control is on the page, however far that has scrolled.
 pub fn control_spots(tab: BrowserTab) -> List<(F64, F64)> {
   top = tab.bounding_box(css("main")).y

@@ -2,8 +2,8 @@
 import json
 import test_tabs { BrowserTab, css, open_tab, role }
 import ./page_helpers {
-  each_area, four_cases, long_history, make_any_check, open_case, open_saved, saved_drill, send,
-  tab_holding,
+  each_area, four_cases, lit, long_history, make_any_check, open_case, open_saved, saved_drill,
+  send, tab_holding,
 }
 import ./rules/cases { Case }
 import ./rules/faults { Symptom }
@@ -96,9 +96,9 @@ test "a visit that another tab books puts every check on offer here, and withdra
   tab = open_case(Case(:no_turn, :motor, caller: :looks))
   tab.click("Where next?")
   tab.focus("Coach")
-  expect tab.texts(css(".considered")) == ["Door click"]
+  expect lit(tab) == ["Door click"]
   open_tab("/").click("Book a technician")
-  expect tab.count(css(".considered, .beyond")) == 0 and tab.is_visible("Visit: Unjustified")
+  expect lit(tab) == [] and tab.count(css(".beyond")) == 0 and tab.is_visible("Visit: Unjustified")
 }
 
 test "a stale debrief doesn't skip the verdict on a later case" {
@@ -114,17 +114,17 @@ test "a hint that wasn't counted as help isn't given" {
   store_unheard(tab, saved_drill(Case(:no_drain, :pump), has_coach: false))
   tab.click("Where next?")
   expect tab.has_text(css("#coach-note"), "You're on your own.")
-  expect tab.count(css(".considered")) == 0 and not tab.is_focused("Water marks")
+  expect lit(tab) == [] and not tab.is_focused("Water marks")
 }
 
 test "a hint isn't carried into a fresh drill that has the same complaint" {
   tab = open_case(Case(:no_drain, :pump))
   tab.click("Where next?")
   tab.focus("Coach")
-  expect tab.texts(css(".considered")) == ["Water marks"]
+  expect lit(tab) == ["Water marks"]
   tab.store(:unsent, "drill", saved_drill(Case(:no_drain, :filter), has_coach: false))
   expect tab.has_text(css("#coach-note"), "You're on your own.")
-  expect tab.count(css(".considered")) == 0
+  expect lit(tab) == []
 }
 
 test "a hint isn't carried into a case that differs only in its snag" {
@@ -134,30 +134,30 @@ test "a hint isn't carried into a case that differs only in its snag" {
   var other = Case(:no_drain, :pump, snag: :water_marks)
   other.mark_coached()
   tab.store(:unsent, "drill", saved_drill(other))
-  expect tab.count(css(".snagged")) == 1 and tab.count(css(".considered")) == 0
+  expect tab.count(css(".snagged")) == 1 and lit(tab) == []
 }
 
 test "a hint is withdrawn once another tab has settled the case" {
   tab = open_case(Case(:no_drain, :filter))
   tab.click("Where next?")
   tab.focus("Coach")
-  expect tab.texts(css(".considered")) == ["Water marks"]
+  expect lit(tab) == ["Water marks"]
   open_tab("/").click("Open the filter")
-  expect tab.has_text(css("#tally"), "Send it.") and tab.count(css(".considered")) == 0
+  expect tab.has_text(css("#tally"), "Send it.") and lit(tab) == []
 }
 
 test "whatever another tab has checked, a hint that's still shown gets full marks" {
   tab = open_case(Case(:no_drain, :filter))
   tab.click("Where next?")
   tab.focus("Coach")
-  expect tab.count(css(".considered")) == 1
+  expect lit(tab).size == 1
   for fault in Symptom.no_drain.suspects() {
     for made in 0..=Check.all.size {
       // The first of these has no check, so there the hint still shows.
       var case = checked(:no_drain, fault, Check.all[max(0, made - 1)..made])
       case.mark_coached()
       tab.store(:unsent, "drill", saved_drill(case))
-      shown = tab.texts(css(".considered"))
+      shown = lit(tab)
       hinted = Check.all.first_where(it => shown.has(it.label)) else continue
       expect points_for(hinted, case.suspects(), case.reach()) == 100
     }

@@ -1,8 +1,7 @@
 .booking { display: grid; width: 10rem; height: 1.75rem }
 .booking > * { justify-content: center; height: auto; font-size: 0.8rem }
-.booking button { position: relative; scroll-margin: 0.5rem }
 .booking .badge { font-weight: 700 }
-.considered { background: var(--selected); box-shadow: 0 0 0 1px var(--ring) }
+.advised { background: var(--selected); box-shadow: 0 0 0 1px var(--ring) }
 
 /* On a phone it gets a row of its own, away from "Where next?", since it can't be undone. */
 @media (max-width: 40rem) {

@@ -1,6 +1,6 @@
 import json
 import test_tabs { BrowserTab, css }
-import ../page_helpers { long_history, open_case, send }
+import ../page_helpers { lit, lit_controls, long_history, open_case, send }
 import ../rules/callers { Caller }
 import ../rules/cases { Case }
 import ../rules/checks { Check }
@@ -114,9 +114,9 @@ test "with the coach off, nothing shows beforehand how a visit would be judged" 
 fn follow_hints(tab: BrowserTab) -> List<Text> {
   var hints = List<Text>()
   while not tab.is_disabled("Where next?") {
-    expect tab.count(css(".considered")) == 0
+    expect lit(tab) == []
     tab.click("Where next?")
-    hints.extend(tab.texts(css(".considered:focus")))
+    hints.extend(tab.texts(css(":is({lit_controls}):focus")))
     expect tab.has_text(css("#how"), "book a technician") == (hints.last() == book)
     tab.press("enter")
   }
@@ -156,7 +156,7 @@ test "the hints go around a snag or book a visit for it, and are the coach's rou
 
 test "a hint to book a technician counts as help" {
   tab = open_case(checked(:no_turn, :motor, [:turn_drum], caller: :looks))
-  expect tab.count(css(".considered")) == 0
+  expect lit(tab) == []
   for control in ["Where next?", "Coach"] { tab.click(control) }
   expect tab.has_text(css("#coach-note"), "The coach has helped")
 }

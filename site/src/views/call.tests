@@ -1,5 +1,5 @@
 import test_tabs { BrowserTab, css }
-import ../page_helpers { long_history, open_case }
+import ../page_helpers { lit, lit_controls, long_history, open_case }
 import ../rules/checks
 import ../rules/faults { Symptom }
 import ../rules/samples { after_a_wrong_pump, checked }
@@ -39,9 +39,9 @@ test "following the hints proves a case with full marks" {
 test "a hint that's passed over is withdrawn" {
   tab = open_case(Case(:no_drain, :filter))
   tab.click("Where next?")
-  expect tab.texts(css(".considered")) == ["Water marks"]
+  expect lit(tab) == ["Water marks"]
   tab.click("Pump sound")
-  expect tab.count(css(".considered")) == 0
+  expect lit(tab) == []
 }
 
 test "two faults that have read alike look alike" {
@@ -60,7 +60,13 @@ test "two faults that have read alike look alike" {
 // All that a screen says, and the marks on it that could single out a part.
 fn look_at(tab: BrowserTab) -> Text {
   marks = [
-    ".chosen", ".tone-suspect", ".tone-cleared", ".tone-broken", ".out", ".abnormal", ".considered",
+    ".chosen",
+    ".tone-suspect",
+    ".tone-cleared",
+    ".tone-broken",
+    ".out",
+    ".abnormal",
+    lit_controls,
   ]
   marked = marks.map(mark => "{tab.count(css(mark))}: {tab.texts(css(mark)).join(", ")}")
   "{tab.screen()} {marked.join("; ")} {tab.attribute(css(".machine"), "class") else ""}"
@@ -185,7 +191,7 @@ test "a forecast lasts while the pointer or the focus is on its check" {
   tab.hover("Drain pump")
   expect tab.count(css(".forecast")) == 0
   tab.focus("Pump sound")
-  expect tab.texts(css(".considered")) == ["Pump sound"] and tab.count(css(".forecast")) == 5
+  expect lit(tab) == ["Pump sound"] and tab.count(css(".forecast")) == 5
   tab.focus("Drain pump")
   expect tab.count(css(".forecast")) == 0
 }
@@ -195,7 +201,7 @@ test "the focused check keeps its forecast when the pointer leaves another" {
   tab.hover("Water marks")
   tab.focus("Pump sound")
   tab.hover("Drain pump")
-  expect tab.texts(css(".considered")) == ["Pump sound"] and tab.count(css(".forecast")) == 5
+  expect lit(tab) == ["Pump sound"] and tab.count(css(".forecast")) == 5
 }
 
 // The pointer and the focus each visit a check of their own and leave it, in every order.
@@ -208,7 +214,7 @@ test "the forecast is for the check last reached, of those that have the pointer
     target = if reached.has(label) { "Drain pump" } else { label }
     if is_pointer { tab.hover(target) } else { tab.focus(target) }
     if target == label { reached.push(label) } else { reached.retain(other => other != label) }
-    expect tab.texts(css(".considered")) == reached[max(0, reached.size - 1)..]
+    expect lit(tab) == reached[max(0, reached.size - 1)..]
   }
 }
 

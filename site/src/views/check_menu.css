@@ -7,7 +7,6 @@
 .method h3 { display: flex; grid-column: 1 / -1; align-items: center; gap: 0.4rem }
 
 .check {
-  position: relative;
   display: flex;
   flex-wrap: wrap;
   align-items: center;
@@ -21,7 +20,6 @@
   box-shadow: 0 1px 0 var(--border);
   font-size: 0.875rem;
   text-align: start;
-  scroll-margin: 0.5rem;
 }
 
 /* Its two lines fit where one did, so that no check moves when a technician is booked. */

@@ -1,41 +1,27 @@
 // Every check. One that has been made shows its reading, and one that isn't on offer says why.
 import icons { Icon }
-import ../rules/advice { Advice }
 import ../rules/callers { Reach }
 import ../rules/checks { Check, Method, Reading, reading_of }
 import ../rules/evidence { Finding }
 import ../rules/faults { Fault }
-import ./coach_mark { CoachMark }
-
-type Means = pointer | focus
+import ./hint { AdvisableButton, hint_on }
+import ./pointing { pointing_at_checks }
 
 // The checks that the `supposed` fault would upset say how. `children` go in the heading's row.
-// `on.leave_hint` is called when the focus leaves the hint's check.
 pub view CheckMenu(
   findings: List<Finding>,
   reach: Reach,
   supposed: Fault?,
   considered: Check?,
-  hint: Advice?,
-  is_led: Bool,
-  on.point: Check?,
-  on.leave_hint,
+  hint: hint_on,
+  pointing: pointing_at_checks,
   on.make: Check,
   children: view(),
 ) {
-  // The checks that have the pointer or the focus, with the one that was reached last at the end.
-  var reached: List<(Means, Check)> = []
-
-  fn point(means: Means, target: Check?) {
-    @reached.retain(it => it.0 != means)
-    if target is some(check) { @reached.push((means, check)) }
-    on.point(@reached.last().map(it => it.1))
-  }
-
   <section class="panel" aria-label="Checks">
     <header>
       <h2>"Checks"</h2>
-      <How considered={considered} is_visit_advised={hint == :book_visit}/>
+      <How considered={considered} is_visit_advised={hint.advice == :book_visit}/>
       children()
     </header>
     <div class="methods">
@@ -48,18 +34,15 @@ pub view CheckMenu(
               reading={findings.first_where(it => it.check == check)?.reading}
               expected={supposed.map(fault => reading_of(check, fault))}
               reach={reach}
-              is_advised={hint == :make(check)}
+              hint={hint}
               class.considered={considered == check}
               on.click={on.make(check)}
-              on.pointerenter={point(:pointer, check)}
+              on.pointerenter={pointing.reach(:pointer, check)}
               // The move that ends a hint's lead may be within the check that the mouse rested on.
-              on.pointermove={if is_led { point(:pointer, check) }}
-              on.pointerleave={point(:pointer, none)}
-              on.focus={point(:focus, check)}
-              on.blur={
-                point(:focus, none)
-                if hint == :make(check) { on.leave_hint() }
-              }
+              on.pointermove={if hint.is_leading { pointing.reach(:pointer, check) }}
+              on.pointerleave={pointing.leave(:pointer)}
+              on.focus={pointing.reach(:focus, check)}
+              on.blur={pointing.leave(:focus)}
             />
           }
         </div>
@@ -98,19 +81,19 @@ view CheckButton(
   reading: Reading?,
   expected: Reading?,
   reach: Reach,
-  is_advised: Bool,
-  ...button,
+  hint: hint_on,
+  ...AdvisableButton,
 ) {
-  mark_id: Literal = if is_advised { "coach-mark" } else { "" }
-
-  <button
+  <AdvisableButton
+    step={:make(check)}
+    hint={hint}
     class="plain check"
     class.made={reading is not none}
     class.beyond={not reach.can_make(check)}
     class.snagged={reach.snag == check}
     id="check-{check.name}"
     aria-label={check.label}
-    aria-describedby="{mark_id} reading-{check.name} need-{check.name} how"
+    described_by="reading-{check.name} need-{check.name} how"
     ...
   >
     {check.label}
@@ -126,6 +109,5 @@ view CheckButton(
     } else if not reach.can_make(check) {
       <small id="need-{check.name}"><Icon name={icons.lock}/>"Needs a technician"</small>
     }
-    if is_advised { <CoachMark/> }
-  </button>
+  </AdvisableButton>
 }

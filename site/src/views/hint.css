@@ -1,3 +1,6 @@
+/* A hint may scroll its button into view, and the margin brings the light bulb with it. */
+.advisable { position: relative; scroll-margin: 0.5rem }
+
 /* It lies over its control, and takes no room, so that nothing moves when it appears. */
 .coach-mark {
   position: absolute;
