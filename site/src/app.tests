@@ -1,6 +1,7 @@
 import test_tabs { css, open_tab, role }
 import ./page_helpers {
-  each_area, four_cases, make_any_check, open_case, open_saved, saved_drill, send, tab_holding,
+  each_area, four_cases, make_any_check, open_case, open_saved, saved_drill, send,
+  send_first_suspect, start_over, store, stored_text, tab_holding,
 }
 import ./rules/cases { Case }
 import ./rules/checks { Check }
@@ -57,9 +58,9 @@ test "a part that had been ruled out is answered with the reading that did it" {
 
 test "a reload keeps the very first case, and then its readings" {
   tab = open_tab("/")
-  dealt = tab.stored(:unsent, "drill")
+  dealt = stored_text(tab)
   tab.reload()
-  expect dealt is not none and tab.stored(:unsent, "drill") == dealt
+  expect dealt is not none and stored_text(tab) == dealt
   _ = make_any_check(tab)
   before = tab.texts(css("#ability, #snag, .suspect, .check"))
   tab.reload()
@@ -149,7 +150,7 @@ test "a part isn't sent for a case that another tab has dealt unseen" {
   tab = open_case(Case(:no_drain, :pump))
   tab.click("Drain pump")
   history: List<Diagnosis> = four_cases()[..each(0, 4)]
-  tab.store(:unsent, "drill", saved_drill(Case(:leak, :filter), history: history), is_heard: false)
+  store(tab, saved_drill(Case(:leak, :filter), history: history), is_heard: false)
   tab.click("Send the drain pump")
   expect tab.texts(css("q")) == ["There's a puddle on my floor after every wash."]
   expect tab.is_disabled("Send a part")
@@ -166,16 +167,16 @@ test "misreading a settled case is wrong, but isn't premature" {
 test "a choice doesn't carry over to a later case that has the same complaint" {
   tab = open_case(Case(:no_drain, :pump))
   tab.click("Drain pump")
-  tab.store(:unsent, "drill", saved_drill(Case(:no_drain, :filter), history: four_cases()))
+  store(tab, saved_drill(Case(:no_drain, :filter), history: four_cases()))
   expect tab.is_visible("Case 5 · Priya Novak") and tab.is_disabled("Send a part")
 }
 
 test "starting over doesn't always deal the same case" {
   tab = open_tab("/")
   dealt = List.filled_by(4, _ => {
-    tab.store(:unsent, "drill", saved_drill(Case(:leak, :filter), history: four_cases()))
-    for control in ["Progress", "Start over", "Erase"] { tab.click(control) }
-    tab.stored(:unsent, "drill")
+    store(tab, saved_drill(Case(:leak, :filter), history: four_cases()))
+    start_over(tab)
+    stored_text(tab)
   })
 
   expect Set.of(dealt).size > 1
@@ -187,10 +188,9 @@ test "a new drill and a next call may each have any caller, who outlasts a reloa
   tab = open_tab("/")
   shown = List.filled_by(15, _ => {
     if is_first {
-      tab.store(:unsent, "drill", none)
+      store(tab, none)
     } else {
-      tab.click(css("li:first-child > .suspect"))
-      tab.click(css(".dispatch button"))
+      send_first_suspect(tab)
       tab.click("Take the next call")
     }
 
@@ -209,10 +209,9 @@ test "a new drill and a next call may each have a snag or none, which outlasts a
   tab = open_tab("/")
   shown = List.filled_by(15, _ => {
     if is_first {
-      tab.store(:unsent, "drill", none)
+      store(tab, none)
     } else {
-      tab.click(css("li:first-child > .suspect"))
-      tab.click(css(".dispatch button"))
+      send_first_suspect(tab)
       tab.click("Take the next call")
     }
 
@@ -331,7 +330,7 @@ test "a drill that an earlier page saved carries on whole, until she erases it" 
   }
 
   tab.set_storage_full(false)
-  for control in ["Progress", "Start over", "Erase"] { tab.click(control) }
+  start_over(tab)
   expect tab.stored(:local, "drill") != drill_in_earlier_place
   for _ in 0..2 {
     tab.reload()

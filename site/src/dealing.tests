@@ -1,17 +1,11 @@
 // How the page deals its calls. rules/schedule.tests has the odds of each draw.
-import json
 import test_tabs { BrowserTab, css, open_tab }
-import ./page_helpers { saved_drill }
+import ./page_helpers { saved_between_calls, saved_drill, start_over, store, stored_case }
 import ./rules/cases { Case }
-import ./rules/drill { Drill }
 import ./rules/purposes { Purpose }
 import ./rules/samples { after_a_wrong_pump, solved }
 
 with test_tabs
-
-fn saved_call(tab: BrowserTab) -> Case {
-  json.decode<Drill>(tab.stored(:unsent, "drill") else "").open else panic("no case is open")
-}
 
 type Occasion = first_visit | cleared | started_over | next_call
 
@@ -19,21 +13,21 @@ fn deal_on(occasion: Occasion, tab: BrowserTab) -> Case {
   history = [solved(:filter)]
   match occasion {
     :first_visit => {
-      tab.store(:unsent, "drill", none, is_heard: false)
+      store(tab, none, is_heard: false)
       tab.reload()
     }
-    :cleared => tab.store(:unsent, "drill", none)
+    :cleared => store(tab, none)
     :started_over => {
-      tab.store(:unsent, "drill", saved_drill(Case(:leak, :filter), history: history))
-      for control in ["Progress", "Start over", "Erase"] { tab.click(control) }
+      store(tab, saved_drill(Case(:leak, :filter), history: history))
+      start_over(tab)
     }
     :next_call => {
-      tab.store(:unsent, "drill", "\{\"history\":{json.encode(history)}}")
+      store(tab, saved_between_calls(history))
       tab.click("Take the next call")
     }
   }
 
-  saved_call(tab)
+  stored_case(tab)
 }
 
 // About 40 are to be expected, out of the 70.
@@ -50,10 +44,10 @@ test "the focus lands on the complaint of a review, a lookalike and practice ali
   tab = open_tab("/")
   var awaited: List<Purpose> = [:review(:filter), :lookalike(:pump), :practice]
   for _ in 0..60 {
-    tab.store(:unsent, "drill", "\{\"history\":{json.encode(after_a_wrong_pump())}}")
+    store(tab, saved_between_calls(after_a_wrong_pump()))
     tab.click("Take the next call")
     expect tab.is_focused(css(".caller"))
-    dealt_for = saved_call(tab).purpose
+    dealt_for = stored_case(tab).purpose
     awaited.retain(purpose => purpose != dealt_for)
     if awaited.is_empty() { break }
   }

@@ -1,5 +1,5 @@
 import test_tabs { BrowserTab, css, wait }
-import ./page_helpers { control_spots, lit, lit_controls, open_case, send }
+import ./page_helpers { book, control_spots, lit, lit_controls, marked, open_case, send }
 import ./rules/advice { Advice, advice_for }
 import ./rules/callers { Caller }
 import ./rules/cases { Case }
@@ -8,10 +8,6 @@ import ./rules/faults { Symptom }
 import ./rules/samples { checked }
 
 with test_tabs
-
-const book = "Book a technician"
-
-fn marked(tab: BrowserTab) -> List<Text> { tab.texts(css("button:has(.coach-mark)")) }
 
 fn is_in_view(tab: BrowserTab, target: Str, height: Int) -> Bool {
   box = tab.bounding_box(target)

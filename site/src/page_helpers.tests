@@ -1,14 +1,36 @@
-// Opens the page on a drill that a test has chosen.
+// What the page tests share: drills to open the page on, its storage, and presses that many make.
 import json
 import test_tabs { BrowserTab, TabStorageArea, css, open_blank_tab, open_tab }
 import ./rules/cases { Case }
 import ./rules/checks { Check }
 import ./rules/diagnoses { Diagnosis }
+import ./rules/drill { Drill }
 import ./rules/faults { Fault }
 import ./rules/samples { checked, guessed, naming, solved, visited }
 
+pub const book = "Book a technician"
+
 pub fn saved_drill(case: Case, history: List<Diagnosis> = [], has_coach: Bool = true) -> Text {
   "\{\"history\":{json.encode(history)},\"open\":{json.encode(case)},\"has_coach\":{has_coach}}"
+}
+
+// A drill whose last part has been sent, so no case is open.
+pub fn saved_between_calls(history: List<Diagnosis>) -> Text {
+  "\{\"history\":{json.encode(history)}}"
+}
+
+pub fn stored_text(tab: BrowserTab) -> Text? { tab.stored(:unsent, "drill") }
+
+pub fn stored_drill(tab: BrowserTab) -> Drill? { json.try_decode<Drill>(try stored_text(tab)) }
+
+pub fn stored_case(tab: BrowserTab) -> Case {
+  stored_drill(tab)?.open else panic("no open case is stored")
+}
+
+// Saves this as another tab would, or with none clears the storage. A tab that hasn't heard of that
+// is stale.
+pub fn store(tab: BrowserTab, text: Str?, is_heard: Bool = true) {
+  tab.store(:unsent, "drill", text, is_heard: is_heard)
 }
 
 // Where this page saves its drill, and where earlier pages did.
@@ -37,6 +59,17 @@ pub fn send(tab: BrowserTab, part: Fault) {
   tab.click("Send {part.noun()}")
 }
 
+// For a case that was dealt at random, whose suspects the test doesn't know.
+pub fn send_first_suspect(tab: BrowserTab) {
+  tab.click(css("li:first-child > .suspect"))
+  tab.click(css(".dispatch button"))
+}
+
+// This leaves the tab on Progress.
+pub fn start_over(tab: BrowserTab) {
+  for control in ["Progress", "Start over", "Erase"] { tab.click(control) }
+}
+
 // For a case that was dealt at random, whose caller and snag decide what's on offer. Returns the
 // label of the check that was made.
 pub fn make_any_check(tab: BrowserTab) -> Text {
@@ -49,6 +82,10 @@ pub fn make_any_check(tab: BrowserTab) -> Text {
 pub const lit_controls = ".considered, #booking.advised"
 
 pub fn lit(tab: BrowserTab) -> List<Text> { tab.texts(css(lit_controls)) }
+
+pub const marked_controls = "button:has(.coach-mark)"
+
+pub fn marked(tab: BrowserTab) -> List<Text> { tab.texts(css(marked_controls)) }
 
 // Where each control is on the page, however far that has scrolled.
 pub fn control_spots(tab: BrowserTab) -> List<(F64, F64)> {

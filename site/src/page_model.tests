@@ -1,14 +1,15 @@
 // Plays cases on the page beside a plain model of README.md. The model reads the machine's two
 // tables, and must use none of the other rules.
-import json
 import random { Rng }
 import test_tabs { BrowserTab, css }
-import ./page_helpers { long_history, open_case, open_saved, send }
+import ./page_helpers {
+  long_history, marked, marked_controls, open_case, open_saved, saved_between_calls, send,
+  stored_drill,
+}
 import ./rules/callers { Caller }
 import ./rules/cases { Case }
 import ./rules/checks { Check, reading_of }
 import ./rules/diagnoses { Diagnosis }
-import ./rules/drill { Drill }
 import ./rules/faults { Fault, Symptom, can_cause }
 
 with test_tabs
@@ -242,9 +243,8 @@ fn expect_offer(tab: BrowserTab, model: Model) {
 
 fn expect_coach(tab: BrowserTab, model: Model) {
   expect tab.is_checked("Coach") == model.has_coach
-  marked = css("button:has(.coach-mark)")
-  expect tab.count(marked) == if model.hint is none { 0 } else { 1 }
-  if model.hint is some(advised) { expect tab.name_of(marked) == advised }
+  expect marked(tab).size == if model.hint is none { 0 } else { 1 }
+  if model.hint is some(advised) { expect tab.name_of(css(marked_controls)) == advised }
   expect tab.has_text(css("main"), "Ruled out ") == (model.has_coach and model.made.size > 0)
   note = match (model.has_coach, model.was_helped) {
     (true, _) => "Point at a check or choose a suspect for a forecast. To master a fault, switch this off first."
@@ -543,7 +543,7 @@ fn expect_progress(tab: BrowserTab, pasts: [Past]) {
 // She makes a move at random, and then either guesses or proves the case, with a visit if the next
 // check takes one.
 fn play_dealt_case(tab: BrowserTab, edit rng: Rng) -> Past {
-  drill = json.decode<Drill>(tab.stored(:unsent, "drill") else "")
+  drill = stored_drill(tab) else panic("no drill is stored")
   dealt = drill.open else panic("no case is open")
   var model = Model {
     symptom: dealt.symptom,
@@ -572,7 +572,7 @@ test "a drill agrees with the model from one case to the next, however long it g
   set_time_limit(240s)
   cases_before = each(1, 15, 1000)
   history = long_history(cases_before)
-  tab = open_saved("\{\"history\":{json.encode(history)}}")
+  tab = open_saved(saved_between_calls(history))
   var rng = random.new(cases_before), pasts = history.map(past_of), kinds = Set<Text>()
   tab.click("Progress")
   expect_progress(tab, pasts)

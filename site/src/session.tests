@@ -2,8 +2,9 @@
 import json
 import test_tabs { BrowserTab, css, open_tab, role }
 import ./page_helpers {
-  each_area, four_cases, lit, long_history, make_any_check, open_case, open_saved, saved_drill,
-  send, tab_holding,
+  each_area, four_cases, lit, long_history, make_any_check, open_case, open_saved,
+  saved_between_calls, saved_drill, send, send_first_suspect, store, stored_drill, stored_text,
+  tab_holding,
 }
 import ./rules/cases { Case }
 import ./rules/faults { Symptom }
@@ -25,14 +26,6 @@ fn each_control() -> (Str, Bool) {
   )
 }
 
-fn store_unheard(tab: BrowserTab, drill: Str) {
-  tab.store(:unsent, "drill", drill, is_heard: false)
-}
-
-fn stored_drill(tab: BrowserTab) -> Drill? {
-  json.try_decode<Drill>(try tab.stored(:unsent, "drill"))
-}
-
 test "no press reaches a case that another tab has changed unseen" {
   (control, is_coach_on) = each_control()
   elsewhere = each(
@@ -44,7 +37,7 @@ test "no press reaches a case that another tab has changed unseen" {
 
   tab = open_case(Case(:no_drain, :pump), has_coach: is_coach_on)
   tab.click("Drain pump")
-  store_unheard(tab, elsewhere)
+  store(tab, elsewhere, is_heard: false)
   tab.click(control)
   latest = json.decode<Drill>(elsewhere)
   expect stored_drill(tab) == latest
@@ -61,7 +54,7 @@ test "late in a drill, a stale tab's press is still ignored, and gives no hint" 
   tab = open_case(Case(:no_drain, :pump), history: earlier, has_coach: is_coach_on)
   tab.click("Drain pump")
   elsewhere = saved_drill(Case(:no_drain, :filter), history: earlier, has_coach: is_coach_on)
-  store_unheard(tab, elsewhere)
+  store(tab, elsewhere, is_heard: false)
   tab.click(control)
   expect stored_drill(tab) == json.decode<Drill>(elsewhere) and not tab.is_focused("Water marks")
 }
@@ -87,7 +80,7 @@ test "a tab that has fallen behind books no visit" {
   )
 
   tab = open_case(case)
-  store_unheard(tab, elsewhere)
+  store(tab, elsewhere, is_heard: false)
   tab.click("Book a technician")
   expect stored_drill(tab) == json.decode<Drill>(elsewhere) and tab.count(role(:alert)) == 0
 }
@@ -104,14 +97,14 @@ test "a visit that another tab books puts every check on offer here, and withdra
 test "a stale debrief doesn't skip the verdict on a later case" {
   tab = open_case(Case(:no_drain, :pump))
   send(tab, :pump)
-  store_unheard(tab, "\{\"history\":{json.encode(four_cases())}}")
+  store(tab, saved_between_calls(four_cases()), is_heard: false)
   tab.click("Take the next call")
   expect tab.is_visible("It was the heater, and you sent the drain pump.")
 }
 
 test "a hint that wasn't counted as help isn't given" {
   tab = open_case(Case(:no_drain, :pump))
-  store_unheard(tab, saved_drill(Case(:no_drain, :pump), has_coach: false))
+  store(tab, saved_drill(Case(:no_drain, :pump), has_coach: false), is_heard: false)
   tab.click("Where next?")
   expect tab.has_text(css("#coach-note"), "You're on your own.")
   expect lit(tab) == [] and not tab.is_focused("Water marks")
@@ -122,7 +115,7 @@ test "a hint isn't carried into a fresh drill that has the same complaint" {
   tab.click("Where next?")
   tab.focus("Coach")
   expect lit(tab) == ["Water marks"]
-  tab.store(:unsent, "drill", saved_drill(Case(:no_drain, :filter), has_coach: false))
+  store(tab, saved_drill(Case(:no_drain, :filter), has_coach: false))
   expect tab.has_text(css("#coach-note"), "You're on your own.")
   expect lit(tab) == []
 }
@@ -133,7 +126,7 @@ test "a hint isn't carried into a case that differs only in its snag" {
   tab.focus("Coach")
   var other = Case(:no_drain, :pump, snag: :water_marks)
   other.mark_coached()
-  tab.store(:unsent, "drill", saved_drill(other))
+  store(tab, saved_drill(other))
   expect tab.count(css(".snagged")) == 1 and lit(tab) == []
 }
 
@@ -156,7 +149,7 @@ test "whatever another tab has checked, a hint that's still shown gets full mark
       // The first of these has no check, so there the hint still shows.
       var case = checked(:no_drain, fault, Check.all[max(0, made - 1)..made])
       case.mark_coached()
-      tab.store(:unsent, "drill", saved_drill(case))
+      store(tab, saved_drill(case))
       shown = lit(tab)
       hinted = Check.all.first_where(it => shown.has(it.label)) else continue
       expect points_for(hinted, case.suspects(), case.reach()) == 100
@@ -166,7 +159,7 @@ test "whatever another tab has checked, a hint that's still shown gets full mark
 
 test "the case on show after storage is cleared outlasts a reload" {
   tab = open_tab("/")
-  tab.store(:unsent, "drill", none)
+  store(tab, none)
   shown = tab.texts(css("q"))
   expect stored_drill(tab) is not none
   tab.reload()
@@ -177,10 +170,9 @@ test "the case on show after storage is cleared outlasts a reload" {
 test "clearing storage doesn't bring back the case whose answer she has just seen" {
   tab = open_tab("/")
   answers = List.filled_by(4, _ => {
-    tab.click(css("li:first-child > .suspect"))
-    tab.click(css(".dispatch button"))
+    send_first_suspect(tab)
     answer = tab.texts(css(".part-card h3"))
-    tab.store(:unsent, "drill", none)
+    store(tab, none)
     answer
   })
 
@@ -191,12 +183,13 @@ type Restart = started_over | cleared | cleared_unheard
 
 fn restart(tab: BrowserTab, how: Restart) {
   match how {
-    :started_over => for control in ["Progress", "Start over", "Erase", "Drill"] {
-      tab.click(control)
+    :started_over => {
+      page_helpers.start_over(tab)
+      tab.click("Drill")
     }
-    :cleared => tab.store(:unsent, "drill", none)
+    :cleared => store(tab, none)
     :cleared_unheard => {
-      tab.store(:unsent, "drill", none, is_heard: false)
+      store(tab, none, is_heard: false)
       tab.click("Take the next call")
     }
   }
@@ -206,8 +199,7 @@ test "however a drill starts again, its case is newly dealt, and is saved before
   how = Restart.all[each(0..Restart.all.size)]
   tab = open_tab("/")
   dealt = List.filled_by(4, _ => {
-    tab.click(css("li:first-child > .suspect"))
-    tab.click(css(".dispatch button"))
+    send_first_suspect(tab)
     restart(tab, how)
     kept = stored_drill(tab)?.open
     expect tab.texts(css("q")) == [kept?.symptom.complaint else "nothing is saved"]
@@ -219,7 +211,7 @@ test "however a drill starts again, its case is newly dealt, and is saved before
 
 test "tabs that all hear of a clearing end up on the one case that's saved" {
   tabs = List.filled_by(3, _ => open_tab("/"))
-  tabs[0].store(:unsent, "drill", none)
+  store(tabs[0], none)
   complaint = stored_drill(tabs[0])?.open?.symptom.complaint else "nothing is saved"
   for tab in tabs { expect tab.texts(css("q")) == [complaint] }
   _ = make_any_check(tabs[1])
@@ -250,7 +242,7 @@ test "a drill that can't be read is left alone until the first press, and is the
 test "an earlier page's drill is moved as the page opens, and every tab then works on it" {
   text = saved_drill(Case(:no_drain, :pump), history: four_cases())
   tabs = [open_saved(text, area: :local), open_tab("/")]
-  expect tabs[0].stored(:unsent, "drill") == text and tabs[0].stored(:local, "drill") is none
+  expect stored_text(tabs[0]) == text and tabs[0].stored(:local, "drill") is none
   tabs[0].click("Pump sound")
   tabs[1].click("Open the filter")
   for tab in tabs {
@@ -267,7 +259,7 @@ test "what an earlier page saves afterward never takes the place of this page's 
   tab.store(:local, "drill", earlier)
   tab.reload()
   expect tab.has_text(css(".caller"), if is_readable { "Case 5 ·" } else { "Case 1 ·" })
-  expect tab.stored(:unsent, "drill") == own and tab.stored(:local, "drill") == earlier
+  expect stored_text(tab) == own and tab.stored(:local, "drill") == earlier
 }
 
 fn call_on_show(tab: BrowserTab) -> List<Text> { tab.texts(css("q, #ability, #snag")) }
@@ -290,8 +282,7 @@ test "the call that's dealt after an unreadable drill outlasts reloads" {
 
 // Sends a part, and returns the call with its hidden fault.
 fn reveal_call(tab: BrowserTab) -> List<Text> {
-  tab.click(css("li:first-child > .suspect"))
-  tab.click(css(".dispatch button"))
+  send_first_suspect(tab)
   call_on_show(tab) + tab.texts(css(".part-card h3"))
 }
 
@@ -325,7 +316,7 @@ test "whatever was saved, the call on show keeps its hidden fault, in every tab 
 }
 
 test "a tab that still shows a drill that has gone bad leaves another tab's call alone" {
-  open_case(Case(:no_drain, :pump)).store(:unsent, "drill", "not JSON", is_heard: each(true, false))
+  store(open_case(Case(:no_drain, :pump)), "not JSON", is_heard: each(true, false))
   tab = open_tab("/")
   call = peek_and_reload(tab)
   expect peek_and_reload(tab) == call
@@ -337,7 +328,7 @@ test "a drill that goes bad again doesn't bring back the call whose answer she h
   is_heard = each(true, false)
   calls = List.filled_by(4, _ => {
     call = reveal_call(tab)
-    tab.store(:unsent, "drill", "not JSON", is_heard: is_heard)
+    store(tab, "not JSON", is_heard: is_heard)
     tab.reload()
     call.join(" ")
   })
@@ -352,7 +343,7 @@ test "a call that couldn't be saved beside an unreadable drill isn't dealt twice
   tab.set_storage_full(false)
   calls = List.filled_by(4, _ => {
     call = reveal_call(tab)
-    tab.store(:unsent, "drill", none)
+    store(tab, none)
     call.join(" ")
   })
 
@@ -361,6 +352,6 @@ test "a call that couldn't be saved beside an unreadable drill isn't dealt twice
 
 test "clearing storage doesn't bring back an earlier page's drill that was moved on this visit" {
   tab = open_saved(saved_drill(Case(:no_drain, :pump), history: four_cases()), area: :local)
-  tab.store(:unsent, "drill", none)
+  store(tab, none)
   expect tab.is_visible("Case 1 · Ada Okafor") and stored_drill(tab) is not none
 }

@@ -1,12 +1,10 @@
 // Whole calls in which the caller can't do every check, each played with the coach off.
 import test_tabs { BrowserTab, css }
-import ./page_helpers { open_case, send }
+import ./page_helpers { book, open_case, send }
 import ./rules/cases { Case }
 import ./rules/checks { Check }
 
 with test_tabs
-
-const book = "Book a technician"
 
 // Returns the reading and the score that the press leaves on show.
 fn press(tab: BrowserTab, check: Str) -> Text {

@@ -1,15 +1,11 @@
-import json
 import test_tabs { BrowserTab, css }
-import ../page_helpers { lit, lit_controls, long_history, open_case, send }
+import ../page_helpers { book, lit, lit_controls, long_history, open_case, send, stored_drill }
 import ../rules/callers { Caller }
 import ../rules/cases { Case }
 import ../rules/checks { Check }
-import ../rules/drill { Drill }
 import ../rules/samples { checked }
 
 with test_tabs
-
-const book = "Book a technician"
 
 test "the page says who is calling, and marks the checks that are beyond them" {
   (caller, ability, offered) = each<(Caller, Str, Int)>(
@@ -49,14 +45,13 @@ test "the page names the snag, and marks its check apart from those the caller c
 
 test "the snagged check has its forecast, and pressing it changes nothing" {
   tab = open_case(Case(:no_turn, :belt, snag: :turn_drum))
-  saved = tab.stored(:unsent, "drill")
+  before = stored_drill(tab)
   for control in ["Drive belt", "Turn the drum"] { tab.click(control) }
   expect tab.texts(css(".snagged .sign")) == ["No drag?"]
   expect tab.texts(css(".forecast")).map(it => it.replace("If so: ", ""))
     == ["No drag", "Smooth", "Smooth", "Smooth", "Smooth", "Smooth"]
   expect tab.count(css(".made")) == 0 and tab.is_visible("No reading")
-  expect json.decode<Drill>(tab.stored(:unsent, "drill") else "")
-    == json.decode<Drill>(saved else "")
+  expect before is not none and stored_drill(tab) == before
 }
 
 test "the snag outlasts a reload, the coach's switch and a visit, which lifts only its mark" {

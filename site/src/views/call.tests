@@ -1,5 +1,5 @@
 import test_tabs { BrowserTab, css }
-import ../page_helpers { lit, lit_controls, long_history, open_case }
+import ../page_helpers { lit, lit_controls, long_history, open_case, send }
 import ../rules/checks
 import ../rules/faults { Symptom }
 import ../rules/samples { after_a_wrong_pump, checked }
@@ -147,7 +147,7 @@ test "a hint counts as help, even before the first check" {
 test "a hint counts as help late in a drill too" {
   tab = open_case(Case(:no_drain, :filter), history: long_history(30))
   for control in ["Where next?", "Coach", "Open the filter"] { tab.click(control) }
-  page_helpers.send(tab, :filter)
+  send(tab, :filter)
   expect tab.texts(css(".judgment > .eyebrow")) == ["Proved"]
   expect tab.texts(css("#consequence")) == ["To master this fault, prove it without the coach."]
 }
@@ -160,7 +160,7 @@ test "pencil marks can be undone, outlast a reload, and prove nothing" {
   tab.reload()
   expect tab.texts(css(".suspects > :not(.out) b")) == ["Drain pump"]
   expect tab.texts(css(".pin.tone-suspect")) == ["7"]
-  page_helpers.send(tab, :pump)
+  send(tab, :pump)
   expect tab.is_visible("Lucky guess · Premature")
 }
 
@@ -170,7 +170,7 @@ test "a part that she has crossed off is judged as she sent it" {
     tab.click(control)
   }
 
-  page_helpers.send(tab, :drain_hose)
+  send(tab, :drain_hose)
   expect tab.is_visible("It was the drain pump, and you sent the drain hose.")
   expect tab.is_visible("0 of 19 mastered")
 }

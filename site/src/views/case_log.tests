@@ -1,5 +1,5 @@
 import test_tabs { css, open_tab, role }
-import ../page_helpers { four_cases, open_case, three_motor_calls }
+import ../page_helpers { four_cases, open_case, send_first_suspect, start_over, three_motor_calls }
 import ../rules/cases { Case }
 import ../rules/samples { guessed, naming, solved }
 
@@ -87,8 +87,8 @@ test "a reopened case closes for good when another tab starts over" {
   for control in ["Progress", "Case 1"] { first.click(control) }
   expect first.count(role(:dialog)) == 1
   second = open_tab("/")
-  for control in ["Progress", "Start over", "Erase", "Drill"] { second.click(control) }
-  second.click(css("li:first-child > .suspect"))
-  second.click(css(".dispatch button"))
+  start_over(second)
+  second.click("Drill")
+  send_first_suspect(second)
   expect first.count(role(:dialog)) == 0
 }

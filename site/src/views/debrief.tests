@@ -1,6 +1,5 @@
-import json
 import test_tabs { BrowserTab, css, open_tab }
-import ../page_helpers { open_case, send }
+import ../page_helpers { open_case, saved_between_calls, send, send_first_suspect, store }
 import ../rules/callers { Caller }
 import ../rules/checks { Check }
 import ../rules/purposes { Purpose }
@@ -39,10 +38,9 @@ test "case 4 may be a review, a lookalike or practice, and its debrief says whic
   set_time_limit(120s)
   tab = open_tab("/")
   reasons = List.filled_by(18, _ => {
-    tab.store(:unsent, "drill", "\{\"history\":{json.encode(after_a_wrong_pump())}}")
+    store(tab, saved_between_calls(after_a_wrong_pump()))
     tab.click("Take the next call")
-    tab.click(css("li:first-child > .suspect"))
-    tab.click(css(".dispatch button"))
+    send_first_suspect(tab)
     reason = tab.texts(css("#purpose")).join("")
     hidden = tab.texts(css(".part-card h3"))
     if reason == review_reason { expect hidden == ["6. Pump filter"] }

@@ -1,5 +1,5 @@
 import test_tabs { css, open_tab }
-import ../page_helpers { four_cases, make_any_check, open_case, three_motor_calls }
+import ../page_helpers { four_cases, make_any_check, open_case, send, three_motor_calls }
 import ../rules/cases { Case }
 import ../rules/samples { guessed, solved, visited }
 
@@ -38,7 +38,7 @@ test "the count in the heading is of mastered faults alone" {
   tab = open_case(Case(:no_drain, :filter), history: four_cases()[1..])
   expect tab.is_visible("0 of 19 mastered")
   for control in ["Coach", "Open the filter"] { tab.click(control) }
-  page_helpers.send(tab, :filter)
+  send(tab, :filter)
   expect tab.is_visible("1 of 19 mastered")
 }
 
