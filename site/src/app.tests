@@ -182,11 +182,12 @@ test "starting over doesn't always deal the same case" {
   expect Set.of(dealt).size > 1
 }
 
-test "a new drill and a next call may each have any caller, who outlasts a reload" {
+test "a new drill and a next call may have any caller and a snag or none, which outlast a reload" {
   set_time_limit(120s)
   is_first = each(true, false)
   tab = open_tab("/")
-  shown = List.filled_by(15, _ => {
+  var abilities = Set<Text>(), snags = Set<Text>()
+  for _ in 0..15 {
     if is_first {
       store(tab, none)
     } else {
@@ -194,34 +195,16 @@ test "a new drill and a next call may each have any caller, who outlasts a reloa
       tab.click("Take the next call")
     }
 
-    ability = tab.texts(css("#ability b"))
+    (ability, snag) = (tab.texts(css("#ability b")), tab.texts(css("#snag b")))
     tab.reload()
     expect tab.texts(css("#ability b")) == ability
-    ability.join("")
-  })
-
-  expect Set.of(shown) == Set.of(["can look and listen", "can run tests", "has a meter"])
-}
-
-test "a new drill and a next call may each have a snag or none, which outlasts a reload" {
-  set_time_limit(120s)
-  is_first = each(true, false)
-  tab = open_tab("/")
-  shown = List.filled_by(15, _ => {
-    if is_first {
-      store(tab, none)
-    } else {
-      send_first_suspect(tab)
-      tab.click("Take the next call")
-    }
-
-    snag = tab.texts(css("#snag b"))
-    tab.reload()
     expect tab.texts(css(".snagged")) == snag.map(label => "{label} Snag on this call")
-    snag.join("")
-  })
+    abilities.add(ability.join(""))
+    snags.add(snag.join(""))
+  }
 
-  expect shown.has("") and Set.of(shown).size >= 3
+  expect abilities == Set.of(["can look and listen", "can run tests", "has a meter"])
+  expect snags.has("") and snags.size >= 3
 }
 
 // The page saved this when "Never finishes" listed eight suspects, and called it mastery.

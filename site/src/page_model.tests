@@ -351,40 +351,28 @@ fn random_move(edit rng: Rng) -> Move {
 }
 
 // The seeds are fixed, since a page is too slow for the usual hundreds of generated runs.
-test "random moves leave the page agreeing with the model" {
+test "random moves, around a snag or with none, leave the page agreeing with the model" {
   set_time_limit(120s)
-  seed = each(0..24)
-  var rng = random.new(seed)
-  symptom = Symptom.all[seed % Symptom.all.size]
-  model = Model {
-    symptom,
-    fault: pick_cause(symptom, rng.below(Fault.all.size)),
-    has_coach: rng.chance(0.5),
-    caller: Caller.all[seed % Caller.all.size],
-  }
-
-  moves = List.filled_by(8, _ => random_move(edit rng))
-  play_case(model, moves, pick_cause(symptom, rng.below(Fault.all.size)))
-}
-
-// The snag is on the check that the coach would have opened with, and is pressed early and late.
-test "random moves around a snag leave the page agreeing with the model" {
-  set_time_limit(120s)
-  seed = each(0..24)
-  var rng = random.new(100 + seed)
-  symptom = Symptom.all[seed % Symptom.all.size]
+  (has_snag, first_seed, move_count) = each((false, 0, 8), (true, 100, 7))
+  run = each(0..24)
+  var rng = random.new(first_seed + run)
+  symptom = Symptom.all[run % Symptom.all.size]
   var model = Model {
     symptom,
     fault: pick_cause(symptom, rng.below(Fault.all.size)),
     has_coach: rng.chance(0.5),
-    caller: Caller.all[seed % Caller.all.size],
+    caller: Caller.all[run % Caller.all.size],
   }
 
-  snag = model.best()
-  model.snag = snag
-  var moves = List.filled_by(7, _ => random_move(edit rng))
-  moves.insert(rng.below(3), :make(snag))
-  moves.push(:make(snag))
+  var moves = List.filled_by(move_count, _ => random_move(edit rng))
+  if has_snag {
+    // It's on the check that the coach would have opened with, and is pressed early and late.
+    snag = model.best()
+    model.snag = snag
+    moves.insert(rng.below(3), :make(snag))
+    moves.push(:make(snag))
+  }
+
   play_case(model, moves, pick_cause(symptom, rng.below(Fault.all.size)))
 }
 
