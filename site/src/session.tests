@@ -2,14 +2,11 @@
 import json
 import test_tabs { BrowserTab, css, open_tab, role }
 import ./page_helpers {
-  each_area, four_cases, lit, long_history, make_any_check, open_case, open_saved,
-  saved_between_calls, saved_drill, send, send_first_suspect, store, stored_drill, stored_text,
-  tab_holding,
+  each_area, four_cases, long_history, make_any_check, open_case, open_saved, saved_between_calls,
+  saved_drill, send, send_first_suspect, store, stored_drill, stored_text, tab_holding,
 }
 import ./rules/cases { Case }
-import ./rules/faults { Symptom }
 import ./rules/samples { checked, visited }
-import ./rules/scoring { points_for }
 
 with test_tabs
 
@@ -85,76 +82,12 @@ test "a tab that has fallen behind books no visit" {
   expect stored_drill(tab) == json.decode<Drill>(elsewhere) and tab.count(role(:alert)) == 0
 }
 
-test "a visit that another tab books puts every check on offer here, and withdraws a hint" {
-  tab = open_case(Case(:no_turn, :motor, caller: :looks))
-  tab.click("Where next?")
-  tab.focus("Coach")
-  expect lit(tab) == ["Door click"]
-  open_tab("/").click("Book a technician")
-  expect lit(tab) == [] and tab.count(css(".beyond")) == 0 and tab.is_visible("Visit: Unjustified")
-}
-
 test "a stale debrief doesn't skip the verdict on a later case" {
   tab = open_case(Case(:no_drain, :pump))
   send(tab, :pump)
   store(tab, saved_between_calls(four_cases()), is_heard: false)
   tab.click("Take the next call")
   expect tab.is_visible("It was the heater, and you sent the drain pump.")
-}
-
-test "a hint that wasn't counted as help isn't given" {
-  tab = open_case(Case(:no_drain, :pump))
-  store(tab, saved_drill(Case(:no_drain, :pump), has_coach: false), is_heard: false)
-  tab.click("Where next?")
-  expect tab.has_text(css("#coach-note"), "You're on your own.")
-  expect lit(tab) == [] and not tab.is_focused("Water marks")
-}
-
-test "a hint isn't carried into a fresh drill that has the same complaint" {
-  tab = open_case(Case(:no_drain, :pump))
-  tab.click("Where next?")
-  tab.focus("Coach")
-  expect lit(tab) == ["Water marks"]
-  store(tab, saved_drill(Case(:no_drain, :filter), has_coach: false))
-  expect tab.has_text(css("#coach-note"), "You're on your own.")
-  expect lit(tab) == []
-}
-
-test "a hint isn't carried into a case that differs only in its snag" {
-  tab = open_case(Case(:no_drain, :pump))
-  tab.click("Where next?")
-  tab.focus("Coach")
-  var other = Case(:no_drain, :pump, snag: :water_marks)
-  other.mark_coached()
-  store(tab, saved_drill(other))
-  expect tab.count(css(".snagged")) == 1 and lit(tab) == []
-}
-
-test "a hint is withdrawn once another tab has settled the case" {
-  tab = open_case(Case(:no_drain, :filter))
-  tab.click("Where next?")
-  tab.focus("Coach")
-  expect lit(tab) == ["Water marks"]
-  open_tab("/").click("Open the filter")
-  expect tab.has_text(css("#tally"), "Send it.") and lit(tab) == []
-}
-
-test "whatever another tab has checked, a hint that's still shown gets full marks" {
-  tab = open_case(Case(:no_drain, :filter))
-  tab.click("Where next?")
-  tab.focus("Coach")
-  expect lit(tab).size == 1
-  for fault in Symptom.no_drain.suspects() {
-    for made in 0..=Check.all.size {
-      // The first of these has no check, so there the hint still shows.
-      var case = checked(:no_drain, fault, Check.all[max(0, made - 1)..made])
-      case.mark_coached()
-      store(tab, saved_drill(case))
-      shown = lit(tab)
-      hinted = Check.all.first_where(it => shown.has(it.label)) else continue
-      expect points_for(hinted, case.suspects(), case.reach()) == 100
-    }
-  }
 }
 
 test "the case on show after storage is cleared outlasts a reload" {

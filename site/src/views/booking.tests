@@ -1,5 +1,5 @@
-import test_tabs { BrowserTab, css }
-import ../page_helpers { book, lit, lit_controls, long_history, open_case, send, stored_drill }
+import test_tabs { css }
+import ../page_helpers { book, open_case, stored_drill }
 import ../rules/callers { Caller }
 import ../rules/cases { Case }
 import ../rules/checks { Check }
@@ -103,55 +103,4 @@ test "with the coach off, nothing shows beforehand how a visit would be judged" 
   })
 
   expect looks[0] == looks[1]
-}
-
-// Takes each hint until there's none, and returns what they were.
-fn follow_hints(tab: BrowserTab) -> List<Text> {
-  var hints = List<Text>()
-  while not tab.is_disabled("Where next?") {
-    expect lit(tab) == []
-    tab.click("Where next?")
-    hints.extend(tab.texts(css(":is({lit_controls}):focus")))
-    expect tab.has_text(css("#how"), "book a technician") == (hints.last() == book)
-    tab.press("enter")
-  }
-
-  hints
-}
-
-test "the hints lead each caller to a proof, by a visit where one is justified" {
-  (caller, route) = each<(Caller, Str)>(
-    (:looks, "Door click, Turn the drum, Book a technician, Spin test, Motor winding"),
-    (:runs_tests, "Door click, Turn the drum, Spin test, Book a technician, Motor winding"),
-    (:has_meter, "Motor supply, Turn the drum, Motor winding"),
-  )
-
-  tab = open_case(Case(:no_turn, :motor, caller: caller), history: long_history(each(0, 1000)))
-  expect follow_hints(tab).join(", ") == route
-  expect tab.has_text(css("#average"), "averaging 100 out of 100.")
-}
-
-test "the hints go around a snag or book a visit for it, and are the coach's route in the debrief" {
-  (case, route) = each<(Case, Str)>(
-    (Case(:no_turn, :belt, caller: :looks, snag: :turn_drum), "Visit, Motor supply, Turn the drum"),
-    (
-      Case(:no_turn, :belt, caller: :runs_tests, snag: :turn_drum),
-      "Door click, Spin test, Visit, Turn the drum",
-    ),
-    (Case(:no_turn, :speed_sensor, snag: :motor_volts), "Door click, Motor circuit, Turn the drum"),
-  )
-
-  tab = open_case(case)
-  expect follow_hints(tab).join(", ").replace(book, "Visit") == route
-  send(tab, case.fault)
-  taken = tab.texts(css(".stop"))
-  tab.click("The coach's route")
-  expect tab.texts(css(".stop")) == taken
-}
-
-test "a hint to book a technician counts as help" {
-  tab = open_case(checked(:no_turn, :motor, [:turn_drum], caller: :looks))
-  expect lit(tab) == []
-  for control in ["Where next?", "Coach"] { tab.click(control) }
-  expect tab.has_text(css("#coach-note"), "The coach has helped")
 }

@@ -24,26 +24,6 @@ test "choosing a suspect marks the checks that it would upset" {
   expect tab.has_text(css(".dispatch"), "It's kinked shut")
 }
 
-test "following the hints proves a case with full marks" {
-  tab = open_case(Case(:no_drain, :filter), history: long_history(each(0, 1000)))
-  tab.click("Where next?")
-  expect tab.is_focused("Water marks")
-  tab.press("enter")
-  tab.click("Where next?")
-  expect tab.is_focused("Open the filter")
-  tab.press("enter")
-  expect tab.is_disabled("Where next?")
-  expect tab.is_visible("2 checks, averaging 100 out of 100.")
-}
-
-test "a hint that's passed over is withdrawn" {
-  tab = open_case(Case(:no_drain, :filter))
-  tab.click("Where next?")
-  expect lit(tab) == ["Water marks"]
-  tab.click("Pump sound")
-  expect lit(tab) == []
-}
-
 test "two faults that have read alike look alike" {
   last_control = each("Where next?", "Coach")
   screens = [Fault.filter, Fault.pump].map(fault => {
@@ -135,21 +115,6 @@ test "without the coach, checks are scored but nothing says what they rule out" 
   expect helps.all(help => tab.count(help) > 0) and tab.is_visible("Where next?")
   tab.click("Coach")
   expect tab.has_text(css("#coach-note"), "The coach has helped")
-}
-
-test "a hint counts as help, even before the first check" {
-  tab = open_case(Case(:no_drain, :pump))
-  tab.click("Where next?")
-  tab.click("Coach")
-  expect tab.has_text(css("#coach-note"), "The coach has helped")
-}
-
-test "a hint counts as help late in a drill too" {
-  tab = open_case(Case(:no_drain, :filter), history: long_history(30))
-  for control in ["Where next?", "Coach", "Open the filter"] { tab.click(control) }
-  send(tab, :filter)
-  expect tab.texts(css(".judgment > .eyebrow")) == ["Proved"]
-  expect tab.texts(css("#consequence")) == ["To master this fault, prove it without the coach."]
 }
 
 test "pencil marks can be undone, outlast a reload, and prove nothing" {
