@@ -1,8 +1,7 @@
+// The page as a whole. A test of one view is beside that view, and the others are filed by subject.
 import test_tabs { css }
 import ./page_helpers { four_cases, open_case, send }
 import ./rules/cases { Case }
-import ./rules/checks { Check }
-import ./rules/samples { checked }
 
 with test_tabs
 
@@ -26,32 +25,6 @@ test "checks narrow the suspects until one part is proved" {
   expect tab.count(css(".made")) == 0
 }
 
-test "the right part, sent too soon, is flagged as a guess" {
-  tab = open_case(Case(:no_drain, :pump))
-  tab.click("Pump sound")
-  send(tab, :pump)
-  expect tab.is_visible("Lucky guess · Premature")
-  expect tab.texts(css("#explanation"))
-    == ["The evidence also fit the pump filter. A good next check was “Water marks”."]
-}
-
-test "a wrong part that still fit is flagged as a guess" {
-  tab = open_case(Case(:no_drain, :pump))
-  tab.click("Pump sound")
-  send(tab, :filter)
-  expect tab.is_visible("Wrong guess · Premature")
-  expect tab.is_visible("It was the drain pump, and you sent the pump filter.")
-}
-
-test "a part that had been ruled out is answered with the reading that did it" {
-  tab = open_case(Case(:no_drain, :pump))
-  tab.click("Pump sound")
-  send(tab, :board)
-  expect tab.texts(css("#explanation")) == [
-    "You had ruled out the control board. “Pump sound” gave “Rattles”, where that fault gives “Silent”.",
-  ]
-}
-
 test "the arrow keys can pass over the drill's tab without losing the focus" {
   tab = open_case(Case(:no_drain, :pump))
   send(tab, :pump)
@@ -72,15 +45,6 @@ test "the second half of a double click does nothing on the screen that the firs
   expect tab.is_checked("Coach") and tab.is_disabled("Send a part")
 }
 
-test "every screen fits a small phone, even after every check" {
-  tab = open_case(checked(:wet_load, :pump, Check.all))
-  tab.resize(340, 700)
-  for control in ["Drain pump", "Send the drain pump", "Progress", "Manual"] {
-    tab.click(control)
-    expect not tab.overflows_horizontally(css("html"))
-  }
-}
-
 test "random presses never break the page" {
   set_time_limit(120s)
   case = each(
@@ -90,12 +54,4 @@ test "random presses never break the page" {
   )
 
   open_case(case, history: four_cases()).run_random_steps(150)
-}
-
-test "misreading a settled case is wrong, but isn't premature" {
-  tab = open_case(checked(:no_drain, :filter, [:open_filter]))
-  send(tab, :pump)
-  expect tab.texts(css(".judgment > .eyebrow")) == ["Misread"]
-  tab.click("Progress")
-  expect tab.texts(css(".figures dd")) == ["1", "1", "0", "0 of 1", "50", "0", "0"]
 }

@@ -1,6 +1,9 @@
 // How the page deals its calls. rules/schedule.tests has the odds of each draw.
 import test_tabs { BrowserTab, css, open_tab }
-import ./page_helpers { four_cases, saved_between_calls, saved_drill, send_first_suspect, start_over, store, stored_case, stored_drill, stored_text }
+import ./page_helpers {
+  four_cases, saved_between_calls, saved_drill, send_first_suspect, start_over, store, stored_case,
+  stored_drill, stored_text,
+}
 import ./rules/cases { Case }
 import ./rules/purposes { Purpose }
 import ./rules/samples { after_a_wrong_pump, solved }

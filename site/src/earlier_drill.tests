@@ -1,7 +1,10 @@
 // Drills that earlier pages saved: how they're moved, and that each still opens. The saved texts
 // here are records of what those pages wrote, so never edit one.
 import test_tabs { css, open_tab, role }
-import ./page_helpers { four_cases, open_saved, saved_drill, send, start_over, store, stored_drill, stored_text, tab_holding }
+import ./page_helpers {
+  four_cases, open_saved, saved_drill, send, start_over, store, stored_drill, stored_text,
+  tab_holding,
+}
 import ./rules/cases { Case }
 
 with test_tabs

@@ -1,4 +1,5 @@
-// "Never finishes" has 15 suspects, which is the most that the page has to show.
+// That the screens fit a laptop and a phone. "Never finishes" has 15 suspects, which is the most
+// that the page has to show.
 import test_tabs { BoundingBox, css }
 import ./page_helpers { open_case, send }
 import ./rules/callers { Caller }
@@ -76,4 +77,13 @@ test "a phone shows the whole of the coach's longest route" {
   expect not tab.overflows_horizontally(css(".scroller"))
   stops = tab.bounding_boxes(css(".stop"))
   for at in 1..stops.size { expect stops[at - 1].x + stops[at - 1].width < stops[at].x }
+}
+
+test "every screen fits a small phone, even after every check" {
+  tab = open_case(checked(:wet_load, :pump, Check.all))
+  tab.resize(340, 700)
+  for control in ["Drain pump", "Send the drain pump", "Progress", "Manual"] {
+    tab.click(control)
+    expect not tab.overflows_horizontally(css("html"))
+  }
 }

@@ -1,7 +1,9 @@
 // Two tabs on one drill. A tab is stale when another has saved a drill that it hasn't yet heard of.
 import json
 import test_tabs { css, open_tab, role }
-import ./page_helpers { four_cases, long_history, open_case, saved_between_calls, saved_drill, send, store, stored_drill }
+import ./page_helpers {
+  four_cases, long_history, open_case, saved_between_calls, saved_drill, send, store, stored_drill,
+}
 import ./rules/cases { Case }
 import ./rules/diagnoses { Diagnosis }
 import ./rules/drill { Drill }

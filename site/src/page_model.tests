@@ -2,7 +2,10 @@
 // tables, and must use none of the other rules.
 import random { Rng }
 import test_tabs { BrowserTab, css }
-import ./page_helpers { long_history, marked, marked_controls, open_case, open_saved, saved_between_calls, send, stored_drill }
+import ./page_helpers {
+  long_history, marked, marked_controls, open_case, open_saved, saved_between_calls, send,
+  stored_drill,
+}
 import ./rules/callers { Caller }
 import ./rules/cases { Case }
 import ./rules/checks { Check, reading_of }

@@ -1,6 +1,5 @@
 import test_tabs { BrowserTab, css }
-import ../page_helpers { lit, lit_controls, long_history, open_case, send }
-import ../rules/checks
+import ../page_helpers { lit_controls, long_history, open_case, send }
 import ../rules/faults { Symptom }
 import ../rules/samples { after_a_wrong_pump, checked }
 
@@ -138,54 +137,4 @@ test "a part that she has crossed off is judged as she sent it" {
   send(tab, :drain_hose)
   expect tab.is_visible("It was the drain pump, and you sent the drain hose.")
   expect tab.is_visible("0 of 19 mastered")
-}
-
-test "every check is on offer, under its method" {
-  tab = open_case(Case(:no_drain, :pump))
-  expect tab.count(css(".check")) == Check.all.size
-  for method in checks.Method.all {
-    expect tab.texts(css(`[aria-label="` + method.label + `"] .check`))
-      == Check.all.filter(check => check.method == method).map(check => "{check.label}")
-  }
-}
-
-test "a forecast lasts while the pointer or the focus is on its check" {
-  tab = open_case(Case(:no_drain, :pump))
-  tab.hover("Water marks")
-  expect tab.count(css(".forecast")) == 5
-  tab.hover("Drain pump")
-  expect tab.count(css(".forecast")) == 0
-  tab.focus("Pump sound")
-  expect lit(tab) == ["Pump sound"] and tab.count(css(".forecast")) == 5
-  tab.focus("Drain pump")
-  expect tab.count(css(".forecast")) == 0
-}
-
-test "the focused check keeps its forecast when the pointer leaves another" {
-  tab = open_case(Case(:no_drain, :pump))
-  tab.hover("Water marks")
-  tab.focus("Pump sound")
-  tab.hover("Drain pump")
-  expect lit(tab) == ["Pump sound"] and tab.count(css(".forecast")) == 5
-}
-
-// The pointer and the focus each visit a check of their own and leave it, in every order.
-test "the forecast is for the check last reached, of those that have the pointer or the focus" {
-  tab = open_case(Case(:no_drain, :pump))
-  var reached = List<Text>()
-  for _ in 0..5 {
-    is_pointer = each(true, false)
-    label = if is_pointer { "Water marks" } else { "Pump sound" }
-    target = if reached.has(label) { "Drain pump" } else { label }
-    if is_pointer { tab.hover(target) } else { tab.focus(target) }
-    if target == label { reached.push(label) } else { reached.retain(other => other != label) }
-    expect lit(tab) == reached[max(0, reached.size - 1)..]
-  }
-}
-
-test "a reading shows under its own check alone" {
-  tab = open_case(checked(:no_turn, :brushes, [:motor_ohms]))
-  expect tab.texts(css(".made")) == ["Motor circuit Open"]
-  tab.click("Motor winding")
-  expect tab.texts(css(".made .reading")) == ["Open", "2 Ω"]
 }

@@ -1,8 +1,26 @@
 import test_tabs { css }
 import ../page_helpers { control_spots, open_case }
 import ../rules/cases { Case }
+import ../rules/checks
+import ../rules/samples { checked }
 
 with test_tabs
+
+test "every check is on offer, under its method" {
+  tab = open_case(Case(:no_drain, :pump))
+  expect tab.count(css(".check")) == Check.all.size
+  for method in checks.Method.all {
+    expect tab.texts(css(`[aria-label="` + method.label + `"] .check`))
+      == Check.all.filter(check => check.method == method).map(check => "{check.label}")
+  }
+}
+
+test "a reading shows under its own check alone" {
+  tab = open_case(checked(:no_turn, :brushes, [:motor_ohms]))
+  expect tab.texts(css(".made")) == ["Motor circuit Open"]
+  tab.click("Motor winding")
+  expect tab.texts(css(".made .reading")) == ["Open", "2 Ω"]
+}
 
 test "a tap on a small phone makes the check that was touched" {
   tab = open_case(Case(:wet_load, :pump))

@@ -1,7 +1,9 @@
 // What a hint advises, that it counts as help, how long it lasts in this tab and beside another,
 // and what it shows wherever the mouse rests.
 import test_tabs { BrowserTab, css, open_tab, wait }
-import ../page_helpers { book, control_spots, lit, lit_controls, long_history, marked, open_case, saved_drill, send, store }
+import ../page_helpers {
+  book, control_spots, lit, lit_controls, long_history, marked, open_case, saved_drill, send, store,
+}
 import ../rules/callers { Caller }
 import ../rules/faults { Symptom }
 import ../rules/samples { checked }

@@ -1,10 +1,71 @@
-// Whole calls in which the caller can't do every check, each played with the coach off.
+// Calls in which the caller can't do every check: how the page shows that, and then whole calls,
+// played with the coach off.
 import test_tabs { BrowserTab, css }
-import ./page_helpers { book, open_case, send }
+import ./page_helpers { book, open_case, send, stored_drill }
+import ./rules/callers { Caller }
 import ./rules/cases { Case }
 import ./rules/checks { Check }
 
 with test_tabs
+
+test "the page says who is calling, and marks the checks that are beyond them" {
+  (caller, ability, offered) = each<(Caller, Str, Int)>(
+    (:looks, "can look and listen", 7),
+    (:runs_tests, "can run tests", 14),
+    (:has_meter, "has a meter", 21),
+  )
+
+  tab = open_case(Case(:no_turn, :motor, caller: caller))
+  expect tab.texts(css("#ability")) == ["This caller {ability}"]
+  expect tab.texts(css(".check:not(.beyond)")) == Check.all[..offered].map(it => "{it.label}")
+  expect tab.texts(css(".beyond"))
+    == Check.all[offered..].map(it => "{it.label} Needs a technician")
+  expect tab.is_visible(book) == (offered < 21)
+}
+
+test "a check that's beyond the caller has its forecast, and pressing it changes nothing" {
+  tab = open_case(Case(:no_turn, :motor, caller: :looks))
+  tab.click("Motor")
+  expect tab.texts(css(".beyond .sign")) == ["Still?", "Open?", "Open?"]
+  for check in ["Spin test", "Motor circuit"] { tab.click(check) }
+  expect tab.texts(css(".forecast")).map(it => it.replace("If so: ", ""))
+    == ["5 Ω", "Open", "Open", "5 Ω", "5 Ω", "5 Ω"]
+  expect tab.count(css(".made")) == 0 and tab.is_visible("No reading") and tab.is_visible(book)
+  tab.click("Coach")
+  expect tab.has_text(css("#coach-note"), "You're on your own.")
+}
+
+test "the page names the snag, and marks its check apart from those the caller could never do" {
+  (caller, never_offered) = each((Caller.looks, 14), (Caller.runs_tests, 7), (Caller.has_meter, 0))
+  tab = open_case(Case(:no_turn, :belt, caller: caller, snag: :turn_drum), has_coach: false)
+  expect tab.texts(css("#ability + #snag")) == ["Snag: can't do Turn the drum on this call"]
+  expect tab.texts(css(".snagged")) == ["Turn the drum Snag on this call"]
+  expect tab.count(css(".check"), showing: "Needs a technician") == never_offered
+  expect tab.is_visible(book) and tab.has_text(css("#coach-note"), "or unjustified visit.")
+}
+
+test "the snagged check has its forecast, and pressing it changes nothing" {
+  tab = open_case(Case(:no_turn, :belt, snag: :turn_drum))
+  before = stored_drill(tab)
+  for control in ["Drive belt", "Turn the drum"] { tab.click(control) }
+  expect tab.texts(css(".snagged .sign")) == ["No drag?"]
+  expect tab.texts(css(".forecast")).map(it => it.replace("If so: ", ""))
+    == ["No drag", "Smooth", "Smooth", "Smooth", "Smooth", "Smooth"]
+  expect tab.count(css(".made")) == 0 and tab.is_visible("No reading")
+  expect before is not none and stored_drill(tab) == before
+}
+
+test "the snag outlasts a reload, the coach's switch and a visit, which lifts only its mark" {
+  tab = open_case(Case(:no_turn, :motor, snag: :winding_ohms))
+  for (control, marked) in [("Coach", 1), ("Coach", 1), ("Motor circuit", 1), (book, 0)] {
+    tab.click(control)
+    tab.reload()
+    expect tab.texts(css("#snag b")) == ["Motor winding"] and tab.count(css(".snagged")) == marked
+  }
+
+  tab.click("Motor winding")
+  expect tab.is_visible("Visit: Justified") and tab.texts(css("#reading-winding_ohms")) == ["Open"]
+}
 
 // Returns the reading and the score that the press leaves on show.
 fn press(tab: BrowserTab, check: Str) -> Text {
