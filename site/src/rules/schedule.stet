@@ -1,8 +1,8 @@
 // Chooses the next case from the trainee's history.
-import random
 import ./callers { Caller }
 import ./cases { Case }
 import ./diagnoses { Diagnosis }
+import ./draws { Draw }
 import ./faults { Fault, Symptom, can_cause }
 import ./progress { Standing, favorite, last_met, misjudged, standing_of }
 import ./purposes { Purpose }
@@ -37,13 +37,12 @@ type Kind = review | lookalike | practice
 
 // This isn't given the history, so nothing that she knows can foretell it.
 fn kind_of(seed: Int) -> Kind {
-  var rng = random.stream(seed, 0)
+  var rng = Draw.kind.stream(seed)
   Kind.all[rng.below(Kind.all.size)]
 }
 
-// This has a stream to itself, so the caller says nothing of the kind of case or of its fault.
 fn caller_of(seed: Int) -> Caller {
-  var rng = random.stream(seed, 2)
+  var rng = Draw.caller.stream(seed)
   Caller.all[rng.below(Caller.all.size)]
 }
 
@@ -178,7 +177,7 @@ pub fn deal(history: [Diagnosis], seed: Int) -> Case {
   proof can_be_served(purpose, history)
   choices = candidates(purpose, history)
   weights = choices.map(((symptom, fault)) => worth(symptom, fault, history))
-  var rng = random.stream(seed, 1)
+  var rng = Draw.complaint_and_fault.stream(seed)
   (symptom, fault) = choices[holder_of(rng.below(weights.sum()), weights)]
   caller = caller_of(seed)
   Case(symptom, fault, purpose: purpose, caller: caller, snag: snag_of(symptom, caller, seed))

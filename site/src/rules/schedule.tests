@@ -1,3 +1,4 @@
+import random
 import ./samples { after_a_wrong_pump, guessed, naming, solved }
 import ./snags { possible_snags }
 import ./steps { worked_example }

@@ -1,8 +1,8 @@
 // Draws the check that a caller can't do on one call. Nothing here is given the hidden fault, the
 // history or the reason for the case, so a snag can't give any of them away.
-import random
 import ./callers { Caller }
 import ./checks { Check, reading_of }
+import ./draws { Draw }
 import ./faults { Fault, Symptom, can_cause }
 
 // Whether the caller could otherwise do this check, and it wouldn't be wasted as the first.
@@ -27,9 +27,8 @@ pub fn possible_snags(symptom: Symptom, caller: Caller) -> List<Check> {
   )
 }
 
-// The schedule draws from streams 0 to 2, and these two draws have one each of their own.
 pub fn has_snag(seed: Int) -> Bool {
-  var rng = random.stream(seed, 3)
+  var rng = Draw.whether_snagged.stream(seed)
   rng.below(2) == 0
 }
 
@@ -39,7 +38,7 @@ pub fn snag_of(symptom: Symptom, caller: Caller, seed: Int) -> Check? {
 
   if not has_snag(seed) { return none }
   choices = possible_snags(symptom, caller)
-  var rng = random.stream(seed, 4)
+  var rng = Draw.snagged_check.stream(seed)
   choices[rng.below(choices.size)]
 }
 
