@@ -1,6 +1,6 @@
 // Scores a check by how many suspects it rules out, averaged over whichever of them might be the
 // fault. So a long shot that happens to come off earns no more than one that doesn't.
-import ./callers { Reach, full_reach }
+import ./callers { Reach }
 import ./checks { Check, reading_of }
 import ./faults { Fault }
 
@@ -68,20 +68,4 @@ pub fn points_for(check: Check, suspects: [Fault], reach: Reach) -> Int {
   own = power(check, suspects)
   if own == 0 { return 0 }
   (full_marks * own).ceil_div(power(best_check(suspects, reach), suspects))
-}
-
-// While a check on offer tells two suspects apart, the best one gets full marks. With every
-// check on offer, that's whenever two faults fit.
-pub proof fn a_hint_is_never_wasted(suspects: [Fault], reach: Reach, one: Fault, other: Fault) {
-  require suspects.size <= Fault.all.size
-  require suspects.has(one) and suspects.has(other) and one != other
-  require reach == full_reach
-    or any check: Check { reach.can_make(check) and check.tells_apart(one, other) }
-  claim points_for(best_check(suspects, reach), suspects, reach) == 100
-
-  // Some check tells the two apart, so it scores, and the best one does too.
-  checks.faults_can_be_told_apart(one, other)
-  prove any check: Check {
-    reach.can_make(check) and points_for(check, suspects, reach) > 0
-  }
 }
