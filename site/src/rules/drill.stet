@@ -22,6 +22,22 @@ pub type Drill {
     if old @open is none and @open is some(case) { has_true_reason(case, @history) }
   }
 
+  // These say which methods may change each thing, and each of those says how it does.
+  claim every method except [set_coach] { @has_coach == old @has_coach }
+  claim every method except [name_part, take_next_call] { (@open is none) == (old @open is none) }
+  claim every method except [make] {
+    if old @open is some(was) and @open is some(now) { now.checks == was.checks }
+  }
+  claim every method except [book_visit] {
+    if old @open is some(was) and @open is some(now) { now.booked_after == was.booked_after }
+  }
+  claim every method except [toggle_crossed_off] {
+    if old @open is some(was) and @open is some(now) { now.crossed_off == was.crossed_off }
+  }
+  claim every method except [make, set_coach, take_hint] {
+    if old @open is some(was) and @open is some(now) { now.was_coached == was.was_coached }
+  }
+
 // A case keeps its fault, its complaint, its purpose, its caller, its snag, its checks and any
 // visit in their order, and any mark of help. It can only end by being judged, and is never
 // rewritten after that.
@@ -62,11 +78,8 @@ pub fn Drill.case_number(self) -> Int {
 }
 
 pub fn Drill.make(edit self, check: Check) {
-  claim @has_coach == old @has_coach and (@open is none) == (old @open is none)
   claim if old @open is some(was) and @open is some(now) and was.offers(check) {
     now.checks == (if was.checks.has(check) { was.checks } else { was.checks + [check] })
-      and now.booked_after == was.booked_after
-      and now.crossed_off == was.crossed_off
       and now.was_coached == (was.was_coached or @has_coach)
   }
 
@@ -82,12 +95,8 @@ pub fn Drill.make(edit self, check: Check) {
 
 // A visit is neither a check nor help.
 pub fn Drill.book_visit(edit self) {
-  claim @has_coach == old @has_coach and (@open is none) == (old @open is none)
   claim if old @open is some(was) and @open is some(now) {
-    now.booked_after == (if was.can_book() { some(was.checks.size) } else { was.booked_after })
-      and now.checks == was.checks
-      and now.crossed_off == was.crossed_off
-      and now.was_coached == was.was_coached
+    now.booked_after == if was.can_book() { some(was.checks.size) } else { was.booked_after }
   }
 
   if edit @open is some(case) { case.book_visit() }
@@ -96,12 +105,9 @@ pub fn Drill.book_visit(edit self) {
 // The coach can be sent away for free before the first check. Calling it in after one counts as
 // help, since it shows what the readings have ruled out.
 pub fn Drill.set_coach(edit self, is_wanted: Bool) {
-  claim @has_coach == is_wanted and (@open is none) == (old @open is none)
+  claim @has_coach == is_wanted
   claim if old @open is some(was) and @open is some(now) {
-    now.checks == was.checks
-      and now.booked_after == was.booked_after
-      and now.crossed_off == was.crossed_off
-      and now.was_coached == (was.was_coached or (is_wanted and was.checks.size > 0))
+    now.was_coached == (was.was_coached or (is_wanted and was.checks.size > 0))
   }
 
   @has_coach = is_wanted
@@ -111,33 +117,23 @@ pub fn Drill.set_coach(edit self, is_wanted: Bool) {
 }
 
 pub fn Drill.take_hint(edit self) {
-  claim @has_coach == old @has_coach and (@open is none) == (old @open is none)
-  claim if old @open is some(was) and @open is some(now) {
-    now.checks == was.checks
-      and now.booked_after == was.booked_after
-      and now.crossed_off == was.crossed_off
-      and now.was_coached
-  }
+  claim if @open is some(now) { now.was_coached }
 
   if edit @open is some(case) { case.mark_coached() }
 }
 
 pub fn Drill.toggle_crossed_off(edit self, suspect: Fault) {
-  claim @has_coach == old @has_coach and (@open is none) == (old @open is none)
   claim if old @open is some(was) and @open is some(now) {
-    now.checks == was.checks
-      and now.booked_after == was.booked_after
-      and now.was_coached == was.was_coached
-      and every fault: Fault {
-        now.crossed_off.has(fault) == (was.crossed_off.has(fault) != (fault == suspect))
-      }
+    every fault: Fault {
+      now.crossed_off.has(fault) == (was.crossed_off.has(fault) != (fault == suspect))
+    }
   }
 
   if edit @open is some(case) { case.toggle_crossed_off(suspect) }
 }
 
 pub fn Drill.name_part(edit self, named: Fault) {
-  claim @has_coach == old @has_coach and @open is none
+  claim @open is none
 
   // The part that's judged is the one that she sent, on the case just as she left it.
   claim if old @open is some(case) { @history == old @history + [Diagnosis { case, named }] }
@@ -153,7 +149,6 @@ pub fn Drill.name_part(edit self, named: Fault) {
 
 pub fn Drill.take_next_call(edit self, seed: Int) {
   claim never panics
-  claim @has_coach == old @has_coach
   claim @open == if old @open is none { some(deal(@history, seed)) } else { old @open }
 
   if @open is none { @open = deal(@history, seed) }
