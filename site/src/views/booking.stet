@@ -8,7 +8,7 @@ import ./hint { AdvisableButton, hint_on }
 pub view Booking(visit: Visit?, hint: hint_on) {
   <div class="booking">
     if visit is some(booked) {
-      <span id="booking" class="badge {tone_of(booked)}" role="status" tabindex="-1">
+      <span id="booking" class="badge {judgment_class(booked)}" role="status" tabindex="-1">
         <Icon name={icons.wrench}/>"Visit: {booked.judgment()}"
       </span>
     } else {
@@ -29,6 +29,6 @@ pub view Booking(visit: Visit?, hint: hint_on) {
   </div>
 }
 
-pub fn tone_of(visit: Visit) -> Literal {
+fn judgment_class(visit: Visit) -> Literal {
   if visit.is_justified() { "success" } else { "danger" }
 }

@@ -9,7 +9,13 @@ import ./desk { Desk }
 import ./machine { Machine, Tone }
 import ./part_card { PartCard }
 
-pub data Entry { fault: Fault, part: Text, complaints: Text, signs: Text }
+pub data Entry {
+  fault: Fault,
+  part: Text,
+  complaints: Text,
+  // This is never shown, since `Signs` draws its cell. It's what lets a search find a reading.
+  signs: Text,
+}
 
 pub Entry is Fields
 

@@ -58,7 +58,7 @@ view Split(step: Step) {
   </div>
 }
 
-table tone_of(rating: Rating) -> Literal {
+table rating_class(rating: Rating) -> Literal {
   :sharp  => "success"
   :fair   => "primary"
   :narrow => "warning"
@@ -68,5 +68,5 @@ table tone_of(rating: Rating) -> Literal {
 pub view Score(step: Step) {
   rating = step.rating()
 
-  <span class="badge score {tone_of(rating)}">"{rating.label} · {step.points()}"</span>
+  <span class="badge score {rating_class(rating)}">"{rating.label} · {step.points()}"</span>
 }

@@ -63,14 +63,14 @@
 @media (max-width: 40rem) {
   .name { gap: 0.25rem; max-width: 5.5rem; padding-right: 0.25rem; font-size: 0.72rem; line-height: 1.1 }
 
-  /* Four checks fit without scrolling sideways. */
+  /* A route of up to eight stops gets narrow columns, so that it needn't scroll sideways. */
   .short { --stop-width: 2.55rem }
   .short .stops { justify-items: center; font-size: 0.68rem }
   .short .stop { width: min-content }
   .short .lane:not(.stopped) .track { background-size: 100% 5px }
   .short .lane:not(.stopped) .track b, .short .finish { justify-self: end }
 
-  /* So do seven checks and a visit, which is the coach's longest route, with their names on end. */
+  /* If it has more than four, or a visit, they only fit with their names on end. */
   .crowded { --stop-width: 1.48rem }
   .crowded .stops { line-height: 1; text-align: start }
 

@@ -44,16 +44,33 @@ fn stops_of(case: Case) -> List<Stop> {
   stops
 }
 
+// The coach's longest route is seven checks and a visit. A phone fits that many stops by narrowing
+// its columns, and a longer route scrolls sideways.
+const most_stops_on_a_phone = 8
+
+// With more than this, a phone has to turn the stops' names on end.
+const most_level_names = 4
+
+// CSS counts columns from 1, and the first has the suspects' names.
+const first_stop_column = 2
+
 view Route(case: Case) {
   stops = stops_of(case)
+  fits_a_phone = stops.size <= most_stops_on_a_phone
 
+  // A visit's judgment is too long a word for a narrow column, however few the stops.
+  is_crowded = stops.size > most_level_names or case.booked_after is not none
+
+  // There's a column for each stop, and one for "At the end".
   <div
     class="route"
-    class.short={stops.size <= 8}
-    class.crowded={stops.size <= 8 and (stops.size > 4 or case.booked_after is not none)}
+    class.short={fits_a_phone}
+    class.crowded={fits_a_phone and is_crowded}
     style.--columns={stops.size + 1}
   >
-    if case.booked_after is some(made) { <div class="visit-band" style.--column={made + 2}></div> }
+    if case.booked_after is some(made) {
+      <div class="visit-band" style.--column={first_stop_column + made}></div>
+    }
     <div class="stops">
       <span></span>
       for at, stop in stops key at {
