@@ -32,6 +32,29 @@ test "a thousand cases are kept and added up" {
   expect tab.texts(css(".figures dd")) == ["1001", "250", "500", "500 of 1251", "40", "0", "0"]
 }
 
+test "after 10,000 cases, ten checks show in this tab, in another and after a reload" {
+  set_time_limit(120s)
+  past = four_cases()
+  history = List.filled_by(10_000, at => past[at % 4])
+  tab = open_case(Case(:stalls, :heater), history: history)
+  other = open_tab("/")
+  readings = [
+    ("Door click", "Clicks"), ("Turn the drum", "Smooth"), ("Push the drum", "Firm"),
+    ("Water marks", "None"), ("Open the filter", "Clean"), ("Soap drawer", "Rinsed"),
+    ("Fill test", "Fills"), ("Drain test", "Empties"), ("Spin test", "Spins"),
+    ("Heat test", "Cold"),
+  ]
+
+  for (check, _) in readings { tab.click(check) }
+  if each(false, true) { tab.reload() }
+  for shown in [tab, other] {
+    expect shown.texts(css(".made")).sorted() == readings.map(it => "{it.0} {it.1}").sorted()
+    expect shown.texts(css("#tally")) == ["2 of 15 still fit."]
+  }
+
+  expect stored_drill(tab)?.history == history
+}
+
 test "the drill goes on when nothing can be saved" {
   tab = open_case(Case(:no_drain, :pump))
   tab.set_storage_full(true)
