@@ -1,5 +1,5 @@
 // Drives the built page in Chromium, for what a page test can't do: kill the browser, force its
-// colors or watch an animation.
+// colors, watch an animation or count a press's work.
 import { spawn } from "node:child_process"
 import { once } from "node:events"
 import { existsSync, mkdtempSync, readFileSync, rmSync, writeFileSync } from "node:fs"
@@ -55,8 +55,8 @@ class Browser {
   #session
   #replies = new Map()
 
-  async start() {
-    const flags = ["--headless", "--remote-debugging-pipe", `--user-data-dir=${this.profile}`]
+  async start(...flags) {
+    flags.push("--headless", "--remote-debugging-pipe", `--user-data-dir=${this.profile}`)
     if (STET_NO_BROWSER_SANDBOX) flags.push("--no-sandbox")
     const stdio = ["ignore", "ignore", "ignore", "pipe", "pipe"]
     this.#process = spawn(chromium, flags, { detached: true, stdio })
