@@ -7,12 +7,12 @@
 import assert from "node:assert/strict"
 import { runTrials } from "./support/browser.mjs"
 
-// This leaves room for a view to change, but not for one more comparison of the past cases, which
-// adds from 5% to 14% to a check.
-const slack = 1.03
+// How many more calls a press may make. That leaves room for a view to change, but not for one more
+// comparison of the past cases, which takes over 160,000.
+const slack = 30_000
 
 function expectWithin(measured, calls, what) {
-  assert.ok(calls <= measured * slack, `${what}: ${calls} calls, up from ${measured}`)
+  assert.ok(calls <= measured + slack, `${what}: ${calls} calls, up from ${measured}`)
 }
 
 const fourCases = [
@@ -61,11 +61,33 @@ const tenChecks = [
 
 async function checksOnALongDrill(browser) {
   await startCounting(browser)
-  for (const [pastCases, measured] of [[10_000, 15_100_000], [28_000, 33_140_000]]) {
-    const calls = sum(await callsOf(browser, tenChecks, { pastCases, caller: "has_meter" }))
+  for (const [pastCases, measured] of [[10_000, 1_510_000], [28_000, 3_314_000]]) {
+    const calls = await callsOf(browser, tenChecks, { pastCases, caller: "has_meter" })
     assert.deepEqual(await browser.texts("#tally"), ["2 of 15 still fit."])
-    expectWithin(measured, calls, `Ten checks after ${pastCases} cases`)
+    expectWithin(measured, sum(calls) / calls.length, `An average check after ${pastCases} cases`)
   }
 }
 
-await runTrials([checksOnALongDrill])
+// Every press of a call, with its count after 10,000 cases.
+const everyKindOfPress = [
+  ["Door click", 1_821_000], ["Where next?", 1_154_000], ["Book a technician", 1_457_000],
+  ["Coach", 1_442_000], [".cross-off", 1_441_000], [".suspect", 9_000],
+  [".dispatch button", 940_000], ["Take the next call", 2_650_000],
+]
+
+async function everyPressOnALongDrill(browser) {
+  await startCounting(browser)
+
+  // What a deal costs depends on the kind of case, so this deals the same one each time.
+  const source = "crypto.getRandomValues = array => array.fill(0x55555555)"
+  await browser.send("Page.enable")
+  await browser.send("Page.addScriptToEvaluateOnNewDocument", { source })
+
+  const presses = everyKindOfPress.map(([target]) => target)
+  const calls = await callsOf(browser, presses, { pastCases: 10_000, caller: "looks" })
+  for (const [at, [target, measured]] of everyKindOfPress.entries()) {
+    expectWithin(measured, calls[at], target)
+  }
+}
+
+await runTrials([checksOnALongDrill, everyPressOnALongDrill])
