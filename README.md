@@ -280,8 +280,9 @@ All that the page shows and does is tested too, and isn't proved.
 - Each control that changes the drill is pressed from a tab that has fallen behind.
 - Other tests read back the lists, figures, chart and drawing. They try reloads, double clicks, full,
   cleared or damaged storage, drills saved by earlier pages, a small phone and a history of 1,000 cases.
+  Ten checks are read back after 10,000 cases, in a second tab and after a reload too.
 
-Three scripts in test/ drive Chromium, for what a page test can't see.
+Four scripts in test/ drive Chromium, for what a page test can't see.
 
 - crash.mjs checks that a drill survives a crash. It kills the browser two seconds after each kind of
   press, and with an earlier page's drill of 28,000 cases.
@@ -290,6 +291,9 @@ Three scripts in test/ drive Chromium, for what a page test can't see.
 - drawing.mjs films the drum and the water. They act out each reading as if its check came first, and
   stay still with reduced motion. That each movement suits its reading is tested for four of the drum's
   readings.
+- long_drill.mjs holds each press of a call to a limit of work after 10,000 cases, and checks after
+  28,000 too. It counts JavaScript calls and not time, so a busy machine can't fail it, and it doesn't
+  see what layout and painting cost.
 
 The other animations, the ordinary colors and where the parts sit in the drawing have no tests. Nobody
 has tried the page with a screen reader, or through a power cut.

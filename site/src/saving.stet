@@ -14,9 +14,10 @@ live stand_in = storage.slot<Drill?>("drill.stand_in", none, area: :unsent)
 
 // Only this area outlasts a killed browser. What a crash took comes back a moment after the page
 // opens, in place of anything that was saved in that moment.
-live saved = storage.slot("drill", @stand_in.value else @spare, area: :unsent)
-
-pub live shown = @saved.value
+//
+// Its `value` is the drill on show, and session.stet reads that directly. A live value in between
+// would compare the past cases again at every press, and a function would copy them.
+pub live saved = storage.slot("drill", @stand_in.value else @spare, area: :unsent)
 
 // Whether this visit found a saved drill that it couldn't read.
 pub var was_unreadable = false

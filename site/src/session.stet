@@ -4,10 +4,10 @@ import ./rules/drill { Drill }
 import ./rules/faults { Fault }
 import ./saving { change_shown_case, new_seed }
 
-pub live open_case = saving.shown.open
-pub live history = saving.shown.history
-pub live has_coach = saving.shown.has_coach
-pub live case_number = saving.shown.case_number()
+pub live open_case = saving.saved.value.open
+pub live history = saving.saved.value.history
+pub live has_coach = saving.saved.value.has_coach
+pub live case_number = saving.saved.value.case_number()
 pub live was_unreadable = saving.was_unreadable
 
 pub fn make_check(check: Check) { change_shown_case(it => it.make(check)) }
